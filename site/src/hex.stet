@@ -20,8 +20,12 @@ pub const directions = [
 pub fn Hex.plus(self, step: Hex) -> Hex { Hex { q: @q + step.q, r: @r + step.r } }
 pub fn Hex.minus(self, step: Hex) -> Hex { Hex { q: @q - step.q, r: @r - step.r } }
 
+pub spec fn are_neighbors(a: Hex, b: Hex) -> Bool {
+  (b.q - a.q, b.r - a.r) is (1, 0) | (0, 1) | (-1, 1) | (-1, 0) | (0, -1) | (1, -1)
+}
+
 pub fn Hex.touches(self, other: Hex) -> Bool {
-  claim result == directions.has(other.minus(self))
+  claim result == are_neighbors(self, other)
 
   (q, r) = (other.q - @q, other.r - @r)
   self != other and -1 <= q <= 1 and -1 <= r <= 1 and -1 <= q + r <= 1

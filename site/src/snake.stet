@@ -1,0 +1,125 @@
+// The snake, and the two ways in which it moves. Nothing here knows what lies on the ground.
+import ./hex { Hex, Sixths, are_neighbors }
+
+// Segments are numbered from 0, which is the head.
+pub type Move =
+  // Two segments stay planted, and the stretch between them flips across.
+  | flip(front: Int, back: Int)
+  // One segment stays planted, and the nearer end of the snake swings around it.
+  | swing(pivot: Int, angle: Sixths)
+
+// Other files can't write `segments`, so every snake anywhere is in one piece and off itself.
+pub type Snake { pub readonly segments: List<Hex> }
+  claim @segments.size >= 2
+  claim is_connected(@segments)
+  claim not overlaps(@segments)
+
+pub spec fn is_connected(segments: [Hex]) -> Bool {
+  every i in 1..segments.size { are_neighbors(segments[i - 1], segments[i]) }
+}
+
+pub fn overlaps(segments: [Hex]) -> Bool {
+  claim result == any i in 0..segments.size {
+    any j in 0..i { segments[i] == segments[j] }
+  }
+
+  for i in 0..segments.size {
+    for j in 0..i {
+      if segments[i] == segments[j] { return true }
+    }
+  }
+
+  false
+}
+
+pub fn Snake.of(segments: [Hex]) -> Snake? {
+  claim (result is not none)
+    == (segments.size >= 2 and is_connected(segments) and not overlaps(segments))
+  claim if result is some(snake) { snake.segments == segments }
+
+  if segments.size < 2 or overlaps(segments) { return none }
+  for i in 1..segments.size {
+    if not segments[i - 1].touches(segments[i]) { return none }
+  }
+
+  Snake { segments }
+}
+
+pub fn Snake.length(self) -> Int { @segments.size }
+pub fn Snake.head(self) -> Hex { @segments[0] }
+
+// Whether the move names segments that this snake has, and leaves some to be lifted.
+pub fn Snake.can_try(self, move: Move) -> Bool {
+  match move {
+    :flip(front, back) => 0 <= front < back < @length() and back - front >= 2
+    :swing(pivot, _) => 0 < pivot < @length() - 1
+  }
+}
+
+// Whether the move takes this segment off the ground.
+pub fn Snake.lifts(self, move: Move, segment: Int) -> Bool {
+  match move {
+    :flip(front, back) => front < segment < back
+    :swing(pivot, _) => if pivot * 2 < @length() { segment < pivot } else { segment > pivot }
+  }
+}
+
+// Where every segment would be after the move. They may overlap, but the geometry alone keeps them
+// connected.
+pub fn Snake.shape_after(self, move: Move) -> List<Hex> {
+  require @can_try(move)
+  claim result.size == @length()
+  claim is_connected(result)
+  claim every i in 0..@length() { @lifts(move, i) or result[i] == @segments[i] }
+
+  List.filled_by(@length(), i => if @lifts(move, i) {
+    @landing_spot(move, i)
+  } else {
+    @segments[i]
+  })
+}
+
+fn Snake.landing_spot(self, move: Move, segment: Int) -> Hex {
+  match move {
+    :flip(front, back) => @flipped(segment, front, back)
+    :swing(pivot, angle) => {
+      center = @segments[pivot]
+      center.plus(@segments[segment].minus(center).turned(angle))
+    }
+  }
+}
+
+// A loop lands as its mirror image in the line between the planted segments. If that isn't one of
+// the grid's lines of symmetry, the image would fall between spots. Then the loop takes half a turn
+// about the middle of the line, which also puts it on the other side.
+fn Snake.flipped(self, segment: Int, front: Int, back: Int) -> Hex {
+  (start, end) = (@segments[front], @segments[back])
+  match end.minus(start).mirror_line() {
+    some(line) => start.plus(@segments[segment].minus(start).mirrored(line))
+    none => start.plus(end.minus(@segments[front + back - segment]))
+  }
+}
+
+// Returns none if the snake would land on itself.
+pub fn Snake.moved(self, move: Move) -> Snake? {
+  require @can_try(move)
+  claim (result is none) == overlaps(@shape_after(move))
+  claim if result is some(snake) { snake.segments == @shape_after(move) }
+
+  segments = @shape_after(move)
+  if overlaps(segments) { none } else { Snake { segments } }
+}
+
+// Every move that there is to try, whether or not it has room to land.
+pub fn Snake.moves(self) -> List<Move> {
+  var moves = List<Move>()
+  for back in 2..@length() {
+    for front in 0..back - 1 { moves.push(:flip(front, back)) }
+  }
+
+  for pivot in 1..@length() - 1 {
+    for angle in 1..6 { moves.push(:swing(pivot, angle)) }
+  }
+
+  moves
+}
