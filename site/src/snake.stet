@@ -64,6 +64,24 @@ pub fn Snake.lifts(self, move: Move, segment: Int) -> Bool {
   }
 }
 
+// The spots of the segments that the move lifts, from the head toward the tail.
+pub fn Snake.lifted_segments(self, move: Move) -> List<Hex> {
+  claim every spot in result {
+    any i in 0..@length() { @lifts(move, i) and @segments[i] == spot }
+  }
+
+  claim every i in 0..@length() {
+    if @lifts(move, i) { result.has(@segments[i]) }
+  }
+
+  var lifted = List<Hex>()
+  for i, segment in @segments {
+    if @lifts(move, i) { lifted.push(segment) }
+  }
+
+  lifted
+}
+
 // Where every segment would be after the move. They may overlap, but the geometry alone keeps them
 // connected.
 pub fn Snake.shape_after(self, move: Move) -> List<Hex> {

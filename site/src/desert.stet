@@ -1,0 +1,115 @@
+// One moment in a puzzle, and the step from each moment to the next.
+import ./hex { Hex, are_neighbors }
+import ./ridge { is_pressed_evenly, total_press }
+import ./snake { Move, Snake, overlaps }
+import ./terrain { Terrain }
+import ./things { Landing, Thing, are_apart }
+
+// Why a move can't be made.
+pub type Refusal = nothing_moves | on_itself | off_the_sand | on_a_stone | on_a_beetle | on_a_pebble
+
+pub type Desert {
+  pub readonly terrain: Frozen<Terrain>,
+  pub readonly snake: Snake,
+  pub readonly things: List<Thing>,
+}
+  claim every segment in @snake.segments { @terrain.at(segment).is_open }
+  claim every thing in @things { is_well_placed(thing, @terrain.value, @snake) }
+  claim are_apart(@things)
+
+fn is_well_placed(thing: Thing, terrain: Terrain, snake: Snake) -> Bool {
+  thing.is_home == (thing.kind == :beetle and terrain.at(thing.spot) == :burrow)
+    and (thing.is_home or not things.is_solid(thing.spot, terrain, snake.segments))
+}
+
+// Returns none if something is where it can't be.
+pub fn Desert.of(take terrain: Terrain, take snake: Snake, take placed: List<Thing>) -> Desert? {
+  if not snake.segments.all(segment => terrain.at(segment).is_open) { return none }
+  if not placed.all(thing => is_well_placed(thing, terrain, snake)) { return none }
+  if overlaps(placed.map(thing => thing.spot)) { return none }
+  Desert { terrain: Frozen.of(terrain), snake, things: placed }
+}
+
+pub fn Desert.beetle_count(self) -> Int { @things.count(thing => thing.kind == :beetle) }
+pub fn Desert.beetles_home(self) -> Int { @things.count(thing => thing.is_home) }
+pub fn Desert.is_in_shade(self) -> Bool { @terrain.at(@snake.head()) == :shade }
+
+pub fn Desert.is_won(self) -> Bool {
+  claim result
+    == (@terrain.at(@snake.segments[0]) == :shade
+      and every thing in @things { thing.kind == :pebble or @terrain.at(thing.spot) == :burrow })
+
+  @is_in_shade() and @things.all(thing => thing.kind == :pebble or thing.is_home)
+}
+
+// What would stop a segment from coming down here, apart from the snake itself.
+pub fn Desert.obstacle_at(self, spot: Hex) -> Refusal? {
+  match @terrain.at(spot) {
+    :outside => :off_the_sand
+    :stone => :on_a_stone
+    else => {
+      thing = try @things.first_where(thing => thing.is_at(spot))
+      if thing.kind == :beetle { :on_a_beetle } else { :on_a_pebble }
+    }
+  }
+}
+
+// Only the spots where the snake comes down matter, and never the ones that it passes over.
+pub fn Desert.refusal_of(self, move: Move) -> Refusal? {
+  if not @snake.can_try(move) { return :nothing_moves }
+  shape = @snake.shape_after(move)
+  if shape == @snake.segments { return :nothing_moves }
+  if overlaps(shape) { return :on_itself }
+  for spot in shape {
+    if @obstacle_at(spot) is some(refusal) { return refusal }
+  }
+
+  none
+}
+
+// Returns none if the move is refused.
+pub fn Desert.after(self, move: Move) -> Desert? {
+  claim (result is not none) == (@snake.can_try(move) and has_room(self, @snake.shape_after(move)))
+  claim if result is some(next) {
+    next.terrain == @terrain
+      and next.things.size == @things.size
+      and next.snake.segments.size == @snake.segments.size
+      and every i in 0..@snake.segments.size {
+        @snake.lifts(move, i) or next.snake.segments[i] == @snake.segments[i]
+      }
+  }
+
+  claim if result is some(next) {
+    every i in 0..@things.size {
+      obeys_ridge(@things[i], next.things[i], next.snake.lifted_segments(move))
+    }
+  }
+
+  if @refusal_of(move) is not none { return none }
+  moved = try @snake.moved(move)
+  landed = moved.lifted_segments(move)
+  rolled = things.rolled(@things, @terrain.value, Landing { body: moved.segments, landed })
+  Desert { terrain: @terrain, snake: moved, things: rolled }
+}
+
+// Nothing here mentions the spots that the snake passes over, so they can't matter.
+spec fn has_room(desert: Desert, shape: [Hex]) -> Bool {
+  shape != desert.snake.segments and not overlaps(shape) and every spot in shape {
+    desert.terrain.at(spot).is_open
+      and every thing in desert.things { thing.is_home or thing.spot != spot }
+  }
+}
+
+// A thing stays put unless a segment lands beside it, and stays put if it's pressed evenly. If it
+// does move, it goes exactly the way that it was pressed.
+spec fn obeys_ridge(before: Thing, after: Thing, landed: [Hex]) -> Bool {
+  is_touched = any segment in landed { are_neighbors(segment, before.spot) }
+  (q, r) = (after.spot.q - before.spot.q, after.spot.r - before.spot.r)
+  press = total_press(before.spot, landed)
+  after == before
+    or (is_touched
+      and not is_pressed_evenly(before.spot, landed)
+      and not before.is_home
+      and after.kind == before.kind
+      and (press == (q, r) or press == (2 * q, 2 * r)))
+}
