@@ -1,0 +1,23 @@
+// One puzzle, and how a win in it is scored.
+import ./desert { Desert }
+import ./sketch
+import ./snake { Move }
+
+pub table Hour | title: Str {
+  morning      | "Morning"
+  noon         | "Noon"
+  dusk         | "Dusk"
+}
+
+// `route` is one of the shortest ways to win.
+pub data Level { name: Text, hour: Hour, tip: Text, sketch: Text, route: List<Move> }
+
+pub fn Level.start(self) -> Desert { sketch.read(@sketch) else panic("a level's sketch is wrong") }
+pub fn Level.par(self) -> Int { @route.size }
+
+// A win this many moves over par still gets two stars.
+pub const spare_moves = 3
+
+pub fn Level.stars_for(self, moves: Int) -> Int {
+  if moves <= @par() { 3 } else if moves <= @par() + spare_moves { 2 } else { 1 }
+}
