@@ -5,6 +5,9 @@ import ./levels { levels }
 import ./paint/brush
 import ./paint/ground
 import ./paint/light
+import ./paint/figures
+import ./paint/sidewinder
+import ./pose
 import ./point { Point }
 
 fn paint(canvas: HTMLCanvasElement) {
@@ -14,6 +17,9 @@ fn paint(canvas: HTMLCanvasElement) {
   camera = Camera.fitting(terrain.value, size)
   pen = brush.prepare(canvas, camera, window.device_pixel_ratio)
   ground.paint(pen, terrain.value, camera, light.at(level.hour))
+  now = pose.at_rest(level.start())
+  figures.paint(pen, now.figures, light.at(level.hour), 0.0)
+  sidewinder.paint(pen, now.joints, light.at(level.hour), 0.0)
 }
 
 pub view Board() {

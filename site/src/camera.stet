@@ -3,9 +3,6 @@
 import ./point { Point, center_of }
 import ./terrain { Terrain }
 
-// The room that's left around the outermost spots' centers.
-const margin = 1.5
-
 // On a tall screen the picture is given a quarter turn, so that the spots are larger.
 pub data Camera { size: Point, middle: Point, zoom: F64, is_turned: Bool }
 
@@ -13,6 +10,9 @@ pub fn Camera.fitting(terrain: Terrain, size: Point) -> Camera {
   centers = terrain.spots.keys().map(center_of)
   (left, right) = extent(centers.map(center => center.x))
   (top, bottom) = extent(centers.map(center => center.y))
+
+  // A small screen has less room to spare around the outermost spots.
+  margin = if min(size.x, size.y) < 500.0 { 1.4 } else { 2.1 }
   (across, down) = (right - left + margin, bottom - top + margin)
   level_zoom = min(size.x / across, size.y / down)
   turned_zoom = min(size.x / down, size.y / across)

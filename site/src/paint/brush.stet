@@ -42,10 +42,12 @@ pub fn discs(pen: Pen, centers: [Point], radius: F64, color: Str) {
 
 pub fn trace_discs(pen: Pen, centers: [Point], radius: F64) {
   pen.begin_path()
-  for center in centers {
-    pen.move_to(center.x + radius, center.y)
-    pen.arc(center.x, center.y, radius, 0, tau)
-  }
+  for center in centers { add_disc(pen, center, radius) }
+}
+
+pub fn add_disc(pen: Pen, center: Point, radius: F64) {
+  pen.move_to(center.x + radius, center.y)
+  pen.arc(center.x, center.y, radius, 0, tau)
 }
 
 pub fn ring(pen: Pen, at: Point, radius: F64, width: F64, color: Str) {

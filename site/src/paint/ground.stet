@@ -69,7 +69,7 @@ fn paint_shade(pen: Pen, centers: [Point]) {
     }
   }
 
-  brush.fill(pen, "rgb(44 58 96 / 0.62)")
+  brush.fill(pen, "rgb(24 62 112 / 0.66)")
   for center in centers {
     dapples = List.filled_by(
       9,
@@ -96,15 +96,20 @@ fn paint_sprigs(pen: Pen, center: Point, shade: [Point]) {
 }
 
 fn paint_burrow(pen: Pen, at: Point, light: Light) {
-  brush.glow(pen, at, 0.62, "140 80 40", 0.75)
-  clods = List.filled_by(13, i => at + polar(0.29 + noise(at, i) * 0.06, F64(i) * tau / 13.0))
-  brush.discs(pen, clods.map(clod => clod + light.slant * 0.05), 0.1, "#96603a")
-  brush.discs(pen, clods, 0.095, "#cf9a62")
-  brush.discs(pen, clods.map(clod => clod - light.slant * 0.035), 0.05, "#e3b781")
-  brush.disc(pen, at, 0.27, "#6b3d25")
-  brush.disc(pen, at - light.slant * 0.05, 0.225, "#22110e")
+  brush.glow(pen, at, 0.66, "125 70 35", 0.9)
+  mound = rough_circle(at, 0.36, 0.1)
+  brush.polygon(pen, mound.map(corner => corner + light.slant * 0.06), "#9a6440")
+  brush.stroke(pen, 0.08, "#9a6440")
+  brush.polygon(pen, mound, "#c99563")
+  brush.stroke(pen, 0.08, "#c99563")
+  brush.polygon(pen, rough_circle(at, 0.28, 0.06), "#7a482c")
+  brush.polygon(pen, rough_circle(at - light.slant * 0.04, 0.22, 0.04), "#22110e")
   crumbs = List.filled_by(9, i => at + polar(0.44 + noise(at, i) * 0.1, noise(at, i + 9) * tau))
   brush.discs(pen, crumbs, 0.02, "#a56c3e")
+}
+
+fn rough_circle(at: Point, radius: F64, roughness: F64) -> List<Point> {
+  List.filled_by(14, i => at + polar(radius + noise(at, i) * roughness, F64(i) * tau / 14.0))
 }
 
 fn paint_stone(pen: Pen, at: Point, light: Light) {
