@@ -1,0 +1,67 @@
+// What the player can pick on the board, and where each choice is.
+import ./desert { Desert }
+import ./hex { Hex }
+import ./point { Point, center_of }
+import ./snake { Move }
+
+pub type Choice = plant(segment: Int) | unplant | make(Move)
+
+pub data Target { choice: Choice, at: Point }
+
+// A pointer picks the nearest target within this distance, which covers the whole of a spot.
+const reach = 0.58
+
+// With nothing planted, every segment is a target. With one planted, the others are the far ends of
+// flips, and each place where the free end's tip would come down is a swing.
+pub fn targets(desert: Desert, planted: Int?) -> List<Target> {
+  var all = List<Target>()
+  for segment, spot in desert.snake.segments {
+    all.push(Target { choice: choice_on(desert, planted, segment), at: center_of(spot) })
+  }
+
+  pivot = planted else return all
+  for angle in 1..6 {
+    if swing_target(desert, pivot, :swing(pivot, angle)) is some(target) { all.push(target) }
+  }
+
+  all
+}
+
+// If there's no loop between the two segments, picking the second plants it in place of the first.
+fn choice_on(desert: Desert, planted: Int?, segment: Int) -> Choice {
+  first = planted else return :plant(segment)
+  if first == segment { return :unplant }
+  flip = Move.flip(min(first, segment), max(first, segment))
+  if desert.refusal_of(flip) == :nothing_moves { :plant(segment) } else { :make(flip) }
+}
+
+fn swing_target(desert: Desert, pivot: Int, swing: Move) -> Target? {
+  snake = desert.snake
+  if not snake.can_try(swing) { return none }
+  tip = snake.shape_after(swing)[if snake.lifts(swing, 0) { 0 } else { snake.length() - 1 }]
+  if desert.terrain.at(tip) == :outside { return none }
+  if not snake.segments.has(tip) { return Target { choice: :make(swing), at: center_of(tip) } }
+  if desert.refusal_of(swing) is not none { return none }
+
+  // A curled end can swing to where one of its own segments is now. That segment is a target too,
+  // so this one stands off to the outside of the curl.
+  Target { choice: :make(swing), at: beyond(tip, snake.segments[pivot]) }
+}
+
+fn beyond(spot: Hex, from: Hex) -> Point {
+  away = center_of(spot) - center_of(from)
+  center_of(spot) + away * (0.45 / away.length())
+}
+
+pub fn choice_at(all: [Target], pointer: Point) -> Choice? {
+  nearest = try all.min_by(target => target.at.distance_to(pointer).ordered_bits())
+  if nearest.at.distance_to(pointer) <= reach { nearest.choice } else { none }
+}
+
+// The segments that stay planted while the move is made.
+pub fn pins_of(move: Move) -> List<Int> {
+  match move {
+    :flip(front, back) => [front, back]
+    :swing(pivot, _) => [pivot]
+  }
+}

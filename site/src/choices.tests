@@ -1,0 +1,53 @@
+import ./levels { levels }
+import ./sketch
+
+fn hooked() -> Desert {
+  sketch.read("""
+    . . . . .
+     . 1 . . .
+    . . 2 3 4
+     . . . . 5
+    . . . . 6
+    """)
+    else panic("that isn't a desert")
+}
+
+fn pick(planted: Int?, q: Int, r: Int) -> Choice? {
+  choice_at(targets(hooked(), planted), center_of(Hex { q, r }))
+}
+
+test "with nothing planted, only the snake can be picked" {
+  expect pick(none, 2, 2) == :plant(2)
+  expect pick(none, 2, 1) is none
+}
+
+test "a second segment flips the loop between them, if there is one" {
+  expect pick(2, 1, 1) == :make(:flip(0, 2))
+  expect pick(2, 2, 2) == :unplant
+  expect pick(2, 3, 2) == :plant(3)
+  expect pick(1, 3, 2) == :plant(3)
+}
+
+test "a swing is picked where its tip would come down" {
+  expect pick(2, 3, 0) == :make(:swing(2, 1))
+  expect pick(0, 3, 0) is none
+}
+
+test "every move that can be made can be picked, from each of its planted segments" (
+  walk: [u8; 6],
+  level: u8,
+) {
+  var desert = levels[level % levels.size].start()
+  for number in walk {
+    allowed = desert.snake.moves().filter(move => desert.refusal_of(move) is none)
+    for move in allowed {
+      for pin in pins_of(move) {
+        all = targets(desert, pin)
+        expect all.any(target => choice_at(all, target.at) == :make(move))
+      }
+    }
+
+    if allowed.is_empty() { return }
+    desert = desert.after(allowed[number % allowed.size]) else panic("an allowed move was refused")
+  }
+}
