@@ -1,7 +1,33 @@
 import ./board { Board }
+import ./game
 
 view Page() {
-  <main>
+  <main class="dark">
+    <header>
+      <hgroup>
+        <h1>"Sidewinder Steps"</h1>
+        <h2>{game.level.name}</h2>
+      </hgroup>
+      <Tally/>
+    </header>
     <div class="stage"><Board/></div>
+    <footer>
+      <p role="status" class="advice" class.refused={game.preview?.refusal is not none}>
+        {game.advice}
+      </p>
+    </footer>
   </main>
+}
+
+view Tally() {
+  <dl class="tally">
+    <div><dt>"Moves"</dt><dd id="moves">{game.move_count}</dd></div>
+    <div><dt>"Par"</dt><dd id="par">{game.level.par()}</dd></div>
+    if game.desert.beetle_count() > 0 {
+      <div>
+        <dt>"Beetles home"</dt>
+        <dd id="beetles">"{game.desert.beetles_home()} of {game.desert.beetle_count()}"</dd>
+      </div>
+    }
+  </dl>
 }

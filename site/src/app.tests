@@ -1,10 +1,65 @@
-import test_tabs { css, open_tab, wait }
+import test_tabs { css }
+import ./playing
 
 with test_tabs
 
-test "the desert is painted" {
-  tab = open_tab("/")
-  wait(100ms)
-  corner = tab.color_at(css("canvas"), 2.0, 2.0)
-  expect corner.a == 255 and corner.r > corner.b
+test "planting a segment and picking a ring swings the head there" {
+  player = playing.start()
+  expect player.moves() == "0" and player.tab.texts(css("#par")) == ["1"]
+  player.pick(6, 4)
+  expect player.advice().starts_with("Segment 3 is planted.")
+  player.point_at(8, 2)
+  expect player.advice()
+    == "Swing the head 60° counterclockwise around segment 3: the head reaches the shade."
+  expect player.moves() == "0"
+  player.pick(8, 2)
+  expect player.moves() == "1"
+  expect player.advice() == "The snake is in the shade, and all is quiet."
+}
+
+test "one drag from a segment to another makes a flip" {
+  player = playing.start()
+  player.point_at(6, 4)
+  player.tab.pointer_down()
+  player.point_at(3, 3)
+  expect player.advice() == "Flip between segments 3 and 5."
+  player.tab.pointer_up()
+  expect player.moves() == "1"
+}
+
+test "a drag that ends on bare sand makes no move, and leaves the segment planted" {
+  player = playing.start()
+  player.point_at(6, 4)
+  player.tab.pointer_down()
+  player.point_at(8, 2)
+  player.point_at(2, 0)
+  player.tab.pointer_up()
+  expect player.moves() == "0" and player.advice().starts_with("Segment 3 is planted.")
+}
+
+test "picking the planted segment or bare sand unplants it, and picking its neighbor moves it" {
+  player = playing.start()
+  player.pick(6, 4)
+  player.pick(6, 4)
+  expect player.advice() == player.level.tip
+  player.pick(6, 4)
+  player.pick(8, 4)
+  expect player.advice().starts_with("Segment 2 is planted.")
+  player.pick(2, 0)
+  expect player.advice() == player.level.tip and player.moves() == "0"
+}
+
+test "a touch that's interrupted makes no move, and nor does a second finger" {
+  player = playing.start()
+  player.touch(6, 4)
+  player.touch(8, 2, finger: 2)
+  player.tab.finger_up(finger: 2)
+  player.tab.finger_up()
+  player.touch(8, 2)
+  expect player.advice().starts_with("Swing the head")
+  player.tab.cancel_touch()
+  expect player.moves() == "0" and player.advice().starts_with("Segment 3 is planted.")
+  player.touch(8, 2)
+  player.tab.finger_up()
+  expect player.moves() == "1"
 }

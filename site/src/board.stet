@@ -1,27 +1,104 @@
-// The canvas, and the loop that paints it.
+// The canvas: the loop that paints it, and the pointer's gestures on it.
 import browser
 import ./camera { Camera }
-import ./levels { levels }
-import ./paint/brush
+import ./choices { Choice }
+import ./game
+import ./paint/brush { Pen }
 import ./paint/ground
 import ./paint/light
-import ./paint/figures
-import ./paint/sidewinder
-import ./pose
 import ./point { Point }
+import ./scene
 
-fn paint(canvas: HTMLCanvasElement) {
-  level = levels[13]
-  terrain = level.start().terrain
-  size = Point { x: F64(canvas.client_width), y: F64(canvas.client_height) }
-  camera = Camera.fitting(terrain.value, size)
-  pen = brush.prepare(canvas, camera, window.device_pixel_ratio)
-  ground.paint(pen, terrain.value, camera, light.at(level.hour))
-  now = pose.at_rest(level.start())
-  figures.paint(pen, now.figures, light.at(level.hour), 0.0)
-  sidewinder.paint(pen, now.joints, light.at(level.hour), 0.0)
+// A button or a finger that's down, and the choice that it came down on.
+data Press { pointer: Int, began_on: Choice? }
+
+var press: Press? = none
+
+fn choice_under(event: PointerEvent) -> Choice? {
+  camera = Camera.fitting(game.desert.terrain.value, Point { x: event.width, y: event.height })
+  choices.choice_at(game.targets, camera.to_picture(Point { x: event.x, y: event.y }))
+}
+
+// A segment is planted as soon as it's pressed, so that one drag can make a whole move.
+fn begin_press(event: PointerEvent) {
+  if event.button != 0 or @press is not none { return }
+  choice = choice_under(event)
+  @press = Press { pointer: event.id, began_on: choice }
+  if choice is some(:plant(segment)) { game.choose(:plant(segment)) } else { game.aim(choice) }
+}
+
+fn follow(event: PointerEvent) {
+  if @press is some(held) and held.pointer != event.id { return }
+  game.aim(choice_under(event))
+}
+
+fn end_press(event: PointerEvent) {
+  began_on = (@press else return).began_on
+  if @press?.pointer != event.id { return }
+  @press = none
+  choice = choice_under(event)
+  game.aim(choice)
+  match (began_on, choice) {
+    (_, some(:make(move))) => game.choose(:make(move))
+    (some(:unplant), some(:unplant)) | (none, none) => game.choose(:unplant)
+    else => game.aim(none)
+  }
+}
+
+fn cancel_press(event: PointerEvent) {
+  if @press?.pointer != event.id { return }
+  @press = none
+  game.aim(none)
+}
+
+// All that the ground's picture depends on.
+data Setting { sketch: Text, size: Point, density: F64 }
+
+fn setting_of(canvas: HTMLCanvasElement) -> Setting {
+  Setting {
+    sketch: game.level.sketch,
+    size: Point { x: F64(canvas.client_width), y: F64(canvas.client_height) },
+    density: min(window.device_pixel_ratio, 2.0),
+  }
+}
+
+// The ground takes a while to paint, so it's kept on a second canvas until its setting changes.
+fn animate(canvas: HTMLCanvasElement) {
+  backdrop = document.create_element("canvas")
+  loop {
+    setting = setting_of(canvas)
+    terrain = game.desert.terrain
+    camera = Camera.fitting(terrain.value, setting.size)
+    ground_pen = brush.prepare(backdrop, camera, setting.density)
+    ground.paint(ground_pen, terrain.value, camera, light.at(game.level.hour))
+
+    pen = brush.prepare(canvas, camera, setting.density)
+    var milliseconds = 0.0
+    while setting_of(canvas) == setting {
+      cover(pen, backdrop)
+      scene.paint(pen, milliseconds / 1000.0)
+      milliseconds = await Window.next_frame()
+    }
+  }
+}
+
+fn cover(pen: Pen, backdrop: HTMLCanvasElement) {
+  pen.save()
+  pen.reset_transform()
+  pen.draw_image(backdrop, 0, 0)
+  pen.restore()
 }
 
 pub view Board() {
-  <canvas role="img" aria-label="The desert" on.mount={paint(element)}></canvas>
+  <canvas
+    role="img"
+    aria-label="The desert"
+    class.pointing={game.aimed is not none}
+    on.mount={await animate(element)}
+    on.pointerdown={begin_press(event)}
+    on.pointermove={follow(event)}
+    on.pointerup={end_press(event)}
+    on.pointercancel={cancel_press(event)}
+    on.pointerleave={if not event.touch { game.aim(none) }}
+  ></canvas>
 }

@@ -64,6 +64,14 @@ pub fn Snake.lifts(self, move: Move, segment: Int) -> Bool {
   }
 }
 
+// The first and last segments that take part in the move, counting the planted ones.
+pub fn Snake.stretch_of(self, move: Move) -> (Int, Int) {
+  match move {
+    :flip(front, back) => (front, back)
+    :swing(pivot, _) => if @lifts(move, 0) { (0, pivot) } else { (pivot, @length() - 1) }
+  }
+}
+
 // The spots of the segments that the move lifts, from the head toward the tail.
 pub fn Snake.lifted_segments(self, move: Move) -> List<Hex> {
   claim every spot in result {

@@ -1,0 +1,100 @@
+// The marks that show what's planted, what can be picked, and what the aimed move would do.
+import browser
+import math { tau }
+import ../choices { Target }
+import ../desert { Desert }
+import ../forecast { Forecast, Roll }
+import ../point { Point, center_of, polar }
+import ../pose { Joint, on_curve }
+import ./brush { Pen, xy }
+
+const allowed = "#1456b8"
+const refused = "#c8102e"
+const homeward = "#0b8043"
+const plain = "#4a2a1c"
+const halo = "rgb(255 255 255 / 0.9)"
+
+// A stake through a planted segment.
+pub fn paint_pin(pen: Pen, at: Point) {
+  brush.ring(pen, at, 0.4, 0.13, halo)
+  brush.ring(pen, at, 0.4, 0.07, allowed)
+  brush.disc(pen, at, 0.19, halo)
+  brush.disc(pen, at, 0.15, allowed)
+  brush.disc(pen, at - xy(0.045, 0.045), 0.045, "#a9cdff")
+}
+
+pub fn paint_cursor(pen: Pen, at: Point) {
+  brush.ring(pen, at, 0.44, 0.1, halo)
+  brush.ring(pen, at, 0.44, 0.04, allowed)
+}
+
+// Each move that can be made gets a ring. One that's refused gets a faint cross, if it's a swing.
+pub fn paint_targets(pen: Pen, desert: Desert, targets: [Target]) {
+  for target in targets {
+    :make(move) = target.choice else continue
+    if desert.refusal_of(move) is none {
+      radius = if move is :flip(_, _) { 0.34 } else { 0.2 }
+      brush.ring(pen, target.at, radius, 0.11, halo)
+      brush.ring(pen, target.at, radius, 0.055, allowed)
+    } else if move is :swing(_, _) {
+      paint_cross(pen, target.at, 0.08, 0.035, "rgb(110 50 30 / 0.5)")
+    }
+  }
+}
+
+// The lifted stretch, as it would lie once it had landed.
+pub fn paint_ghost(pen: Pen, desert: Desert, forecast: Forecast) {
+  joints = forecast.shape.map(spot => Joint { at: center_of(spot) })
+  (first, last) = desert.snake.stretch_of(forecast.move)
+  curve =
+    List.filled_by((last - first) * 8 + 1, i => on_curve(joints, F64(first) + F64(i) / 8.0).at)
+  is_allowed = forecast.refusal is none
+  brush.line(
+    pen,
+    curve,
+    0.56,
+    if is_allowed { "rgb(20 86 184 / 0.4)" } else { "rgb(200 16 46 / 0.45)" },
+  )
+  brush.stroke(pen, 0.47, "rgb(255 255 255 / 0.5)")
+  for i in first..=last {
+    if not desert.snake.lifts(forecast.move, i) { continue }
+    brush.disc(
+      pen,
+      joints[i].at,
+      if i == 0 { 0.17 } else { 0.07 },
+      if is_allowed { allowed } else { refused },
+    )
+  }
+}
+
+pub fn paint_effects(pen: Pen, forecast: Forecast) {
+  for spot in forecast.clashes {
+    paint_cross(pen, center_of(spot), 0.18, 0.15, halo)
+    paint_cross(pen, center_of(spot), 0.18, 0.08, refused)
+  }
+
+  for roll in forecast.rolls { paint_roll(pen, roll) }
+  for thing in forecast.held { paint_pause(pen, center_of(thing.spot) + xy(0.26, -0.26)) }
+}
+
+fn paint_roll(pen: Pen, roll: Roll) {
+  (from, tip) = (center_of(roll.from), center_of(roll.to.spot))
+  angle = (tip - from).angle()
+  barbs = [tip + polar(0.2, angle + tau * 0.4), tip, tip + polar(0.2, angle - tau * 0.4)]
+  for (width, color) in [(0.14, halo), (0.07, if roll.to.is_home { homeward } else { plain })] {
+    brush.line(pen, [from + polar(0.34, angle), tip], width, color)
+    brush.line(pen, barbs, width, color)
+  }
+}
+
+fn paint_pause(pen: Pen, at: Point) {
+  brush.disc(pen, at, 0.16, halo)
+  for x in [-0.05, 0.05] {
+    brush.line(pen, [at + xy(x, -0.06), at + xy(x, 0.06)], 0.05, plain)
+  }
+}
+
+fn paint_cross(pen: Pen, at: Point, size: F64, width: F64, color: Str) {
+  brush.line(pen, [at + xy(-size, -size), at + xy(size, size)], width, color)
+  brush.line(pen, [at + xy(size, -size), at + xy(-size, size)], width, color)
+}
