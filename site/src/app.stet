@@ -21,12 +21,12 @@ view Page() {
 
 view Tally() {
   <dl class="tally">
-    <div><dt>"Moves"</dt><dd id="moves">{game.move_count}</dd></div>
+    <div><dt>"Moves"</dt><dd id="moves">{game.attempt.move_count()}</dd></div>
     <div><dt>"Par"</dt><dd id="par">{game.level.par()}</dd></div>
     if game.desert.beetle_count() > 0 {
       <div>
         <dt>"Beetles home"</dt>
-        <dd id="beetles">"{game.desert.beetles_home()} of {game.desert.beetle_count()}"</dd>
+        <dd id="beetles">"{game.shown_desert.beetles_home()} of {game.desert.beetle_count()}"</dd>
       </div>
     }
   </dl>

@@ -1,4 +1,4 @@
-import test_tabs { css }
+import test_tabs { css, wait }
 import ./playing
 
 with test_tabs
@@ -14,6 +14,7 @@ test "planting a segment and picking a ring swings the head there" {
   expect player.moves() == "0"
   player.pick(8, 2)
   expect player.moves() == "1"
+  wait(2s)
   expect player.advice() == "The snake is in the shade, and all is quiet."
 }
 
@@ -62,4 +63,13 @@ test "a touch that's interrupted makes no move, and nor does a second finger" {
   player.touch(8, 2)
   player.tab.finger_up()
   expect player.moves() == "1"
+}
+
+test "a second click while the snake is in the air does nothing" {
+  player = playing.start()
+  player.pick(6, 4)
+  player.pick(4, 2)
+  player.pick(4, 2)
+  wait(2s)
+  expect player.moves() == "1" and player.advice() == player.level.tip
 }

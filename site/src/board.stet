@@ -19,22 +19,25 @@ fn choice_under(event: PointerEvent) -> Choice? {
   choices.choice_at(game.targets, camera.to_picture(Point { x: event.x, y: event.y }))
 }
 
+fn is_extra_finger(event: PointerEvent) -> Bool {
+  @press is some(held) and held.pointer != event.id
+}
+
 // A segment is planted as soon as it's pressed, so that one drag can make a whole move.
 fn begin_press(event: PointerEvent) {
-  if event.button != 0 or @press is not none { return }
+  if event.button != 0 or is_extra_finger(event) { return }
   choice = choice_under(event)
   @press = Press { pointer: event.id, began_on: choice }
   if choice is some(:plant(segment)) { game.choose(:plant(segment)) } else { game.aim(choice) }
 }
 
 fn follow(event: PointerEvent) {
-  if @press is some(held) and held.pointer != event.id { return }
-  game.aim(choice_under(event))
+  if not is_extra_finger(event) { game.aim(choice_under(event)) }
 }
 
 fn end_press(event: PointerEvent) {
+  if is_extra_finger(event) { return }
   began_on = (@press else return).began_on
-  if @press?.pointer != event.id { return }
   @press = none
   choice = choice_under(event)
   game.aim(choice)
@@ -46,7 +49,7 @@ fn end_press(event: PointerEvent) {
 }
 
 fn cancel_press(event: PointerEvent) {
-  if @press?.pointer != event.id { return }
+  if is_extra_finger(event) { return }
   @press = none
   game.aim(none)
 }
@@ -65,6 +68,8 @@ fn setting_of(canvas: HTMLCanvasElement) -> Setting {
 // The ground takes a while to paint, so it's kept on a second canvas until its setting changes.
 fn animate(canvas: HTMLCanvasElement) {
   backdrop = document.create_element("canvas")
+  is_still = game.prefers_stillness()
+  var milliseconds = 0.0
   loop {
     setting = setting_of(canvas)
     terrain = game.desert.terrain
@@ -73,11 +78,13 @@ fn animate(canvas: HTMLCanvasElement) {
     ground.paint(ground_pen, terrain.value, camera, light.at(game.level.hour))
 
     pen = brush.prepare(canvas, camera, setting.density)
-    var milliseconds = 0.0
-    while setting_of(canvas) == setting {
+    loop {
       cover(pen, backdrop)
-      scene.paint(pen, milliseconds / 1000.0)
+      scene.paint(pen, if is_still { 0.0 } else { milliseconds / 1000.0 })
       milliseconds = await Window.next_frame()
+
+      // A browser that's short of memory may wipe a canvas, which also resets its pen.
+      if setting_of(canvas) != setting or pen.get_transform().is_identity { break }
     }
   }
 }

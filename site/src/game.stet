@@ -1,13 +1,20 @@
 // The puzzle that's being played, and the move that's being chosen in it.
+import ./attempt { Attempt }
 import ./choices { Choice }
+import ./flight { Flight, ends_at }
 import ./forecast
 import ./levels { levels }
 import ./snake { Move }
 import ./words
 
 pub var level = levels[0]
-pub var desert = levels[0].start()
-pub var move_count = 0
+pub var attempt = Attempt { desert: levels[0].start() }
+pub live desert = @attempt.desert
+
+// A move takes effect at once. Its flight only changes what's shown, so it can be cut short.
+pub var flight: Flight? = none
+pub live shown_desert = @flight?.before else @desert
+live is_airborne = @flight is some(flying) and not flying.has_landed()
 
 pub var planted: Int? = none
 
@@ -15,14 +22,14 @@ pub var planted: Int? = none
 pub var aimed: Choice? = none
 
 pub live is_won = @desert.is_won()
-pub live targets = if @is_won { [] } else { choices.targets(@desert, @planted) }
+pub live targets = if @is_won or @is_airborne { [] } else { choices.targets(@desert, @planted) }
 pub live preview = if @aimed is some(:make(move)) { some(forecast.of(@desert, move)) } else { none }
 pub live advice = advise()
 
 fn advise() -> Text {
   if @preview is some(shown) { return words.about_forecast(@desert.snake, shown) }
   if @planted is some(segment) { return words.about_planted(@desert.snake, segment) }
-  words.about_goal(@desert) else @level.tip
+  words.about_goal(@shown_desert) else @level.tip
 }
 
 pub fn aim(choice: Choice?) { @aimed = choice }
@@ -42,7 +49,26 @@ fn plant(segment: Int?) {
 
 // A move that's refused stays aimed, so that its reason stays on show.
 fn make(move: Move) {
-  @desert = @desert.after(move) else return
-  @move_count += 1
+  next = @attempt.after(move) else return
+  fly(Flight { before: @desert, move, after: next.desert })
+  @attempt = next
   plant(none)
+}
+
+pub fn prefers_stillness() -> Bool { Window.matches_media("(prefers-reduced-motion: reduce)") }
+
+action fly(start: Flight) {
+  restart if running
+
+  @flight = none
+  if prefers_stillness() { return }
+  @flight = start
+  began = await Window.next_frame()
+  var seconds = 0.0
+  while seconds < ends_at {
+    @flight = Flight { ..start, seconds }
+    seconds = (await Window.next_frame() - began) / 1000.0
+  }
+
+  @flight = none
 }

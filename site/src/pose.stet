@@ -1,5 +1,6 @@
 // Where everything appears at one instant, which may be partway through a move.
 import ./desert { Desert }
+import ./hex { Hex }
 import ./point { Point, center_of }
 import ./things { Kind }
 
@@ -41,6 +42,12 @@ pub fn on_curve(joints: [Joint], along: F64) -> Joint {
   }
 
   Joint { at: sum.at, height: max(sum.height, 0.0) }
+}
+
+// Points along the curve of a snake that lies on these spots, from one segment to another.
+pub fn curve_through(spots: [Hex], first: Int, last: Int) -> List<Point> {
+  joints = spots.map(spot => Joint { at: center_of(spot) })
+  List.filled_by((last - first) * 8 + 1, i => on_curve(joints, F64(first) + F64(i) / 8.0).at)
 }
 
 fn extended(joints: [Joint], index: Int) -> Joint {

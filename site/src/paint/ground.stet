@@ -16,7 +16,6 @@ pub fn paint(pen: Pen, terrain: Terrain, camera: Camera, light: Light) {
   shade = terrain.all(:shade).map(center_of)
   paint_shade(pen, shade)
   for center in shade { paint_sprigs(pen, center, shade) }
-  for spot in terrain.all(:burrow) { paint_burrow(pen, center_of(spot), light) }
   for spot in terrain.all(:stone) { brush.glow(pen, center_of(spot), 0.8, "240 70 10", 0.75) }
   for spot in terrain.all(:stone) { paint_stone(pen, center_of(spot), light) }
 }
@@ -95,7 +94,8 @@ fn paint_sprigs(pen: Pen, center: Point, shade: [Point]) {
   }
 }
 
-fn paint_burrow(pen: Pen, at: Point, light: Light) {
+// Burrows are painted in every frame, since they have to show through the tracks.
+pub fn paint_burrow(pen: Pen, at: Point, light: Light) {
   brush.glow(pen, at, 0.66, "125 70 35", 0.9)
   mound = rough_circle(at, 0.36, 0.1)
   brush.polygon(pen, mound.map(corner => corner + light.slant * 0.06), "#9a6440")

@@ -5,7 +5,7 @@ import ../choices { Target }
 import ../desert { Desert }
 import ../forecast { Forecast, Roll }
 import ../point { Point, center_of, polar }
-import ../pose { Joint, on_curve }
+import ../pose
 import ./brush { Pen, xy }
 
 const allowed = "#1456b8"
@@ -44,26 +44,15 @@ pub fn paint_targets(pen: Pen, desert: Desert, targets: [Target]) {
 
 // The lifted stretch, as it would lie once it had landed.
 pub fn paint_ghost(pen: Pen, desert: Desert, forecast: Forecast) {
-  joints = forecast.shape.map(spot => Joint { at: center_of(spot) })
   (first, last) = desert.snake.stretch_of(forecast.move)
-  curve =
-    List.filled_by((last - first) * 8 + 1, i => on_curve(joints, F64(first) + F64(i) / 8.0).at)
-  is_allowed = forecast.refusal is none
-  brush.line(
-    pen,
-    curve,
-    0.56,
-    if is_allowed { "rgb(20 86 184 / 0.4)" } else { "rgb(200 16 46 / 0.45)" },
-  )
-  brush.stroke(pen, 0.47, "rgb(255 255 255 / 0.5)")
-  for i in first..=last {
-    if not desert.snake.lifts(forecast.move, i) { continue }
-    brush.disc(
-      pen,
-      joints[i].at,
-      if i == 0 { 0.17 } else { 0.07 },
-      if is_allowed { allowed } else { refused },
-    )
+  color = if forecast.refusal is none { allowed } else { refused }
+  pen.global_alpha = 0.45
+  brush.line(pen, pose.curve_through(forecast.shape, first, last), 0.56, color)
+  brush.stroke(pen, 0.46, "#fff")
+  pen.global_alpha = 1
+  for i, spot in forecast.shape {
+    radius = if i == 0 { 0.17 } else { 0.07 }
+    if desert.snake.lifts(forecast.move, i) { brush.disc(pen, center_of(spot), radius, color) }
   }
 }
 
