@@ -102,3 +102,12 @@ canvas.pointing {
 .advice.refused {
   color: #ffa79b;
 }
+
+.tools {
+  display: flex;
+  gap: 0.5rem;
+}
+
+.tools button {
+  min-height: 2.6rem;
+}

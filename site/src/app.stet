@@ -1,3 +1,4 @@
+import icons { Icon }
 import ./board { Board }
 import ./game
 
@@ -15,6 +16,7 @@ view Page() {
       <p role="status" class="advice" class.refused={game.preview?.refusal is not none}>
         {game.advice}
       </p>
+      <Tools/>
     </footer>
   </main>
 }
@@ -30,4 +32,18 @@ view Tally() {
       </div>
     }
   </dl>
+}
+
+view Tools() {
+  <div class="tools">
+    <button disabled={not game.can_undo} on.click={game.step_back()}>
+      <Icon name={icons.undo_2}/>"Undo"
+    </button>
+    <button disabled={not game.can_redo} on.click={game.step_forward()}>
+      <Icon name={icons.redo_2}/>"Redo"
+    </button>
+    <button disabled={game.attempt.move_count() == 0} on.click={game.start_over()}>
+      <Icon name={icons.rotate_ccw}/>"Restart"
+    </button>
+  </div>
 }

@@ -73,3 +73,22 @@ test "a second click while the snake is in the air does nothing" {
   wait(2s)
   expect player.moves() == "1" and player.advice() == player.level.tip
 }
+
+test "Undo, Redo and Restart step through the moves, even in the middle of one" {
+  player = playing.start()
+  tab = player.tab
+  expect tab.is_disabled("Undo") and tab.is_disabled("Redo") and tab.is_disabled("Restart")
+  player.pick(6, 4)
+  player.pick(4, 2)
+  tab.click("Undo")
+  expect player.moves() == "0" and tab.is_disabled("Undo")
+  tab.click("Redo")
+  expect player.moves() == "1" and tab.is_disabled("Redo")
+
+  player.pick(4, 2)
+  expect player.advice().starts_with("Segment 1 is planted.")
+  tab.click("Restart")
+  expect player.moves() == "0" and player.advice() == player.level.tip
+  tab.click("Undo")
+  expect player.moves() == "1"
+}

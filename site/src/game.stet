@@ -1,4 +1,5 @@
 // The puzzle that's being played, and the move that's being chosen in it.
+import extra/undo
 import ./attempt { Attempt }
 import ./choices { Choice }
 import ./flight { Flight, ends_at }
@@ -10,6 +11,10 @@ import ./words
 pub var level = levels[0]
 pub var attempt = Attempt { desert: levels[0].start() }
 pub live desert = @attempt.desert
+
+var history = undo.History<Attempt>.new()
+pub live can_undo = @history.can_undo()
+pub live can_redo = @history.can_redo()
 
 // A move takes effect at once. Its flight only changes what's shown, so it can be cut short.
 pub var flight: Flight? = none
@@ -51,7 +56,30 @@ fn plant(segment: Int?) {
 fn make(move: Move) {
   next = @attempt.after(move) else return
   fly(Flight { before: @desert, move, after: next.desert })
+  @history.record(@attempt)
   @attempt = next
+  plant(none)
+}
+
+pub fn step_back() {
+  if @history.undo(edit @attempt) { settle() }
+}
+
+pub fn step_forward() {
+  if @history.redo(edit @attempt) { settle() }
+}
+
+// Starting over is a step like any other, so it can be undone.
+pub fn start_over() {
+  if @attempt.move_count() > 0 { @history.record(@attempt) }
+  @attempt = Attempt { desert: @level.start() }
+  settle()
+}
+
+// Drops whatever was under way in the position that has just been left.
+fn settle() {
+  fly.stop()
+  @flight = none
   plant(none)
 }
 
