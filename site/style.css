@@ -20,6 +20,20 @@ main {
   color: var(--cream);
 }
 
+h2 {
+  font-family: var(--font-heading);
+}
+
+button:not(.primary, .plain, .ghost) {
+  border-color: transparent;
+  background: rgb(255 205 170 / 0.13);
+  color: var(--cream);
+}
+
+button:not(.primary, .plain, .ghost):enabled:hover {
+  background: rgb(255 205 170 / 0.24);
+}
+
 main > header,
 main > footer {
   display: flex;
@@ -110,4 +124,131 @@ canvas.pointing {
 
 .tools button {
   min-height: 2.6rem;
+}
+
+.stars {
+  display: inline-flex;
+  gap: 0.1em;
+  color: #8a7166;
+}
+
+.stars svg {
+  width: 1em;
+  height: 1em;
+}
+
+.stars .earned {
+  color: var(--gold);
+  fill: currentColor;
+}
+
+.victory {
+  position: absolute;
+  inset: auto 0 1rem;
+  display: flex;
+  flex-wrap: wrap;
+  align-items: center;
+  justify-content: center;
+  gap: 0.6rem 1.5rem;
+  width: fit-content;
+  max-width: calc(100% - 2rem);
+  margin-inline: auto;
+  padding: 1rem 1.5rem;
+  border-radius: 1.2rem;
+  background: rgb(43 26 32 / 0.94);
+  box-shadow: 0 0.5rem 2rem rgb(40 15 10 / 0.45);
+}
+
+.victory h2,
+.victory p {
+  margin: 0;
+}
+
+.victory p {
+  color: var(--faded);
+}
+
+.victory .stars {
+  font-size: 2.2rem;
+}
+
+@media (prefers-reduced-motion: no-preference) {
+  .victory { animation: rise 0.35s ease-out }
+  .victory .earned { animation: pop 0.4s 0.2s backwards }
+  .victory .earned:nth-child(2) { animation-delay: 0.35s }
+  .victory .earned:nth-child(3) { animation-delay: 0.5s }
+}
+
+@keyframes rise {
+  from { opacity: 0; translate: 0 1.5rem }
+}
+
+@keyframes pop {
+  from { scale: 0 }
+  70% { scale: 1.3 }
+}
+
+dialog {
+  width: min(50rem, 100vw - 1.5rem);
+  max-width: none;
+  background: var(--night);
+  color: var(--cream);
+}
+
+dialog header {
+  display: flex;
+  align-items: center;
+  gap: 1rem;
+}
+
+dialog header h2 {
+  flex: 1;
+  font-size: 1.45rem;
+}
+
+dialog header > * {
+  margin: 0;
+}
+
+dialog h3 {
+  margin: 0.8rem 0 0.4rem;
+  color: var(--faded);
+}
+
+.tiles {
+  display: grid;
+  grid-template-columns: repeat(auto-fill, minmax(min(13rem, 45%), 1fr));
+  gap: 0.5rem;
+}
+
+.tiles.morning { --tint: #e6a37a }
+.tiles.noon { --tint: #f0c050 }
+.tiles.dusk { --tint: #b078c0 }
+
+.tile {
+  display: grid;
+  grid-template-columns: auto 1fr;
+  align-items: center;
+  gap: 0.2rem 0.6rem;
+  padding: 0.6rem 0.8rem;
+  border: 2px solid transparent;
+  border-radius: var(--radius);
+  background: color-mix(in srgb, var(--tint) 16%, transparent);
+  text-align: start;
+}
+
+.tile:hover {
+  background: color-mix(in srgb, var(--tint) 30%, transparent);
+}
+
+.tile[aria-current="true"] {
+  border-color: var(--tint);
+}
+
+.tile b {
+  grid-column: 1 / -1;
+}
+
+.tile small {
+  color: var(--faded);
 }

@@ -1,23 +1,39 @@
 import icons { Icon }
 import ./board { Board }
 import ./game
+import ./level_list { LevelList }
+import ./victory { Victory }
 
 view Page() {
+  var shows_levels = false
+
   <main class="dark">
     <header>
       <hgroup>
         <h1>"Sidewinder Steps"</h1>
-        <h2>{game.level.name}</h2>
+        <h2>
+          if game.level_number is some(number) { "{number}. " }
+          {game.level.name}
+        </h2>
       </hgroup>
       <Tally/>
+      <nav class="tools">
+        <button on.click={@shows_levels = true}>
+          <Icon name={icons.map}/><span>"Levels"</span>
+        </button>
+      </nav>
     </header>
-    <div class="stage"><Board/></div>
+    <div class="stage">
+      <Board/>
+      if game.shown_desert.is_won() { <Victory on.browse={@shows_levels = true}/> }
+    </div>
     <footer>
       <p role="status" class="advice" class.refused={game.preview?.refusal is not none}>
         {game.advice}
       </p>
       <Tools/>
     </footer>
+    if @shows_levels { <LevelList on.close={@shows_levels = false}/> }
   </main>
 }
 

@@ -4,12 +4,17 @@ import ./attempt { Attempt }
 import ./choices { Choice }
 import ./flight { Flight, ends_at }
 import ./forecast
+import ./level { Level }
 import ./levels { levels }
+import ./progress
 import ./snake { Move }
 import ./words
 
-pub var level = levels[0]
-pub var attempt = Attempt { desert: levels[0].start() }
+pub var level = progress.last_played()
+pub live level_number = levels.find(@level).map(index => index + 1)
+pub live next_level = if @level_number is some(number) { levels.get(number) } else { none }
+
+pub var attempt = Attempt { desert: @level.start() }
 pub live desert = @attempt.desert
 
 var history = undo.History<Attempt>.new()
@@ -59,6 +64,15 @@ fn make(move: Move) {
   @history.record(@attempt)
   @attempt = next
   plant(none)
+  if @is_won { progress.record_win(@level, @attempt.move_count()) }
+}
+
+pub fn open(chosen: Level) {
+  @level = chosen
+  @attempt = Attempt { desert: @level.start() }
+  @history.clear()
+  settle()
+  progress.record_visit(@level)
 }
 
 pub fn step_back() {

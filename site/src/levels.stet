@@ -43,12 +43,12 @@ pub const levels: List<Level> = [
        . . 6 5 4 3 . .
       . . 7 . . . 2 . .
        . 8 . # # . 1 .
-      . . b . . . . . .
-       O . b . b . . .
-      . O . ~ . . . . .
-       . . ~ ~ . O . .
+      O b . . . . . b O
+       . . . . . . . ~
+      . . b . . . . ~ ~
+       . O . . . . . ~
       """,
-    route: [:flip(0, 6), :swing(3, 2)],
+    route: [:flip(0, 7), :swing(2, 1)],
   },
   Level {
     name: "Sidewinding",

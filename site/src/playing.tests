@@ -10,8 +10,26 @@ pub data Player { tab: BrowserTab, level: Level }
 
 pub fn start() -> Player {
   tab = open_tab("/")
-  tab.set_frame_rate(10)
+
+  // Every frame is really painted, so a small window and few frames keep the tests quick.
+  tab.resize(800, 560)
+  tab.set_frame_rate(4)
   Player { tab, level: levels[0] }
+}
+
+// Opens the page, and goes to the level with this number.
+pub fn start_level(number: Int) -> Player {
+  tab = start().tab
+  tab.click("Levels")
+  tab.click(css(".tile", showing: levels[number - 1].name))
+  Player { tab, level: levels[number - 1] }
+}
+
+// Picks two spots, and waits for the move to play out.
+pub fn Player.move(self, first: (Int, Int), second: (Int, Int)) {
+  @pick(first.0, first.1)
+  @pick(second.0, second.1)
+  wait(1.75s)
 }
 
 // Spots are named as they lie in the level's sketch, by the column of their mark and their row.
@@ -38,7 +56,7 @@ pub fn Player.touch(self, column: Int, row: Int, finger: Int = 1) {
 }
 
 pub fn Player.color_at(self, column: Int, row: Int) -> TestColor {
-  wait(200ms)
+  wait(500ms)
   at = @pixel(column, row)
   @tab.color_at(css("canvas"), at.x, at.y)
 }

@@ -1,0 +1,29 @@
+// What the browser remembers between visits.
+import json { Json }
+import storage
+import ./level { Level }
+import ./levels { levels }
+
+// Levels go by their names, so that scores survive a change in their order.
+data Progress { fewest_moves: Map<Text, Int> = Map(), last_played: Text = "" }
+Progress is Json
+
+live saved = storage.slot("sidewinder-steps", Progress {})
+
+pub live total_stars = levels.sum(level => stars_in(level))
+
+pub fn best_in(level: Level) -> Int? { @saved.value.fewest_moves.get(level.name) }
+pub fn stars_in(level: Level) -> Int { best_in(level).map(moves => level.stars_for(moves)) else 0 }
+
+pub fn last_played() -> Level {
+  levels.first_where(level => level.name == @saved.value.last_played) else levels[0]
+}
+
+pub fn record_visit(level: Level) { @saved.change(it => it.last_played = copy level.name) }
+
+pub fn record_win(level: Level, moves: Int) {
+  @saved.change(it => {
+    edit best = it.fewest_moves.get_or_insert(level.name, moves)
+    best = min(best, moves)
+  })
+}

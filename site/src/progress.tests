@@ -1,0 +1,81 @@
+import test_tabs { BrowserTab, css, open_blank_tab, role, wait }
+import ./playing { Player }
+
+with test_tabs
+
+// Wastes pairs of moves by swinging the tail out and back, and then wins the first level.
+fn win_first_level(player: Player, wasted_pairs: Int = 0) {
+  for _ in 0..wasted_pairs {
+    player.move((3, 3), (2, 2))
+    player.move((3, 3), (1, 3))
+  }
+
+  player.move((6, 4), (8, 2))
+}
+
+fn verdict(tab: BrowserTab) -> (Text, List<Text>) {
+  (tab.name_of(css(".victory .stars")), tab.texts(css(".victory h2, .victory p")))
+}
+
+test "a win is scored against par, and only the best score is kept" {
+  set_time_limit(120s)
+  player = playing.start()
+  tab = player.tab
+  win_first_level(player, wasted_pairs: 2)
+  expect verdict(tab)
+    == ("1 of 3 stars", ["Shade in 5 moves", "Do it in 4 for two stars, or 1 for three."])
+  tab.click("Play again")
+  win_first_level(player, wasted_pairs: 1)
+  expect verdict(tab) == ("2 of 3 stars", ["Shade in 3 moves", "Do it in 1 for three stars."])
+  tab.click("Play again")
+  win_first_level(player, wasted_pairs: 2)
+
+  tab.reload()
+  tab.click("Levels")
+  expect tab.texts(css(".tile small"))[..2] == ["Best 3, par 1", "Par 2"]
+  expect tab.texts(css("#total-stars")) == ["2 of 54 stars"]
+  expect tab.count(css(".tile .earned")) == 2
+}
+
+test "Next level goes on with a clean slate, and a reload comes back to it" {
+  player = playing.start()
+  tab = player.tab
+  win_first_level(player)
+  expect verdict(tab) == ("3 of 3 stars", ["Shade in 1 move", "It can't be done in fewer."])
+  tab.click("Next level")
+  expect tab.texts(css("h2")) == ["2. The Flip"]
+    and player.moves() == "0"
+    and tab.is_disabled("Undo")
+  tab.reload()
+  expect tab.texts(css("h2")) == ["2. The Flip"]
+}
+
+test "a win counts even if the player leaves while the snake is in the air" {
+  player = playing.start()
+  player.pick(6, 4)
+  player.pick(8, 2)
+  expect player.tab.count(css(".victory")) == 0
+  player.tab.click("Levels")
+  player.tab.click(css(".tile", showing: "The Kiln"))
+  wait(2s)
+  expect player.tab.count(css(".victory")) == 0
+  player.tab.click("Levels")
+  expect player.tab.texts(css("#total-stars")) == ["3 of 54 stars"]
+}
+
+test "the beetles that are home are counted as they arrive, and Undo brings them out" {
+  player = playing.start_level(3)
+  expect player.tab.texts(css("#beetles")) == ["0 of 3"]
+  player.move((13, 3), (3, 3))
+  expect player.tab.texts(css("#beetles")) == ["3 of 3"]
+  expect player.advice() == "Every beetle is home. Now get your head into the shade."
+  player.tab.click("Undo")
+  expect player.tab.texts(css("#beetles")) == ["0 of 3"]
+}
+
+test "saved text that can't be read is no obstacle" {
+  tab = open_blank_tab()
+  tab.store(:local, "sidewinder-steps", "[oops")
+  tab.visit("/")
+  expect tab.texts(css("h2")) == ["1. First Shade"]
+}

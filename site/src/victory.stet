@@ -1,0 +1,32 @@
+// The card that appears when a level is won.
+import ./game
+import ./level { spare_moves }
+import ./stars { Stars }
+
+pub view Victory(on.browse) {
+  live moves = game.attempt.move_count()
+  live par = game.level.par()
+  live stars = game.level.stars_for(@moves)
+
+  <section class="victory" aria-label="Level won">
+    <Stars count={@stars}/>
+    <div>
+      <h2>"Shade in {@moves.with_noun("move", "moves")}"</h2>
+      <p>
+        match @stars {
+          3 => "It can't be done in fewer."
+          2 => "Do it in {@par} for three stars."
+          else => "Do it in {@par + spare_moves} for two stars, or {@par} for three."
+        }
+      </p>
+    </div>
+    <div class="row">
+      <button on.click={game.start_over()}>"Play again"</button>
+      if game.next_level is some(next) {
+        <button class="primary" autofocus on.click={game.open(next)}>"Next level"</button>
+      } else {
+        <button class="primary" autofocus on.click={on.browse()}>"See all levels"</button>
+      }
+    </div>
+  </section>
+}
