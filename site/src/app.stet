@@ -1,6 +1,8 @@
 import icons { Icon }
+import ./advice { Advice }
 import ./board { Board }
 import ./game
+import ./hints
 import ./level_list { LevelList }
 import ./victory { Victory }
 
@@ -28,9 +30,7 @@ view Page() {
       if game.shown_desert.is_won() { <Victory on.browse={@shows_levels = true}/> }
     </div>
     <footer>
-      <p role="status" class="advice" class.refused={game.preview?.refusal is not none}>
-        {game.advice}
-      </p>
+      <Advice/>
       <Tools/>
     </footer>
     if @shows_levels { <LevelList on.close={@shows_levels = false}/> }
@@ -52,6 +52,9 @@ view Tally() {
 
 view Tools() {
   <div class="tools">
+    <button disabled={game.is_won} on.click={hints.ask()}>
+      <Icon name={icons.lightbulb}/>"Hint"
+    </button>
     <button disabled={not game.can_undo} on.click={game.step_back()}>
       <Icon name={icons.undo_2}/>"Undo"
     </button>

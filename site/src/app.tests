@@ -42,12 +42,12 @@ test "picking the planted segment or bare sand unplants it, and picking its neig
   player = playing.start()
   player.pick(6, 4)
   player.pick(6, 4)
-  expect player.advice() == player.level.tip
+  expect player.shows_tip()
   player.pick(6, 4)
   player.pick(8, 4)
   expect player.advice().starts_with("Segment 2 is planted.")
   player.pick(2, 0)
-  expect player.advice() == player.level.tip and player.moves() == "0"
+  expect player.shows_tip() and player.moves() == "0"
 }
 
 test "a touch that's interrupted makes no move, and nor does a second finger" {
@@ -71,7 +71,7 @@ test "a second click while the snake is in the air does nothing" {
   player.pick(4, 2)
   player.pick(4, 2)
   wait(2s)
-  expect player.moves() == "1" and player.advice() == player.level.tip
+  expect player.moves() == "1" and player.shows_tip()
 }
 
 test "Undo, Redo and Restart step through the moves, even in the middle of one" {
@@ -88,7 +88,7 @@ test "Undo, Redo and Restart step through the moves, even in the middle of one" 
   player.pick(4, 2)
   expect player.advice().starts_with("Segment 1 is planted.")
   tab.click("Restart")
-  expect player.moves() == "0" and player.advice() == player.level.tip
+  expect player.moves() == "0" and player.shows_tip()
   tab.click("Undo")
   expect player.moves() == "1"
 }

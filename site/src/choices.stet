@@ -65,3 +65,13 @@ pub fn pins_of(move: Move) -> List<Int> {
     :swing(pivot, _) => [pivot]
   }
 }
+
+// Where to pick next so as to make this move. If the wrong segment is planted, that's the one to
+// let go.
+pub fn lead_to(move: Move, all: [Target]) -> Point? {
+  for wanted in [Choice.make(move), Choice.unplant, Choice.plant(pins_of(move)[0])] {
+    if all.first_where(target => target.choice == wanted) is some(target) { return target.at }
+  }
+
+  none
+}

@@ -51,3 +51,21 @@ test "every move that can be made can be picked, from each of its planted segmen
     desert = desert.after(allowed[number % allowed.size]) else panic("an allowed move was refused")
   }
 }
+
+test "following the lead makes the move, whatever is planted at first" {
+  move = each(Move.flip(0, 2), Move.swing(2, 1))
+  var planted: Int? = each(none, some(0), some(2), some(5))
+  for _ in 0..3 {
+    all = targets(hooked(), planted)
+    match choice_at(all, lead_to(move, all) else panic("there's no lead")) {
+      some(:plant(segment)) => planted = segment
+      some(:unplant) => planted = none
+      picked => {
+        expect picked == :make(move)
+        return
+      }
+    }
+  }
+
+  panic("three picks didn't make the move")
+}

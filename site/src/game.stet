@@ -8,7 +8,6 @@ import ./level { Level }
 import ./levels { levels }
 import ./progress
 import ./snake { Move }
-import ./words
 
 pub var level = progress.last_played()
 pub live level_number = levels.find(@level).map(index => index + 1)
@@ -34,13 +33,6 @@ pub var aimed: Choice? = none
 pub live is_won = @desert.is_won()
 pub live targets = if @is_won or @is_airborne { [] } else { choices.targets(@desert, @planted) }
 pub live preview = if @aimed is some(:make(move)) { some(forecast.of(@desert, move)) } else { none }
-pub live advice = advise()
-
-fn advise() -> Text {
-  if @preview is some(shown) { return words.about_forecast(@desert.snake, shown) }
-  if @planted is some(segment) { return words.about_planted(@desert.snake, segment) }
-  words.about_goal(@shown_desert) else @level.tip
-}
 
 pub fn aim(choice: Choice?) { @aimed = choice }
 

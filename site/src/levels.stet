@@ -5,8 +5,8 @@ pub const levels: List<Level> = [
   Level {
     name: "First Shade",
     hour: :morning,
-    tip: "Plant one segment, and the nearer end of the snake can swing around it. "
-      + "Get your head into the shade.",
+    tip: "Get the snake's head into the shade. "
+      + "Plant one segment, and the nearer end can swing around it.",
     sketch: """
         . . . . . .
        . . . . ~ ~ .

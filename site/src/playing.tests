@@ -62,4 +62,5 @@ pub fn Player.color_at(self, column: Int, row: Int) -> TestColor {
 }
 
 pub fn Player.advice(self) -> Text { @tab.texts(css(".advice")).join("") }
+pub fn Player.shows_tip(self) -> Bool { @advice().starts_with(@level.tip) }
 pub fn Player.moves(self) -> Text { @tab.texts(css("#moves")).join("") }

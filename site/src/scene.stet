@@ -3,6 +3,7 @@ import browser
 import ./choices
 import ./flight
 import ./game
+import ./hints
 import ./paint/brush { Pen }
 import ./paint/figures
 import ./paint/ground
@@ -18,11 +19,13 @@ pub fn paint(pen: Pen, seconds: F64) {
   now = game.flight?.pose() else pose.at_rest(game.desert)
   paint_tracks(pen, sun)
   for spot in game.desert.terrain.all(:burrow) { ground.paint_burrow(pen, center_of(spot), sun) }
+  if game.preview is some(shown) { marks.paint_ghost(pen, game.desert, shown) }
   figures.paint(pen, now.figures, sun, seconds)
   sidewinder.paint(pen, now.joints, sun, seconds)
   if game.flight is some(flying) and not flying.has_landed() {
     paint_pins(pen, choices.pins_of(flying.move))
   } else {
+    if hints.beacon is some(place) { marks.paint_beacon(pen, place, seconds) }
     paint_marks(pen)
   }
 }
@@ -45,7 +48,6 @@ fn paint_pins(pen: Pen, segments: [Int]) {
 fn paint_marks(pen: Pen) {
   segments = game.desert.snake.segments
   if game.preview is some(shown) {
-    marks.paint_ghost(pen, game.desert, shown)
     marks.paint_effects(pen, shown)
     paint_pins(pen, choices.pins_of(shown.move))
   } else {

@@ -16,11 +16,10 @@ const halo = "rgb(255 255 255 / 0.9)"
 
 // A stake through a planted segment.
 pub fn paint_pin(pen: Pen, at: Point) {
-  brush.ring(pen, at, 0.4, 0.13, halo)
-  brush.ring(pen, at, 0.4, 0.07, allowed)
-  brush.disc(pen, at, 0.19, halo)
-  brush.disc(pen, at, 0.15, allowed)
-  brush.disc(pen, at - xy(0.045, 0.045), 0.045, "#a9cdff")
+  brush.ring(pen, at, 0.45, 0.12, halo)
+  brush.ring(pen, at, 0.45, 0.07, allowed)
+  brush.disc(pen, at, 0.125, halo)
+  brush.disc(pen, at, 0.095, allowed)
 }
 
 pub fn paint_cursor(pen: Pen, at: Point) {
@@ -86,4 +85,15 @@ fn paint_pause(pen: Pen, at: Point) {
 fn paint_cross(pen: Pen, at: Point, size: F64, width: F64, color: Str) {
   brush.line(pen, [at + xy(-size, -size), at + xy(size, size)], width, color)
   brush.line(pen, [at + xy(size, -size), at + xy(-size, size)], width, color)
+}
+
+// Rings that close in on the place to pick next.
+pub fn paint_beacon(pen: Pen, at: Point, seconds: F64) {
+  brush.glow(pen, at, 0.75, "255 250 200", 0.55)
+  part = (seconds * 0.8).floor_mod(1.0)
+  pen.global_alpha = part
+  brush.ring(pen, at, 0.85 - part * 0.4, 0.06, "#fff")
+  pen.global_alpha = 1
+  brush.ring(pen, at, 0.45, 0.12, "#7a4400")
+  brush.ring(pen, at, 0.45, 0.07, "#ffd83d")
 }
