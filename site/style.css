@@ -252,3 +252,8 @@ dialog h3 {
 .tile small {
   color: var(--faded);
 }
+
+canvas:focus-visible {
+  outline: 3px solid var(--gold);
+  outline-offset: -3px;
+}

@@ -8,6 +8,7 @@ live sentence = choose_sentence()
 fn choose_sentence() -> Text {
   snake = game.desert.snake
   if game.preview is some(shown) { return words.about_forecast(snake, shown) }
+  if game.aimed is some(:plant(segment)) { return words.about_planting(snake, segment) }
   if game.planted is some(segment) { return words.about_planted(snake, segment) }
   if hints.reply is some(reply) { return about_hint(reply) }
   standing = words.about_goal(game.shown_desert) else game.level.tip

@@ -1,15 +1,41 @@
 import icons { Icon }
+import widgets/shortcuts
 import ./advice { Advice }
 import ./board { Board }
+import ./commands { Command, commands }
 import ./game
 import ./hints
 import ./level_list { LevelList }
 import ./victory { Victory }
 
+// The board takes the focus, so that Enter picks there and doesn't press a button.
+fn aim(is_forward: Bool) {
+  if game.is_won { return }
+  Window.focus("board")
+  game.aim_along(is_forward)
+}
+
 view Page() {
   var shows_levels = false
+  var listener = shortcuts.Listener()
 
-  <main class="dark">
+  fn run(command: Command) {
+    match command {
+      :next => aim(true)
+      :previous => aim(false)
+      :unplant => game.choose(:unplant)
+      :undo => game.step_back()
+      :redo => game.step_forward()
+      :restart => game.start_over()
+      :hint => hints.ask()
+      :levels => @shows_levels = true
+    }
+  }
+
+  <main
+    class="dark"
+    on.keydown={if @listener.press(event, commands) is some(command) { run(command) }}
+  >
     <header>
       <hgroup>
         <h1>"Sidewinder Steps"</h1>

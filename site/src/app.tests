@@ -92,3 +92,37 @@ test "Undo, Redo and Restart step through the moves, even in the middle of one" 
   tab.click("Undo")
   expect player.moves() == "1"
 }
+
+test "a level can be played with the keyboard alone" {
+  player = playing.start()
+  tab = player.tab
+  tab.press("left")
+  expect player.advice() == "Plant segment 6 of 6."
+  for _ in 0..3 { tab.press("right") }
+  tab.press("enter")
+  expect player.advice().starts_with("Segment 3 is planted.")
+  tab.press("escape")
+  expect player.shows_tip()
+
+  for key in ["right", "right", "right", "space", "left", "left", "left", "enter"] {
+    tab.press(key)
+  }
+
+  wait(2s)
+  expect tab.is_focused("Next level")
+  tab.press("z")
+  expect player.moves() == "0" and not tab.is_visible("Next level")
+  tab.press("y")
+  tab.press("enter")
+  expect tab.texts(css("h2")) == ["2. The Flip"]
+}
+
+test "a move onto a stone is refused, and the reason stays on show after a tap" {
+  player = playing.start_level(4)
+  for (column, row) in [(2, 2), (7, 1)] {
+    player.touch(column, row)
+    player.tab.finger_up()
+  }
+
+  expect player.moves() == "0" and player.advice().starts_with("Too hot!")
+}

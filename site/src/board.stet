@@ -98,8 +98,12 @@ fn cover(pen: Pen, backdrop: HTMLCanvasElement) {
 
 pub view Board() {
   <canvas
-    role="img"
-    aria-label="The desert"
+    id="board"
+    role="application"
+    aria-label="The desert. The arrow keys choose, and Enter picks."
+    tabindex="0"
+    on.keydown.enter={game.choose_aimed()}
+    on.keydown.space.prevent={game.choose_aimed()}
     class.pointing={game.aimed is not none}
     on.mount={await animate(element)}
     on.pointerdown={begin_press(event)}

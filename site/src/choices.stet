@@ -75,3 +75,12 @@ pub fn lead_to(move: Move, all: [Target]) -> Point? {
 
   none
 }
+
+// The choice after `current`, or before it, for the arrow keys. Moves that are refused are skipped.
+pub fn neighbor_of(current: Choice?, all: [Target], desert: Desert, is_forward: Bool) -> Choice? {
+  var open = all.map(target => target.choice)
+  open.retain(choice => not (choice is :make(move) and desert.refusal_of(move) is not none))
+  if not is_forward { open.reverse() }
+  index = open.find_where(choice => choice == current) else return open.first()
+  open[(index + 1) % open.size]
+}

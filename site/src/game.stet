@@ -36,6 +36,15 @@ pub live preview = if @aimed is some(:make(move)) { some(forecast.of(@desert, mo
 
 pub fn aim(choice: Choice?) { @aimed = choice }
 
+pub fn aim_along(is_forward: Bool) {
+  current = if @aimed is none and @planted is not none { some(Choice.unplant) } else { @aimed }
+  @aimed = choices.neighbor_of(current, @targets, @desert, is_forward)
+}
+
+pub fn choose_aimed() {
+  if @aimed is some(choice) { choose(choice) }
+}
+
 pub fn choose(choice: Choice) {
   match choice {
     :plant(segment) => plant(segment)

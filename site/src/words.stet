@@ -54,6 +54,10 @@ fn effects_of(forecast: Forecast) -> List<Text> {
   effects
 }
 
+pub fn about_planting(snake: Snake, segment: Int) -> Text {
+  "Plant segment {segment + 1} of {snake.length()}."
+}
+
 pub fn about_planted(snake: Snake, segment: Int) -> Text {
   flip = "Segment {segment + 1} is planted. Pick a second one to flip the loop between them"
   if not snake.can_try(:swing(segment, 1)) { return "{flip}." }
