@@ -88,7 +88,7 @@ main > header h2 {
   position: relative;
 }
 
-canvas {
+.stage canvas {
   position: absolute;
   inset: 0;
   width: 100%;
@@ -256,4 +256,94 @@ dialog h3 {
 canvas:focus-visible {
   outline: 3px solid var(--gold);
   outline-offset: -3px;
+}
+
+.goal {
+  font-size: 1.1rem;
+}
+
+.lessons {
+  display: grid;
+  grid-template-columns: repeat(auto-fit, minmax(12rem, 1fr));
+  gap: 1rem;
+  margin-block: 1rem;
+}
+
+.lessons canvas {
+  display: block;
+  width: 100%;
+  border-radius: var(--radius);
+}
+
+.lessons h3 {
+  color: var(--gold);
+}
+
+.lessons p {
+  margin: 0;
+}
+
+@media (width < 48rem) {
+  main > header,
+  main > footer {
+    flex-wrap: wrap;
+    gap: 0.3rem 0.8rem;
+    padding: 0.5rem 0.8rem;
+  }
+
+  main > header hgroup {
+    flex-basis: 40%;
+  }
+
+  main > header h2 {
+    font-size: 1.15rem;
+  }
+
+  main > header button span {
+    display: none;
+  }
+
+  .tally {
+    order: 1;
+    justify-content: space-around;
+    width: 100%;
+  }
+
+  .tally div {
+    display: flex;
+    align-items: baseline;
+    gap: 0.4rem;
+  }
+
+  .tally dd {
+    font-size: 1rem;
+  }
+
+  .advice {
+    flex-basis: 100%;
+    height: 3.8rem;
+    font-size: 0.92rem;
+  }
+
+  main > footer .tools,
+  main > footer button {
+    flex: 1;
+    padding-inline: 0;
+  }
+
+  .victory {
+    gap: 0.4rem 1rem;
+    padding: 0.7rem 1rem;
+  }
+
+  .victory .stars {
+    font-size: 1.5rem;
+  }
+}
+
+@media (height < 30rem) {
+  main > header,
+  main > footer {
+    padding-block: 0.15rem;
+  }
 }

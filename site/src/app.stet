@@ -1,94 +1,109 @@
+// The page: a bar with the score, the board, and a bar with advice and tools.
 import icons { Icon }
 import widgets/shortcuts
 import ./advice { Advice }
 import ./board { Board }
-import ./commands { Command, commands }
+import ./commands { Command, commands, habits }
 import ./game
+import ./help { Help }
 import ./hints
 import ./level_list { LevelList }
 import ./victory { Victory }
 
-// The board takes the focus, so that Enter picks there and doesn't press a button.
-fn aim(is_forward: Bool) {
-  if game.is_won { return }
-  Window.focus("board")
-  game.aim_along(is_forward)
+type Overlay = levels | help
+
+var overlay: Overlay? = none
+var listener = shortcuts.Listener()
+
+fn press_key(event: KeyEvent) {
+  if @listener.press(event, commands + habits) is some(command) { run(command) }
+}
+
+fn run(command: Command) {
+  match command {
+    :next | :previous => {
+      // The board takes the focus, so that Enter picks there and doesn't press a button.
+      if not game.is_won { Window.focus("board") }
+      game.aim_along(command == :next)
+    }
+    :unplant => game.choose(:unplant)
+    :undo => game.step_back()
+    :redo => game.step_forward()
+    :restart => game.start_over()
+    :hint => hints.ask()
+    :levels => @overlay = :levels
+    :help => @overlay = :help
+  }
 }
 
 view Page() {
-  var shows_levels = false
-  var listener = shortcuts.Listener()
-
-  fn run(command: Command) {
-    match command {
-      :next => aim(true)
-      :previous => aim(false)
-      :unplant => game.choose(:unplant)
-      :undo => game.step_back()
-      :redo => game.step_forward()
-      :restart => game.start_over()
-      :hint => hints.ask()
-      :levels => @shows_levels = true
-    }
-  }
-
-  <main
-    class="dark"
-    on.keydown={if @listener.press(event, commands) is some(command) { run(command) }}
-  >
+  <main class="dark" on.keydown={press_key(event)}>
     <header>
-      <hgroup>
-        <h1>"Sidewinder Steps"</h1>
-        <h2>
-          if game.level_number is some(number) { "{number}. " }
-          {game.level.name}
-        </h2>
-      </hgroup>
+      <Title/>
       <Tally/>
-      <nav class="tools">
-        <button on.click={@shows_levels = true}>
-          <Icon name={icons.map}/><span>"Levels"</span>
-        </button>
-      </nav>
+      <Menu/>
     </header>
     <div class="stage">
       <Board/>
-      if game.shown_desert.is_won() { <Victory on.browse={@shows_levels = true}/> }
+      if game.shown_desert.is_won() { <Victory on.browse={run(:levels)}/> }
     </div>
     <footer>
       <Advice/>
       <Tools/>
     </footer>
-    if @shows_levels { <LevelList on.close={@shows_levels = false}/> }
+    if @overlay == :levels { <LevelList on.close={@overlay = none}/> }
+    if @overlay == :help { <Help on.close={@overlay = none}/> }
   </main>
 }
 
+view Title() {
+  <hgroup>
+    <h1>"Sidewinder Steps"</h1>
+    <h2>
+      if game.level_number is some(number) { "{number}. " }
+      {game.level.name}
+    </h2>
+  </hgroup>
+}
+
 view Tally() {
+  live beetles = game.desert.beetle_count()
+
   <dl class="tally">
     <div><dt>"Moves"</dt><dd id="moves">{game.attempt.move_count()}</dd></div>
     <div><dt>"Par"</dt><dd id="par">{game.level.par()}</dd></div>
-    if game.desert.beetle_count() > 0 {
+    if @beetles > 0 {
       <div>
         <dt>"Beetles home"</dt>
-        <dd id="beetles">"{game.shown_desert.beetles_home()} of {game.desert.beetle_count()}"</dd>
+        <dd id="beetles">"{game.shown_desert.beetles_home()} of {@beetles}"</dd>
       </div>
     }
   </dl>
 }
 
+view Menu() {
+  <div class="tools">
+    <Tool label="Levels" icon={icons.map} command={:levels}/>
+    <Tool label="Help" icon={icons.circle_question_mark} command={:help}/>
+  </div>
+}
+
 view Tools() {
   <div class="tools">
-    <button disabled={game.is_won} on.click={hints.ask()}>
-      <Icon name={icons.lightbulb}/>"Hint"
-    </button>
-    <button disabled={not game.can_undo} on.click={game.step_back()}>
-      <Icon name={icons.undo_2}/>"Undo"
-    </button>
-    <button disabled={not game.can_redo} on.click={game.step_forward()}>
-      <Icon name={icons.redo_2}/>"Redo"
-    </button>
-    <button disabled={game.attempt.move_count() == 0} on.click={game.start_over()}>
-      <Icon name={icons.rotate_ccw}/>"Restart"
-    </button>
+    <Tool label="Hint" icon={icons.lightbulb} command={:hint} disabled={game.is_won}/>
+    <Tool label="Undo" icon={icons.undo_2} command={:undo} disabled={not game.can_undo}/>
+    <Tool label="Redo" icon={icons.redo_2} command={:redo} disabled={not game.can_redo}/>
+    <Tool
+      label="Restart"
+      icon={icons.rotate_ccw}
+      command={:restart}
+      disabled={game.attempt.move_count() == 0}
+    />
   </div>
+}
+
+view Tool(label: Str, icon: icons.Drawing, command: Command, ...button) {
+  <button aria-label={label} on.click={run(command)} ...>
+    <Icon name={icon}/><span>{label}</span>
+  </button>
 }

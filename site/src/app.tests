@@ -126,3 +126,24 @@ test "a move onto a stone is refused, and the reason stays on show after a tap" 
 
   expect player.moves() == "0" and player.advice().starts_with("Too hot!")
 }
+
+test "the help opens and closes, and the game's keys do nothing behind it" {
+  player = playing.start()
+  player.move((6, 4), (4, 2))
+  player.tab.press("?")
+  expect player.tab.texts(css("dialog h3")) == ["Swing", "Flip", "Herd"]
+  player.tab.press("z")
+  player.tab.click("Close")
+  expect player.moves() == "1" and player.tab.count(css("dialog")) == 0
+  player.tab.press("ctrl+z")
+  expect player.moves() == "0"
+}
+
+test "the page fits a small phone, where the board is turned on its side" {
+  player = playing.start_level(3)
+  player.tab.resize(320, 640)
+  expect player.pixel(13, 3).y > player.pixel(3, 3).y + 100.0
+  player.move((13, 3), (3, 3))
+  expect player.tab.texts(css("#beetles")) == ["3 of 3"]
+  expect not player.tab.overflows_horizontally(css("html"))
+}

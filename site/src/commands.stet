@@ -1,7 +1,7 @@
 // The keyboard's shortcuts.
 import widgets/shortcuts
 
-pub type Command = next | previous | unplant | undo | redo | restart | hint | levels
+pub type Command = next | previous | unplant | undo | redo | restart | hint | levels | help
 
 pub const commands: List<shortcuts.Command<Command>> = [
   shortcuts.Command { id: :next, label: "Next choice", keys: "right" },
@@ -12,4 +12,13 @@ pub const commands: List<shortcuts.Command<Command>> = [
   shortcuts.Command { id: :restart, label: "Restart", keys: "r" },
   shortcuts.Command { id: :hint, label: "Hint", keys: "h" },
   shortcuts.Command { id: :levels, label: "Levels", keys: "l" },
+  shortcuts.Command { id: :help, label: "Help", keys: "?" },
+]
+
+// Keys that people try out of habit, which the help doesn't need to list.
+pub const habits: List<shortcuts.Command<Command>> = [
+  shortcuts.Command { id: :next, label: "Next choice", keys: "down" },
+  shortcuts.Command { id: :previous, label: "Previous choice", keys: "up" },
+  shortcuts.Command { id: :undo, label: "Undo", keys: "mod+z" },
+  shortcuts.Command { id: :redo, label: "Redo", keys: "mod+shift+z" },
 ]

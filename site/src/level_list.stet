@@ -1,9 +1,8 @@
 // The dialog in which to pick a level. None is locked.
-import icons { Icon }
-import widgets/dialog
 import ./game
 import ./level { Hour, Level }
 import ./levels { levels }
+import ./panel { Panel }
 import ./progress
 import ./stars { Stars }
 
@@ -13,14 +12,11 @@ pub view LevelList(on.close) {
     on.close()
   }
 
-  <dialog.Dialog aria-label="Levels" class="level-list" on.close={on.close()}>
-    <header>
-      <h2>"Levels"</h2>
-      <p id="total-stars">"{progress.total_stars} of {levels.size * 3} stars"</p>
-      <button class="ghost icon" aria-label="Close" on.click={on.close()}>
-        <Icon name={icons.x}/>
-      </button>
-    </header>
+  <Panel
+    title="Levels"
+    note="{progress.total_stars} of {levels.size * 3} stars"
+    on.close={on.close()}
+  >
     for hour in Hour.all {
       <h3>{hour.title}</h3>
       <div class="tiles {hour.name}">
@@ -31,7 +27,7 @@ pub view LevelList(on.close) {
         }
       </div>
     }
-  </dialog.Dialog>
+  </Panel>
 }
 
 view Tile(number: Int, level: Level, on.pick) {

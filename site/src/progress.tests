@@ -33,7 +33,7 @@ test "a win is scored against par, and only the best score is kept" {
   tab.reload()
   tab.click("Levels")
   expect tab.texts(css(".tile small"))[..2] == ["Best 3, par 1", "Par 2"]
-  expect tab.texts(css("#total-stars")) == ["2 of 54 stars"]
+  expect tab.texts(css("dialog .note")) == ["2 of 54 stars"]
   expect tab.count(css(".tile .earned")) == 2
 }
 
@@ -60,7 +60,7 @@ test "a win counts even if the player leaves while the snake is in the air" {
   wait(2s)
   expect player.tab.count(css(".victory")) == 0
   player.tab.click("Levels")
-  expect player.tab.texts(css("#total-stars")) == ["3 of 54 stars"]
+  expect player.tab.texts(css("dialog .note")) == ["3 of 54 stars"]
 }
 
 test "the beetles that are home are counted as they arrive, and Undo brings them out" {

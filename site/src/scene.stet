@@ -18,7 +18,7 @@ pub fn paint(pen: Pen, seconds: F64) {
   sun = light.at(game.level.hour)
   now = game.flight?.pose() else pose.at_rest(game.desert)
   paint_tracks(pen, sun)
-  for spot in game.desert.terrain.all(:burrow) { ground.paint_burrow(pen, center_of(spot), sun) }
+  ground.paint_burrows(pen, game.desert.terrain.value, sun)
   if game.preview is some(shown) { marks.paint_ghost(pen, game.desert, shown) }
   figures.paint(pen, now.figures, sun, seconds)
   sidewinder.paint(pen, now.joints, sun, seconds)

@@ -95,7 +95,11 @@ fn paint_sprigs(pen: Pen, center: Point, shade: [Point]) {
 }
 
 // Burrows are painted in every frame, since they have to show through the tracks.
-pub fn paint_burrow(pen: Pen, at: Point, light: Light) {
+pub fn paint_burrows(pen: Pen, terrain: Terrain, light: Light) {
+  for spot in terrain.all(:burrow) { paint_burrow(pen, center_of(spot), light) }
+}
+
+fn paint_burrow(pen: Pen, at: Point, light: Light) {
   brush.glow(pen, at, 0.66, "125 70 35", 0.9)
   mound = rough_circle(at, 0.36, 0.1)
   brush.polygon(pen, mound.map(corner => corner + light.slant * 0.06), "#9a6440")
