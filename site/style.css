@@ -164,6 +164,10 @@ canvas.pointing {
   margin: 0;
 }
 
+.victory h2 {
+  font-size: 1.35rem;
+}
+
 .victory p {
   color: var(--faded);
 }

@@ -10,7 +10,7 @@ test "planting a segment and picking a ring swings the head there" {
   expect player.advice().starts_with("Segment 3 is planted.")
   player.point_at(8, 2)
   expect player.advice()
-    == "Swing the head 60° counterclockwise around segment 3: the head reaches the shade."
+    == "Swing the head 60° counterclockwise around segment 3: 1 beetle goes home, the head reaches the shade."
   expect player.moves() == "0"
   player.pick(8, 2)
   expect player.moves() == "1"

@@ -5,23 +5,21 @@ pub const levels: List<Level> = [
   Level {
     name: "First Shade",
     hour: :morning,
-    tip: "Get the snake's head into the shade. "
-      + "Plant one segment, and the nearer end can swing around it.",
+    tip: "Swing the snake's head into the shade, and the beetle will roll into its burrow.",
     sketch: """
-        . . . . . .
-       . . . . ~ ~ .
+        . . O . . .
+       . . . b ~ ~ .
       . . . . ~ ~ . .
-       6 5 . . . . .
+       6 5 . . # . .
       . . 4 3 2 1 . .
-       . . . . . . .
+       . . . . . . #
       """,
     route: [:swing(2, 5)],
   },
   Level {
     name: "The Flip",
     hour: :morning,
-    tip: "Plant two segments, and the loop between them flips across. "
-      + "A beetle beside the landing rolls away from it.",
+    tip: "Plant two segments, and the loop between them flips across.",
     sketch: """
         . . . . . .
        . . 4 3 2 . .

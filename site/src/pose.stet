@@ -44,10 +44,14 @@ pub fn on_curve(joints: [Joint], along: F64) -> Joint {
   Joint { at: sum.at, height: max(sum.height, 0.0) }
 }
 
+pub const points_per_segment = 8
+
 // Points along the curve of a snake that lies on these spots, from one segment to another.
 pub fn curve_through(spots: [Hex], first: Int, last: Int) -> List<Point> {
   joints = spots.map(spot => Joint { at: center_of(spot) })
-  List.filled_by((last - first) * 8 + 1, i => on_curve(joints, F64(first) + F64(i) / 8.0).at)
+  List.filled_by((last - first) * points_per_segment + 1, i => {
+    on_curve(joints, F64(first) + F64(i) / F64(points_per_segment)).at
+  })
 }
 
 fn extended(joints: [Joint], index: Int) -> Joint {

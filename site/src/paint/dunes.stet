@@ -86,9 +86,12 @@ fn paint_barrel_cactus(pen: Pen, at: Point, light: Light) {
   brush.disc(pen, at, 0.025, "#ffe08a")
 }
 
+// A tuft, bent by the wind.
 fn paint_grass(pen: Pen, at: Point) {
-  for blade in 0..11 {
-    tip = at + polar(0.14 + noise(at, blade) * 0.2, F64(blade) * tau / 11.0 + noise(at, blade + 20))
-    brush.line(pen, [at, tip], 0.022, "rgb(110 75 40 / 0.55)")
+  for blade in 0..13 {
+    angle = -2.3 + F64(blade) * 0.15
+    bend = at + polar(0.1 + noise(at, blade) * 0.12, angle)
+    color = if blade % 2 == 0 { "rgb(130 105 55 / 0.8)" } else { "rgb(240 220 150 / 0.8)" }
+    brush.line(pen, [at, bend, bend + polar(0.12, angle + 0.35)], 0.022, color)
   }
 }

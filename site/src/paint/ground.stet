@@ -58,11 +58,11 @@ fn paint_grains(pen: Pen, camera: Camera) {
 
 // The shadow of a bush: solid over each spot, ragged with leaves at its rim, and dappled with sun.
 fn paint_shade(pen: Pen, centers: [Point]) {
-  brush.trace_discs(pen, centers, 0.52)
+  brush.trace_discs(pen, centers, 0.58)
   for center in centers {
     for leaf in 0..34 {
       angle = (F64(leaf) + noise(center, leaf)) * tau / 34.0
-      at = center + polar(0.44 + noise(center, leaf + 40) * 0.15, angle)
+      at = center + polar(0.5 + noise(center, leaf + 40) * 0.08, angle)
       pen.move_to(at.x, at.y)
       pen.ellipse(at.x, at.y, 0.12, 0.045, angle + noise(center, leaf + 80) - 0.5, 0, tau)
     }
@@ -70,6 +70,7 @@ fn paint_shade(pen: Pen, centers: [Point]) {
 
   brush.fill(pen, "rgb(24 62 112 / 0.66)")
   for center in centers {
+    brush.polygon(pen, brush.hexagon(center, 0.5), "rgb(120 190 220 / 0.13)")
     dapples = List.filled_by(
       9,
       i => center + polar(noise(center, i).sqrt() * 0.5, noise(center, i + 9) * tau),

@@ -8,14 +8,14 @@ pub data Light { sand: Text, near_dune: Text, far_dune: Text, shadow: Text, slan
 pub fn at(hour: Hour) -> Light {
   match hour {
     :morning => Light {
-      sand: "#f1cf9c",
+      sand: "#edc590",
       near_dune: "#e6b078",
       far_dune: "#cf8760",
       shadow: "rgb(105 52 40 / 0.3)",
       slant: Point { x: 0.55, y: 0.6 },
     }
     :noon => Light {
-      sand: "#f5d488",
+      sand: "#f1cb7c",
       near_dune: "#ecb75c",
       far_dune: "#d98d3c",
       shadow: "rgb(110 55 15 / 0.32)",

@@ -89,7 +89,7 @@ fn paint_cross(pen: Pen, at: Point, size: F64, width: F64, color: Str) {
 
 // Rings that close in on the place to pick next.
 pub fn paint_beacon(pen: Pen, at: Point, seconds: F64) {
-  brush.glow(pen, at, 0.75, "255 250 200", 0.55)
+  brush.ring(pen, at, 0.5, 0.26, "rgb(255 240 150 / 0.45)")
   part = (seconds * 0.8).floor_mod(1.0)
   pen.global_alpha = part
   brush.ring(pen, at, 0.85 - part * 0.4, 0.06, "#fff")

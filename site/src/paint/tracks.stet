@@ -10,9 +10,13 @@ import ./light { Light }
 // The wind fills in older tracks than these.
 const tracks_shown = 10
 
+// A planted segment presses nothing, so the curve stops halfway to each one.
 fn curve_of(track: Track) -> List<Point> {
   (first, last) = track.snake.stretch_of(track.move)
-  pose.curve_through(track.snake.segments, first, last)
+  curve = pose.curve_through(track.snake.segments, first, last)
+  start = if track.snake.lifts(track.move, first) { 0 } else { pose.points_per_segment / 2 }
+  spare = if track.snake.lifts(track.move, last) { 0 } else { pose.points_per_segment / 2 }
+  curve[start..curve.size - spare]
 }
 
 pub fn paint(pen: Pen, tracks: [Track], light: Light) {
@@ -27,8 +31,8 @@ pub fn paint(pen: Pen, tracks: [Track], light: Light) {
 
 fn paint_groove(pen: Pen, curve: [Point], light: Light) {
   brush.line(pen, curve.map(point => point + light.slant * 0.06), 0.76, "rgb(130 70 35 / 0.13)")
-  brush.line(pen, curve, 0.74, "rgb(255 242 210 / 0.4)")
-  brush.line(pen, curve, 0.46, "rgb(150 85 40 / 0.3)")
+  brush.line(pen, curve, 0.74, "rgb(255 242 215 / 0.5)")
+  brush.line(pen, curve, 0.46, "rgb(140 70 35 / 0.42)")
   brush.line(pen, curve.map(point => point + light.slant * 0.07), 0.32, "rgb(255 225 170 / 0.25)")
 
   // The belly's scales leave bars across the groove.
