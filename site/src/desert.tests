@@ -1,3 +1,5 @@
+import ./levels { levels }
+import ./point { Point, center_of }
 import ./sketch
 
 fn desert(text: Str) -> Desert { sketch.read(text) else panic("that isn't a desert") }
@@ -101,4 +103,62 @@ test "a win takes both the head in the shade and every beetle home" {
 
   sunny = desert("~ . . b O\n 1 2 3").after(:swing(1, 2)) else panic("the move was refused")
   expect sunny.beetles_home() == 1 and not sunny.is_won()
+}
+
+// The rule as a person would measure it on the picture, with none of the grid's arithmetic. It
+// gives the nearest spot that lies directly away from the landed segments beside `from`.
+fn measured_goal(from: Hex, landed: [Hex]) -> Hex? {
+  here = center_of(from)
+  var away = Point {}
+  for segment in landed {
+    if center_of(segment).distance_to(here) < 1.01 { away += here - center_of(segment) }
+  }
+
+  if away.length() < 0.01 { return none }
+  for distance in [1.0, 3.0.sqrt()] {
+    goal = here + away * (distance / away.length())
+    for q in from.q - 2..=from.q + 2 {
+      for r in from.r - 2..=from.r + 2 {
+        if center_of(Hex { q, r }).distance_to(goal) < 0.01 { return Hex { q, r } }
+      }
+    }
+  }
+
+  panic("no spot lies directly away")
+}
+
+fn is_bare(desert: Desert, spot: Hex) -> Bool {
+  desert.obstacle_at(spot) is none and not desert.snake.segments.has(spot)
+}
+
+fn expect_as_measured(before: Desert, move: Move, after: Desert) {
+  landed = after.snake.lifted_segments(move)
+  goals =
+    before.things.map(thing => if thing.is_home { none } else { measured_goal(thing.spot, landed) })
+  for i, thing in before.things {
+    goal = goals[i] else thing.spot
+    if after.things[i].spot == goal { continue }
+
+    // It didn't get there, so it must have stayed put, and something must be in its way.
+    expect after.things[i] == thing
+    ways =
+      after.terrain.spots.keys().filter(spot => spot.touches(goal) and spot.touches(thing.spot))
+    is_walled = not goal.touches(thing.spot) and not ways.any(spot => is_bare(after, spot))
+    expect not is_bare(after, goal) or is_walled or goals.count(other => other == goal) > 1
+  }
+}
+
+test "in any game, things roll as the picture says they should" (walk: [u8; 8], level: u8) {
+  var now = levels[level % levels.size].start()
+  for number in walk {
+    var outcomes = List<Desert>()
+    for move in now.snake.moves() {
+      next = now.after(move) else continue
+      expect_as_measured(now, move, next)
+      outcomes.push(next)
+    }
+
+    if outcomes.is_empty() { return }
+    now = outcomes[number % outcomes.size]
+  }
 }

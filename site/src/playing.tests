@@ -56,7 +56,6 @@ pub fn Player.touch(self, column: Int, row: Int, finger: Int = 1) {
 }
 
 pub fn Player.color_at(self, column: Int, row: Int) -> TestColor {
-  wait(500ms)
   at = @pixel(column, row)
   @tab.color_at(css("canvas"), at.x, at.y)
 }

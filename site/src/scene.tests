@@ -1,0 +1,75 @@
+// These read the canvas back, and compare it with positions that were worked out by hand.
+import test_tabs { TestColor, css, wait }
+import ./playing { Player }
+
+with test_tabs
+
+// What the color at the middle of a spot is a picture of.
+fn subject_of(color: TestColor) -> Text {
+  match (color.r, color.g, color.b) {
+    (246, 185, 120) => "snake"
+    (34, 17, 14) => "burrow"
+    (195, 200, 207) => "pebble"
+    (20, 86, 184) => "blue mark"
+    (11, 128, 67) => "green arrow"
+    (200, 16, 46) => "red cross"
+    (0..=40, _, _) => "beetle"
+    (r, _, b) if b > r => "shade"
+    (r, g, _) if r > 230 and g > 195 => "sand"
+    (180..=230, 130..=195, _) => "groove"
+    else => "something else"
+  }
+}
+
+fn look(player: Player, spots: [(Int, Int)]) -> List<Text> {
+  wait(500ms)
+  spots.map(((column, row)) => subject_of(player.color_at(column, row)))
+}
+
+test "a flip is previewed where it lands, and leaves a groove that Undo smooths away" {
+  set_time_limit(120s)
+  player = playing.start_level(3)
+  spots = [(7, 1), (7, 5), (4, 6), (3, 7), (14, 6)]
+  expect look(player, spots) == ["snake", "sand", "beetle", "burrow", "shade"]
+
+  player.pick(13, 3)
+  player.point_at(3, 3)
+  expect look(player, spots) == ["snake", "blue mark", "beetle", "green arrow", "shade"]
+  expect look(player, [(13, 3), (3, 3)]) == ["blue mark", "blue mark"]
+
+  player.pick(3, 3)
+  wait(2s)
+  expect look(player, spots) == ["sand", "snake", "sand", "burrow", "shade"]
+  player.move((13, 3), (3, 3))
+  expect look(player, spots) == ["snake", "groove", "sand", "burrow", "shade"]
+
+  player.tab.click("Undo")
+  player.tab.click("Undo")
+  expect look(player, spots) == ["snake", "sand", "beetle", "burrow", "shade"]
+}
+
+test "a refused move is crossed out where it would hit" {
+  player = playing.start_level(6)
+  expect look(player, [(7, 3)]) == ["pebble"]
+  player.pick(6, 4)
+  player.point_at(8, 2)
+  expect look(player, [(7, 3)]) == ["red cross"]
+  expect player.advice().starts_with("A pebble is in the way.")
+}
+
+test "with reduced motion, a move is over at once" {
+  player = playing.start()
+  player.tab.set_reduced_motion(true)
+  player.pick(6, 4)
+  player.pick(8, 2)
+  expect player.tab.is_visible("Next level")
+  expect look(player, [(7, 3), (8, 4), (7, 1)]) == ["snake", "sand", "sand"]
+}
+
+test "no clicks or keys upset the page" {
+  set_time_limit(120s)
+  player = playing.start_level(3)
+  player.move((13, 3), (3, 3))
+  player.tab.run_random_steps(40)
+  expect player.tab.count(css("#board")) == 1
+}
