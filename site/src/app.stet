@@ -8,6 +8,7 @@ import ./game
 import ./help { Help }
 import ./hints
 import ./level_list { LevelList }
+import ./progress
 import ./victory { Victory }
 
 type Overlay = levels | help
@@ -33,6 +34,7 @@ fn run(command: Command) {
     :hint => hints.ask()
     :levels => @overlay = :levels
     :help => @overlay = :help
+    :sound => progress.toggle_sound()
   }
 }
 
@@ -85,6 +87,9 @@ view Menu() {
   <div class="tools">
     <Tool label="Levels" icon={icons.map} command={:levels}/>
     <Tool label="Help" icon={icons.circle_question_mark} command={:help}/>
+    <button aria-label="Sound" aria-pressed={not progress.is_muted} on.click={run(:sound)}>
+      <Icon name={if progress.is_muted { icons.volume_x } else { icons.volume_2 }}/>
+    </button>
   </div>
 }
 

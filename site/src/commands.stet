@@ -1,7 +1,7 @@
 // The keyboard's shortcuts.
 import widgets/shortcuts
 
-pub type Command = next | previous | unplant | undo | redo | restart | hint | levels | help
+pub type Command = next | previous | unplant | undo | redo | restart | hint | levels | help | sound
 
 pub const commands: List<shortcuts.Command<Command>> = [
   shortcuts.Command { id: :next, label: "Next choice", keys: "right" },
@@ -12,6 +12,7 @@ pub const commands: List<shortcuts.Command<Command>> = [
   shortcuts.Command { id: :restart, label: "Restart", keys: "r" },
   shortcuts.Command { id: :hint, label: "Hint", keys: "h" },
   shortcuts.Command { id: :levels, label: "Levels", keys: "l" },
+  shortcuts.Command { id: :sound, label: "Sound on or off", keys: "m" },
   shortcuts.Command { id: :help, label: "Help", keys: "?" },
 ]
 

@@ -2,12 +2,13 @@
 import extra/undo
 import ./attempt { Attempt }
 import ./choices { Choice }
-import ./flight { Flight, ends_at }
+import ./flight { Flight, ends_at, lands_at, settles_at }
 import ./forecast
 import ./level { Level }
 import ./levels { levels }
 import ./progress
 import ./snake { Move }
+import ./sound
 
 pub var level = progress.last_played()
 pub live level_number = levels.find(@level).map(index => index + 1)
@@ -47,7 +48,10 @@ pub fn choose_aimed() {
 
 pub fn choose(choice: Choice) {
   match choice {
-    :plant(segment) => plant(segment)
+    :plant(segment) => {
+      plant(segment)
+      sound.plant()
+    }
     :unplant => plant(none)
     :make(move) => make(move)
   }
@@ -60,7 +64,7 @@ fn plant(segment: Int?) {
 
 // A move that's refused stays aimed, so that its reason stays on show.
 fn make(move: Move) {
-  next = @attempt.after(move) else return
+  next = @attempt.after(move) else return sound.refuse()
   fly(Flight { before: @desert, move, after: next.desert })
   @history.record(@attempt)
   @attempt = next
@@ -103,15 +107,22 @@ pub fn prefers_stillness() -> Bool { Window.matches_media("(prefers-reduced-moti
 action fly(start: Flight) {
   restart if running
 
-  @flight = none
-  if prefers_stillness() { return }
   @flight = start
-  began = await Window.next_frame()
-  var seconds = 0.0
-  while seconds < ends_at {
-    @flight = Flight { ..start, seconds }
-    seconds = (await Window.next_frame() - began) / 1000.0
-  }
-
+  sound.lift()
+  began = Clock.monotonic()
+  await fly_until(lands_at, began)
+  sound.land()
+  await fly_until(settles_at, began)
+  sound.arrive(start.before.beetles_home(), start.after.beetles_home())
+  if start.after.is_won() { sound.win() }
+  await fly_until(ends_at, began)
   @flight = none
+}
+
+fn fly_until(seconds: F64, began: MonotonicTime) {
+  if prefers_stillness() { return }
+  while @flight is some(flying) and flying.seconds < seconds {
+    _ = await Window.next_frame()
+    if edit @flight is some(now) { now.seconds = F64((Clock.monotonic() - began).ms()) / 1000.0 }
+  }
 }

@@ -5,11 +5,17 @@ import ./level { Level }
 import ./levels { levels }
 
 // Levels go by their names, so that scores survive a change in their order.
-data Progress { fewest_moves: Map<Text, Int> = Map(), last_played: Text = "" }
+data Progress {
+  fewest_moves: Map<Text, Int> = Map(),
+  last_played: Text = "",
+  is_muted: Bool = false,
+}
+
 Progress is Json
 
 live saved = storage.slot("sidewinder-steps", Progress {})
 
+pub live is_muted = @saved.value.is_muted
 pub live total_stars = levels.sum(level => stars_in(level))
 
 pub fn best_in(level: Level) -> Int? { @saved.value.fewest_moves.get(level.name) }
@@ -27,3 +33,5 @@ pub fn record_win(level: Level, moves: Int) {
     best = min(best, moves)
   })
 }
+
+pub fn toggle_sound() { @saved.change(it => it.is_muted = not it.is_muted) }

@@ -79,3 +79,11 @@ test "saved text that can't be read is no obstacle" {
   tab.visit("/")
   expect tab.texts(css("h2")) == ["1. First Shade"]
 }
+
+test "turning the sound off is remembered" {
+  tab = playing.start().tab
+  expect tab.attribute("Sound", "aria-pressed") == "true"
+  tab.click("Sound")
+  tab.reload()
+  expect tab.attribute("Sound", "aria-pressed") == "false"
+}
