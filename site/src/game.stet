@@ -77,7 +77,7 @@ pub fn open(chosen: Level) {
   @attempt = Attempt { desert: @level.start() }
   @history.clear()
   settle()
-  progress.record_visit(@level)
+  if @level_number is not none { progress.record_visit(@level) }
 }
 
 pub fn step_back() {

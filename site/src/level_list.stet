@@ -1,4 +1,6 @@
 // The dialog in which to pick a level. None is locked.
+import time
+import ./daily
 import ./game
 import ./level { Hour, Level }
 import ./levels { levels }
@@ -6,7 +8,11 @@ import ./panel { Panel }
 import ./progress
 import ./stars { Stars }
 
+fn today() -> time.Date { time.date(Clock.now() + 1m * Window.utc_offset_minutes()) }
+
 pub view LevelList(on.close) {
+  var dune = daily.level_for(today())
+
   fn open(level: Level) {
     if level != game.level { game.open(level) }
     on.close()
@@ -22,15 +28,19 @@ pub view LevelList(on.close) {
       <div class="tiles {hour.name}">
         for index, level in levels key index {
           if level.hour == hour {
-            <Tile number={index + 1} level={level} on.pick={open(level)}/>
+            <Tile title="{index + 1}. {level.name}" level={level} on.pick={open(level)}/>
           }
         }
       </div>
     }
+    <h3>"Something new every day"</h3>
+    <div class="tiles {@dune.hour.name}">
+      <Tile title="Today's dune" level={@dune} on.pick={open(@dune)}/>
+    </div>
   </Panel>
 }
 
-view Tile(number: Int, level: Level, on.pick) {
+view Tile(title: Str, level: Level, on.pick) {
   live is_current = level.name == game.level.name
 
   <button
@@ -39,7 +49,7 @@ view Tile(number: Int, level: Level, on.pick) {
     autofocus={@is_current}
     on.click={on.pick()}
   >
-    <b>"{number}. {level.name}"</b>
+    <b>{title}</b>
     <Stars count={progress.stars_in(level)}/>
     <small>
       if progress.best_in(level) is some(best) {

@@ -87,3 +87,22 @@ test "turning the sound off is remembered" {
   tab.reload()
   expect tab.attribute("Sound", "aria-pressed") == "false"
 }
+
+test "today's dune doesn't take the player's place in the levels" {
+  tab = playing.start_level(3).tab
+  tab.click("Levels")
+  tab.click(css(".tile", showing: "Today's dune"))
+  expect tab.texts(css("h2")) == ["Dune of 2027-03-01"] and tab.texts(css("#par")) == ["4"]
+  tab.reload()
+  expect tab.texts(css("h2")) == ["3. The Whole Length"]
+}
+
+test "today's dune goes by the player's own date" {
+  // It's just after nine in the morning in Greenwich, and so still the day before in Hawaii.
+  tab = open_blank_tab()
+  tab.set_time_zone("Pacific/Honolulu")
+  tab.visit("/")
+  tab.click("Levels")
+  tab.click(css(".tile", showing: "Today's dune"))
+  expect tab.texts(css("h2")) == ["Dune of 2027-02-28"]
+}

@@ -39,7 +39,7 @@ pub fn read(sketch: Str) -> Desert? {
 }
 
 // The first mark of the sketch decides which columns the others have to be in.
-fn marks_of(sketch: Str) -> List<(Hex, u8)>? {
+pub fn marks_of(sketch: Str) -> List<(Hex, u8)>? {
   var marks = List<(Hex, u8)>()
   indent = try sketch.bytes.find_where(mark => mark != ' ')
   for r, line in sketch.lines() {
@@ -52,4 +52,15 @@ fn marks_of(sketch: Str) -> List<(Hex, u8)>? {
   }
 
   marks
+}
+
+// The reverse of `marks_of`, for marks that are listed row by row, from left to right.
+pub fn write(marks: Map<Hex, u8>) -> Text {
+  var lines = List<Text>()
+  for spot, mark in marks {
+    lines.grow_to(spot.r + 1, "")
+    lines[spot.r] = "{lines[spot.r].pad_end(2 * spot.q + spot.r)}{Char(mark)}"
+  }
+
+  lines.join("\n")
 }

@@ -19,3 +19,8 @@ expect read("1 . 2") is none
 expect read("1 2 ?") is none
 expect read("1 2\n. .") is none
 expect read(" 1 2\n. .") is not none
+
+test "marks are written back as they were read" {
+  drawn = "  2 1 # ~\n . 3 b P\n. . O"
+  expect write(Map.of(marks_of(drawn) else panic("the sketch wasn't read"), pair => pair)) == drawn
+}

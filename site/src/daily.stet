@@ -1,0 +1,112 @@
+// Makes a new level for each date. The snake is walked across the sand first, and then beetles and
+// burrows are put where that walk would herd them, so there's always a way to win.
+import random { Rng }
+import time { Date }
+import ./desert { Desert }
+import ./hex { Hex, directions }
+import ./level { Hour, Level }
+import ./sketch
+import ./snake { Move }
+import ./solver
+
+const par = 4
+const stone_count = 4
+
+const clearing = """
+    . . . . . . .
+   . . . . . . . .
+  . . . . . . . . .
+   . . . . . . . .
+  . . . . . . . . .
+   . . . . . . . .
+    . . . . . . .
+  """
+
+// A sketch that's being filled in.
+type Draft = Map<Hex, u8>
+
+pub fn level_for(date: Date) -> Level {
+  var rng = random.new(date.day_number())
+  loop {
+    (draft, route) = try_to_draw(edit rng) else continue
+    return Level {
+      name: "Dune of {date}",
+      hour: Hour.all[rng.below(Hour.all.size)],
+      tip: "The wind shapes a new dune every day, and everyone gets the same one.",
+      sketch: sketch.write(draft),
+      route,
+    }
+  }
+}
+
+fn try_to_draw(edit rng: Rng) -> (Draft, List<Move>)? {
+  var draft = Map.of(try sketch.marks_of(clearing), pair => pair)
+  if not add_snake(edit draft, edit rng) { return none }
+  for _ in 0..stone_count { draft[try bare_spot(draft, edit rng)] = '#' }
+  route = try wander(try desert_of(draft), edit rng)
+
+  head = (try played(draft, route)).snake.head()
+  for spot in [head, head.plus(directions[0]), head.plus(directions[1])] {
+    if draft.get(spot) == '.' { draft[spot] = '~' }
+  }
+
+  for _ in 0..2 + rng.below(2) { draft = try with_thing(draft, 'b', route, edit rng) }
+  if rng.chance(0.5) { draft = try with_thing(draft, 'p', route, edit rng) }
+  if solver.shortest_win(try desert_of(draft), par - 1) is not none { return none }
+  (draft, route)
+}
+
+// Returns false if the snake ran into itself or out of the clearing.
+fn add_snake(edit draft: Draft, edit rng: Rng) -> Bool {
+  var spot = Hex { q: 0, r: 3 }, heading = rng.below(6)
+  for number in "123456".bytes {
+    if draft.get(spot) != '.' { return false }
+    draft[spot] = number
+    heading = (heading + 5 + rng.below(3)) % 6
+    spot = spot.plus(directions[heading])
+  }
+
+  true
+}
+
+fn bare_spot(draft: Draft, edit rng: Rng) -> Hex? {
+  rng.choice(draft.keys().filter(spot => draft.get(spot) == '.'))
+}
+
+// Each move is the best of a few, by how far to the right it takes the snake.
+fn wander(start: Desert, edit rng: Rng) -> List<Move>? {
+  var desert = start, route = List<Move>()
+  for _ in 0..par {
+    allowed = desert.snake.moves().filter(move => desert.refusal_of(move) is none)
+    few = rng.sample(allowed, min(allowed.size, 6))
+    move = try few.max_by(move => desert.snake.shape_after(move).sum(spot => 2 * spot.q + spot.r))
+    desert = try desert.after(move)
+    route.push(move)
+  }
+
+  if route.any(move => move is :flip(_, _)) { route } else { none }
+}
+
+// Adds a beetle or a pebble that the route rolls. A beetle gets a burrow where it ends up.
+fn with_thing(draft: Draft, mark: u8, route: [Move], edit rng: Rng) -> Draft? {
+  for _ in 0..20 {
+    spot = try bare_spot(draft, edit rng)
+    var next = copy draft
+    next[spot] = mark
+    index = try (try desert_of(next)).things.find_where(thing => thing.spot == spot)
+    rest = (played(next, route) else continue).things[index].spot
+    if rest == spot { continue }
+    if mark == 'b' and next.get(rest) == '.' { next[rest] = 'O' }
+    if played(next, route) is some(end) and end.is_won() { return next }
+  }
+
+  none
+}
+
+fn desert_of(draft: Draft) -> Desert? { sketch.read(sketch.write(draft)) }
+
+fn played(draft: Draft, route: [Move]) -> Desert? {
+  var desert = try desert_of(draft)
+  for move in route { desert = try desert.after(move) }
+  desert
+}
