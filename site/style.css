@@ -193,7 +193,7 @@ canvas.pointing {
 }
 
 dialog {
-  width: min(50rem, 100vw - 1.5rem);
+  width: min(54rem, 100vw - 1.5rem);
   max-width: none;
   background: var(--night);
   color: var(--cream);
@@ -221,7 +221,7 @@ dialog h3 {
 
 .tiles {
   display: grid;
-  grid-template-columns: repeat(auto-fill, minmax(min(13rem, 45%), 1fr));
+  grid-template-columns: repeat(auto-fill, minmax(15rem, 1fr));
   gap: 0.5rem;
 }
 
@@ -231,10 +231,10 @@ dialog h3 {
 
 .tile {
   display: grid;
-  grid-template-columns: auto 1fr;
+  grid-template-columns: auto auto 1fr;
   align-items: center;
-  gap: 0.2rem 0.6rem;
-  padding: 0.6rem 0.8rem;
+  gap: 0 0.5rem;
+  padding: 0.35rem 0.5rem;
   border: 2px solid transparent;
   border-radius: var(--radius);
   background: color-mix(in srgb, var(--tint) 16%, transparent);
@@ -250,7 +250,20 @@ dialog h3 {
 }
 
 .tile b {
-  grid-column: 1 / -1;
+  grid-column: 2 / -1;
+}
+
+.tile .thumbnail {
+  grid-row: span 2;
+  width: 4.2rem;
+  height: auto;
+}
+
+.thumbnail polyline {
+  fill: none;
+  stroke: #7d3220;
+  stroke-linecap: round;
+  stroke-linejoin: round;
 }
 
 .tile small {
@@ -285,6 +298,13 @@ canvas:focus-visible {
 
 .lessons p {
   margin: 0;
+}
+
+@media (width < 70rem) {
+  .advice {
+    font-size: 0.87rem;
+    line-height: 1.14;
+  }
 }
 
 @media (width < 48rem) {
@@ -326,13 +346,15 @@ canvas:focus-visible {
   .advice {
     flex-basis: 100%;
     height: 3.8rem;
-    font-size: 0.92rem;
+    font-size: 0.9rem;
+    line-height: 1.3;
   }
 
   main > footer .tools,
   main > footer button {
     flex: 1;
     padding-inline: 0;
+    column-gap: 0.3rem;
   }
 
   .victory {

@@ -7,6 +7,7 @@ import ./levels { levels }
 import ./panel { Panel }
 import ./progress
 import ./stars { Stars }
+import ./thumbnail { Thumbnail }
 
 fn today() -> time.Date { time.date(Clock.now() + 1m * Window.utc_offset_minutes()) }
 
@@ -49,6 +50,7 @@ view Tile(title: Str, level: Level, on.pick) {
     autofocus={@is_current}
     on.click={on.pick()}
   >
+    <Thumbnail desert={level.start()}/>
     <b>{title}</b>
     <Stars count={progress.stars_in(level)}/>
     <small>
