@@ -1,9 +1,9 @@
 // One moment in a puzzle, and the step from each moment to the next.
 import ./hex { Hex, are_neighbors }
-import ./ridge { is_pressed_evenly, total_press }
+import ./ridge { is_pressed_evenly, is_shoved_to }
 import ./snake { Move, Snake, overlaps }
 import ./terrain { Terrain }
-import ./things { Landing, Thing, are_apart }
+import ./things { Landing, Thing, are_apart, is_barred }
 
 // Why a move can't be made.
 pub type Refusal = nothing_moves | on_itself | off_the_sand | on_a_stone | on_a_beetle | on_a_pebble
@@ -73,6 +73,7 @@ pub fn Desert.after(self, move: Move) -> Desert? {
   claim if result is some(next) {
     next.terrain == @terrain
       and next.things.size == @things.size
+      and next.snake.segments == @snake.shape_after(move)
       and next.snake.segments.size == @snake.segments.size
       and every i in 0..@snake.segments.size {
         @snake.lifts(move, i) or next.snake.segments[i] == @snake.segments[i]
@@ -82,6 +83,12 @@ pub fn Desert.after(self, move: Move) -> Desert? {
   claim if result is some(next) {
     every i in 0..@things.size {
       obeys_ridge(@things[i], next.things[i], next.snake.lifted_segments(move))
+    }
+  }
+
+  claim if result is some(next) {
+    every i in 0..@things.size {
+      next.things[i] != @things[i] or has_excuse(self, next, i, next.snake.lifted_segments(move))
     }
   }
 
@@ -104,12 +111,24 @@ spec fn has_room(desert: Desert, shape: [Hex]) -> Bool {
 // does move, it goes exactly the way that it was pressed.
 spec fn obeys_ridge(before: Thing, after: Thing, landed: [Hex]) -> Bool {
   is_touched = any segment in landed { are_neighbors(segment, before.spot) }
-  (q, r) = (after.spot.q - before.spot.q, after.spot.r - before.spot.r)
-  press = total_press(before.spot, landed)
   after == before
     or (is_touched
       and not is_pressed_evenly(before.spot, landed)
       and not before.is_home
       and after.kind == before.kind
-      and (press == (q, r) or press == (2 * q, 2 * r)))
+      and is_shoved_to(before.spot, after.spot, landed))
+}
+
+// A thing that's shoved does move, unless its way is barred or another is shoved to the same spot.
+spec fn has_excuse(before: Desert, after: Desert, index: Int, landed: [Hex]) -> Bool {
+  thing = before.things[index]
+  every goal: Hex {
+    if not thing.is_home and is_shoved_to(thing.spot, goal, landed) {
+      is_barred(thing.spot, goal, after.terrain.value, after.snake.segments)
+        or after.things.any(other => other.is_at(goal))
+        or any i in 0..before.things.size {
+          i != index and is_shoved_to(before.things[i].spot, goal, landed)
+        }
+    }
+  }
 }

@@ -10,6 +10,13 @@ pub spec fn total_press(spot: Hex, landed: [Hex]) -> (Int, Int) {
   )
 }
 
+// Whether `to` is the nearest spot in the direction that `from` is pressed.
+pub spec fn is_shoved_to(from: Hex, to: Hex, landed: [Hex]) -> Bool {
+  (q, r) = (to.q - from.q, to.r - from.r)
+  press = total_press(from, landed)
+  (q % 2 != 0 or r % 2 != 0) and (press == (q, r) or press == (2 * q, 2 * r))
+}
+
 // Whether a landed segment is right behind the spot, as seen by something that takes this step.
 spec fn is_pressed(spot: Hex, step: Hex, landed: [Hex]) -> Bool {
   any segment in landed {
@@ -26,6 +33,8 @@ pub fn shove(spot: Hex, landed: [Hex]) -> Hex? {
   claim if result is some(step) {
     press == (step.q, step.r) or press == (2 * step.q, 2 * step.r)
   }
+
+  claim if result is some(step) { step.q % 2 != 0 or step.r % 2 != 0 }
 
   // Whatever is pressed equally from both sides stays put.
   claim if is_pressed_evenly(spot, landed) { result is none }

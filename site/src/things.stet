@@ -1,6 +1,6 @@
 // The beetles and pebbles, and how they roll when a landing shoves them all at once.
-import ./hex { Hex, directions }
-import ./ridge
+import ./hex { Hex, are_neighbors, directions }
+import ./ridge { is_shoved_to }
 import ./terrain { Terrain }
 
 pub type Kind = beetle | pebble
@@ -27,12 +27,29 @@ pub fn is_solid(spot: Hex, terrain: Terrain, body: [Hex]) -> Bool {
 
 // The thing as it would be after its shove if it were the only one, or none if it would stay put.
 pub fn Thing.shoved(self, terrain: Terrain, landing: Landing) -> Thing? {
+  claim if result is some(rolled) { is_shoved_to(@spot, rolled.spot, landing.landed) }
+  claim every goal: Hex {
+    if not @is_home and is_shoved_to(@spot, goal, landing.landed) {
+      result?.spot == goal or is_barred(@spot, goal, terrain, landing.body)
+    }
+  }
+
   if @is_home { return none }
   step = try ridge.shove(@spot, landing.landed)
   spot = @spot.plus(step)
   if is_solid(spot, terrain, landing.body) { return none }
   if is_walled_off(@spot, spot, terrain, landing.body) { return none }
   Thing { kind: @kind, spot, is_home: @kind == :beetle and terrain.at(spot) == :burrow }
+}
+
+// Whether the goal is solid, or is reached by a slant that's solid on both sides.
+pub spec fn is_barred(from: Hex, goal: Hex, terrain: Terrain, body: [Hex]) -> Bool {
+  is_solid(goal, terrain, body)
+    or (not are_neighbors(from, goal) and every between: Hex {
+      if are_neighbors(from, between) and are_neighbors(between, goal) {
+        is_solid(between, terrain, body)
+      }
+    })
 }
 
 // A slanting roll passes between two spots, and needs one of them to be clear.
