@@ -95,6 +95,8 @@ main > header h2 {
   height: 100%;
   touch-action: none;
   user-select: none;
+  -webkit-tap-highlight-color: transparent;
+  -webkit-touch-callout: none;
 }
 
 canvas.pointing {

@@ -1,4 +1,5 @@
 // Hints, and the guiding in the first two levels.
+import ./attempt { Attempt }
 import ./choices
 import ./desert { Desert }
 import ./game
@@ -16,10 +17,10 @@ const guided_levels = 2
 
 pub type Reply = thinking | suggest(Move) | go_back(moves: Int)
 
-// A reply is kept with the position that it's about, so it can never be shown for another.
-var answer: (Desert, Reply)? = none
+// A reply is kept with the attempt that it's about, so it can never be shown for another.
+var answer: (Attempt, Reply)? = none
 
-pub live reply = if @answer is some((desert, given)) and desert == game.desert {
+pub live reply = if @answer is some((attempt, given)) and attempt == game.attempt {
   some(given)
 } else {
   none
@@ -40,15 +41,15 @@ pub live beacon = if @suggestion is some(move) { choices.lead_to(move, game.targ
 pub action ask() {
   restart if running
 
-  desert = game.desert
-  if desert.is_won() { return }
+  if game.is_won { return }
+  attempt = game.attempt
   game.choose(:unplant)
-  @answer = (desert, :thinking)
-  found = await best_move(desert)
+  @answer = (attempt, :thinking)
+  found = await best_move(attempt.desert)
   @answer = match found {
-    _ if game.desert != desert => none
-    some(move) => (desert, :suggest(move))
-    none => (desert, :go_back(route.moves_astray(game.level, game.attempt)))
+    _ if game.attempt != attempt => none
+    some(move) => (attempt, :suggest(move))
+    none => (attempt, :go_back(route.moves_astray(game.level, attempt)))
   }
 }
 

@@ -48,3 +48,12 @@ test "a search that's overtaken by Undo says nothing" {
   player.tab.click("Redo")
   expect player.advice() == player.level.tip
 }
+
+test "an old hint doesn't come back when other moves lead to the same position" {
+  player = playing.start_level(4)
+  player.tab.click("Hint")
+  expect player.advice().ends_with("Follow the glow.")
+  player.move((3, 1), (4, 2))
+  player.move((3, 1), (2, 2))
+  expect player.moves() == "2" and player.advice() == player.level.tip
+}

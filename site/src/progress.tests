@@ -106,3 +106,14 @@ test "today's dune goes by the player's own date" {
   tab.click(css(".tile", showing: "Today's dune"))
   expect tab.texts(css("h2")) == ["Dune of 2027-02-28"]
 }
+
+test "two tabs keep each other's wins" {
+  set_time_limit(120s)
+  first = playing.start()
+  second = playing.start_level(3)
+  second.move((13, 3), (3, 3))
+  win_first_level(first)
+  second.move((11, 5), (15, 5))
+  first.tab.click("Levels")
+  expect first.tab.texts(css("dialog .note")) == ["6 of 54 stars"]
+}
