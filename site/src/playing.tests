@@ -1,6 +1,7 @@
 // Helpers with which page tests play the game as a person would.
 import test_tabs { BrowserTab, TestColor, css, open_tab, wait }
 import ./camera { Camera }
+import ./choices
 import ./hex { Hex }
 import ./level { Level }
 import ./levels { levels }
@@ -32,11 +33,14 @@ pub fn Player.move(self, first: (Int, Int), second: (Int, Int)) {
   wait(1.75s)
 }
 
+fn Player.camera(self) -> Camera {
+  box = @tab.bounding_box(css("canvas"))
+  Camera.fitting(@level.start().terrain.value, Point { x: box.width, y: box.height })
+}
+
 // Spots are named as they lie in the level's sketch, by the column of their mark and their row.
 pub fn Player.pixel(self, column: Int, row: Int) -> Point {
-  box = @tab.bounding_box(css("canvas"))
-  camera = Camera.fitting(@level.start().terrain.value, Point { x: box.width, y: box.height })
-  camera.to_screen(center_of(Hex { q: (column - row) / 2, r: row }))
+  @camera().to_screen(center_of(Hex { q: (column - row) / 2, r: row }))
 }
 
 pub fn Player.point_at(self, column: Int, row: Int) {
@@ -50,14 +54,31 @@ pub fn Player.pick(self, column: Int, row: Int) {
   @tab.pointer_up()
 }
 
+// Makes each move of the level's route, without waiting for any to play out.
+pub fn Player.follow_route(self) {
+  var desert = @level.start()
+  for move in @level.route {
+    for planted in [none, some(choices.pins_of(move)[0])] {
+      place = choices.lead_to(move, choices.targets(desert, planted)) else panic("there's no lead")
+      at = @camera().to_screen(place)
+      @tab.point_at(css("canvas"), at.x, at.y)
+      @tab.pointer_down()
+      @tab.pointer_up()
+    }
+
+    desert = desert.after(move) else panic("a move was refused")
+  }
+}
+
 pub fn Player.touch(self, column: Int, row: Int, finger: Int = 1) {
   at = @pixel(column, row)
   @tab.finger_down(css("canvas"), at.x, at.y, finger: finger)
 }
 
-pub fn Player.color_at(self, column: Int, row: Int) -> TestColor {
+// `beside` is how far to the right of the spot's middle to look, in spots.
+pub fn Player.color_at(self, column: Int, row: Int, beside: F64 = 0.0) -> TestColor {
   at = @pixel(column, row)
-  @tab.color_at(css("canvas"), at.x, at.y)
+  @tab.color_at(css("canvas"), at.x + beside * @camera().zoom, at.y)
 }
 
 pub fn Player.advice(self) -> Text { @tab.texts(css(".advice")).join("") }

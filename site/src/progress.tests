@@ -1,4 +1,5 @@
 import test_tabs { BrowserTab, css, open_blank_tab, role, wait }
+import ./levels { levels }
 import ./playing { Player }
 
 with test_tabs
@@ -66,7 +67,10 @@ test "a win counts even if the player leaves while the snake is in the air" {
 test "the beetles that are home are counted as they arrive, and Undo brings them out" {
   player = playing.start_level(3)
   expect player.tab.texts(css("#beetles")) == ["0 of 3"]
-  player.move((13, 3), (3, 3))
+  player.pick(13, 3)
+  player.pick(3, 3)
+  expect player.tab.texts(css("#beetles")) == ["0 of 3"]
+  wait(2s)
   expect player.tab.texts(css("#beetles")) == ["3 of 3"]
   expect player.advice() == "Every beetle is home. Now get your head into the shade."
   player.tab.click("Undo")
@@ -116,4 +120,16 @@ test "two tabs keep each other's wins" {
   second.move((11, 5), (15, 5))
   first.tab.click("Levels")
   expect first.tab.texts(css("dialog .note")) == ["6 of 54 stars"]
+}
+
+test "every level can be won in par with the mouse, one after another" {
+  set_time_limit(240s)
+  tab = playing.start().tab
+  tab.set_reduced_motion(true)
+  for index, level in levels {
+    Player { tab, level }.follow_route()
+    tab.click(if index < levels.size - 1 { "Next level" } else { "See all levels" })
+  }
+
+  expect tab.texts(css("dialog .note")) == ["54 of 54 stars"]
 }

@@ -48,6 +48,33 @@ test "a flip is previewed where it lands, and leaves a groove that Undo smooths 
   expect look(player, spots) == ["snake", "sand", "beetle", "burrow", "shade"]
 }
 
+test "the glow leads from the segment to its ring, and a swing onto a stone gets no ring" {
+  player = playing.start()
+  wait(500ms)
+  expect is_gold(player.color_at(6, 4, beside: 0.45))
+  player.pick(6, 4)
+  wait(500ms)
+  expect is_gold(player.color_at(8, 2, beside: 0.45))
+    and not is_gold(player.color_at(6, 4, beside: 0.45))
+  expect subject_of(player.color_at(8, 2, beside: 0.2)) == "blue mark"
+
+  player.pick(8, 4)
+  wait(500ms)
+  expect subject_of(player.color_at(7, 3, beside: 0.2)) == "blue mark"
+  expect subject_of(player.color_at(9, 3, beside: 0.2)) != "blue mark"
+}
+
+fn is_gold(color: TestColor) -> Bool { color.r > 245 and color.g > 200 and color.b < 90 }
+
+test "the sand isn't grooved until the snake comes down on it" {
+  player = playing.start_level(3)
+  player.tab.set_frame_rate(20)
+  player.pick(13, 3)
+  player.pick(3, 3)
+  wait(120ms)
+  expect subject_of(player.color_at(7, 5)) == "sand"
+}
+
 test "a refused move is crossed out where it would hit" {
   player = playing.start_level(6)
   expect look(player, [(7, 3)]) == ["pebble"]

@@ -35,3 +35,8 @@ test "a swing is named by its end and its turn" {
 
 expect about_goal(desert("1 2 b ~")) is none
 expect about_goal(desert("1 2 ~")) is none
+
+test "reaching the shade too soon says how many beetles are left" {
+  early = desert("b . ~\n 1 2 3").after(:swing(1, 2)) else panic("the move was refused")
+  expect about_goal(early) == "It's cool here, but 1 beetle is still out in the sun."
+}
