@@ -25,11 +25,11 @@ const flip_sketch = """
 
 const herd_sketch = """
   . . 3 4 . .
-   . 2 . 5 .
+   . 2 . 5 . .
   . . 1 6 . .
    . . b . b O
   . . . . p .
-   . . . . .
+   . . . . . .
   """
 
 pub view Help(on.close) {

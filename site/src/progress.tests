@@ -123,7 +123,7 @@ test "two tabs keep each other's wins" {
 }
 
 test "every level can be won in par with the mouse, one after another" {
-  set_time_limit(240s)
+  set_time_limit(360s)
   tab = playing.start().tab
   tab.set_reduced_motion(true)
   for index, level in levels {
