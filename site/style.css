@@ -14,7 +14,7 @@
 
 main {
   display: grid;
-  grid-template: auto minmax(14rem, 1fr) auto / minmax(0, 1fr);
+  grid-template: auto minmax(0, 1fr) auto / minmax(0, 1fr);
   height: 100dvh;
   background: var(--night);
   color: var(--cream);
@@ -125,6 +125,7 @@ canvas.pointing {
 }
 
 .tools button {
+  min-width: 2.6rem;
   min-height: 2.6rem;
 }
 
@@ -373,5 +374,78 @@ canvas:focus-visible {
   main > header,
   main > footer {
     padding-block: 0.15rem;
+  }
+}
+
+/* A phone that's held sideways has no height to spare, so the bars go beside the board. */
+@media (height < 30rem) and (orientation: landscape) {
+  main {
+    grid-template: auto minmax(0, 1fr) / minmax(0, 1fr) clamp(15rem, 36vw, 19rem);
+  }
+
+  .stage {
+    grid-area: 1 / 1 / -1;
+  }
+
+  main > header,
+  main > footer {
+    gap: 0.3rem;
+    padding: 0.4rem 0.6rem;
+  }
+
+  main > header {
+    flex-wrap: wrap;
+  }
+
+  main > header hgroup {
+    flex-basis: 100%;
+  }
+
+  main > header h2 {
+    font-size: 1.15rem;
+  }
+
+  main > footer {
+    flex-flow: column nowrap;
+    align-items: stretch;
+    padding-top: 0;
+  }
+
+  .tally {
+    order: 0;
+    justify-content: space-between;
+    gap: 0.5rem;
+    width: 100%;
+  }
+
+  .tally div {
+    display: flex;
+    align-items: baseline;
+    gap: 0.25rem;
+    white-space: nowrap;
+  }
+
+  .tally dd {
+    font-size: 0.9rem;
+  }
+
+  .advice {
+    flex: 1 1 0;
+    font-size: 0.85rem;
+    line-height: 1.2;
+  }
+
+  main > :is(header, footer) .tools {
+    flex: none;
+    gap: 0.3rem;
+    width: 100%;
+  }
+
+  main > :is(header, footer) .tools button {
+    flex: 1;
+    flex-direction: column;
+    gap: 0;
+    padding: 0;
+    font-size: 0.75rem;
   }
 }

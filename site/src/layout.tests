@@ -1,0 +1,69 @@
+// The page in windows of several shapes. It doesn't scroll, so everything has to be inside.
+import test_tabs { BoundingBox, BrowserTab, css, wait }
+import ./playing
+
+with test_tabs
+
+data Screen { width: Int, height: Int }
+
+// The shortest is what's left of a phone's screen under its browser's own bars.
+const sideways_phones = [
+  Screen { width: 568, height: 320 },
+  Screen { width: 667, height: 375 },
+  Screen { width: 740, height: 340 },
+  Screen { width: 844, height: 290 },
+]
+
+const other_screens = [
+  Screen { width: 320, height: 568 },
+  Screen { width: 360, height: 380 },
+  Screen { width: 700, height: 480 },
+  Screen { width: 1024, height: 600 },
+]
+
+fn Screen.shows(self, box: BoundingBox) -> Bool {
+  0.0 <= box.x < box.x + box.width <= F64(@width)
+    and 0.0 <= box.y < box.y + box.height <= F64(@height)
+}
+
+// Expects just this many parts, all wholly in the window, and none on top of another.
+fn expect_laid_out(tab: BrowserTab, screen: Screen, selector: Str, count: Int) {
+  boxes = tab.bounding_boxes(css(selector))
+  expect boxes.size == count
+  for i, box in boxes {
+    expect screen.shows(box)
+    expect not boxes[..i].any(other => other.overlaps(box))
+  }
+}
+
+test "the board, the score, the advice and every button are in the window" {
+  set_time_limit(120s)
+  tab = playing.start_level(3).tab
+  for screen in sideways_phones[..] + other_screens {
+    tab.resize(screen.width, screen.height)
+    expect_laid_out(tab, screen, "#board, hgroup, .tally div, .advice, button", 13)
+    expect tab.bounding_boxes(css("button")).all(box => min(box.width, box.height) >= 40.0)
+    expect not tab.overflows_horizontally(css("html"))
+  }
+}
+
+test "on a phone that's held sideways, a level can be won by touch, and the next one opened" {
+  set_time_limit(120s)
+  screen = sideways_phones[each(0..sideways_phones.size)]
+  player = playing.start()
+  tab = player.tab
+  tab.resize(screen.width, screen.height)
+  expect player.pixel(8, 4).x - player.pixel(6, 4).x >= 36.0
+  for (column, row) in [(6, 4), (8, 2)] {
+    player.touch(column, row)
+    tab.finger_up()
+  }
+
+  wait(2s)
+  expect_laid_out(tab, screen, ".victory, main > header, main > footer", 3)
+  tab.tap("Next level")
+  tab.tap("Levels")
+  expect_laid_out(tab, screen, "dialog", 1)
+  tab.tap("Close")
+  expect tab.texts(css("h2")) == ["2. The Flip"]
+}
