@@ -117,6 +117,15 @@ test "a level can be played with the keyboard alone" {
   expect tab.texts(css("h2")) == ["2. The Flip"]
 }
 
+test "the key that wins a level doesn't also press Next level, even if the card comes at once" {
+  tab = playing.start().tab
+  tab.set_reduced_motion(true)
+  pick = each("enter", "space")
+  for key in ["right", "right", "right", pick, "left", "left", "left", pick] { tab.press(key) }
+  expect tab.texts(css("h2")) == ["1. First Shade", "Shade in 1 move"]
+  expect tab.is_focused("Next level")
+}
+
 test "a move onto a stone is refused, and the reason stays on show after a tap" {
   player = playing.start_level(4)
   for (column, row) in [(2, 2), (7, 1)] {

@@ -102,7 +102,7 @@ pub view Board() {
     role="application"
     aria-label="The desert. The arrow keys choose, and Enter picks."
     tabindex="0"
-    on.keydown.enter={game.choose_aimed()}
+    on.keydown.enter.prevent={game.choose_aimed()}
     on.keydown.space.prevent={game.choose_aimed()}
     class.pointing={game.aimed is not none}
     on.mount={await animate(element)}
