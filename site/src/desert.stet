@@ -99,6 +99,11 @@ pub fn Desert.after(self, move: Move) -> Desert? {
   Desert { terrain: @terrain, snake: moved, things: rolled }
 }
 
+// A search that tries each of `Snake.moves` misses nothing that a player could do.
+pub proof fn every_allowed_move_is_listed(desert: Desert, move: Move) {
+  claim if desert.after(move) is not none { desert.snake.moves().has(move) }
+}
+
 // Nothing here mentions the spots that the snake passes over, so they can't matter.
 spec fn has_room(desert: Desert, shape: [Hex]) -> Bool {
   shape != desert.snake.segments and not overlaps(shape) and every spot in shape {

@@ -50,6 +50,11 @@ pub fn Snake.head(self) -> Hex { @segments[0] }
 
 // Whether the move names segments that this snake has, and leaves some to be lifted.
 pub fn Snake.can_try(self, move: Move) -> Bool {
+  claim result == match move {
+    :flip(front, back) => 0 <= front and front + 1 < back and back < @segments.size
+    :swing(pivot, _) => 1 <= pivot <= @segments.size - 2
+  }
+
   match move {
     :flip(front, back) => 0 <= front < back < @length() and back - front >= 2
     :swing(pivot, _) => 0 < pivot < @length() - 1
@@ -138,14 +143,41 @@ pub fn Snake.moved(self, move: Move) -> Snake? {
 
 // Every move that there is to try, whether or not it has room to land.
 pub fn Snake.moves(self) -> List<Move> {
+  // Par and the hints are only right if none is left out.
+  claim every move: Move {
+    result.has(move) == (@can_try(move) and move is not :swing(_, 0))
+  }
+
   var moves = List<Move>()
   for back in 2..@length() {
-    for front in 0..back - 1 { moves.push(:flip(front, back)) }
+    invariant @lists_all_before((0, back, 0), moves)
+
+    for front in 0..back - 1 {
+      invariant @lists_all_before((0, back, front), moves)
+
+      moves.push(:flip(front, back))
+    }
   }
 
   for pivot in 1..@length() - 1 {
-    for angle in 1..6 { moves.push(:swing(pivot, angle)) }
+    invariant @lists_all_before((1, pivot, 0), moves)
+
+    for angle in 1..6 {
+      invariant @lists_all_before((1, pivot, angle), moves)
+
+      moves.push(:swing(pivot, angle))
+    }
   }
 
   moves
+}
+
+spec fn Snake.lists_all_before(self, place: (Int, Int, Int), moves: [Move]) -> Bool {
+  every move: Move {
+    moves.has(move)
+      == (@can_try(move) and match move {
+        :flip(front, back) => (0, back, front) < place
+        :swing(pivot, angle) => angle != 0 and (1, pivot, angle) < place
+      })
+  }
 }

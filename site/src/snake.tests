@@ -38,6 +38,12 @@ test "a snake of six has ten flips and twenty swings" {
   expect moves.count(move => move is :flip(_, _)) == 10 and Set.of(moves).size == 30
 }
 
+test "a snake of eight has twenty-one flips and thirty swings" {
+  moves = snake([0, 0, 0, 0, 0, 0, 0]).moves()
+  expect moves.count(move => move is :flip(_, _)) == 21 and Set.of(moves).size == 51
+  expect moves.size == 51
+}
+
 // Positive on one side of the line from `start` to `end`, and negative on the other.
 fn side(spot: Hex, start: Hex, end: Hex) -> Int {
   (line, offset) = (end.minus(start), spot.minus(start))
