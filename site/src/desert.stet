@@ -1,7 +1,7 @@
 // One moment in a puzzle, and the step from each moment to the next.
 import ./hex { Hex, are_neighbors }
 import ./ridge { is_pressed_evenly, is_shoved_to }
-import ./snake { Move, Snake, overlaps }
+import ./snake { Move, Snake, has_moved, is_lifted, overlaps }
 import ./terrain { Terrain }
 import ./things { Landing, Thing, are_apart, is_barred }
 
@@ -75,8 +75,9 @@ pub fn Desert.after(self, move: Move) -> Desert? {
       and next.things.size == @things.size
       and next.snake.segments == @snake.shape_after(move)
       and next.snake.segments.size == @snake.segments.size
+      and has_moved(@snake.segments, move, next.snake.segments)
       and every i in 0..@snake.segments.size {
-        @snake.lifts(move, i) or next.snake.segments[i] == @snake.segments[i]
+        is_lifted(@snake.segments.size, move, i) or next.snake.segments[i] == @snake.segments[i]
       }
   }
 

@@ -24,6 +24,32 @@ pub spec fn are_neighbors(a: Hex, b: Hex) -> Bool {
   (b.q - a.q, b.r - a.r) is (1, 0) | (0, 1) | (-1, 1) | (-1, 0) | (0, -1) | (1, -1)
 }
 
+// Whether `to` is the neighbor of `from` that's this many sixths of a turn clockwise from the
+// right.
+pub spec fn is_heading(from: Hex, to: Hex, sixths: Int) -> Bool {
+  (to.q - from.q, to.r - from.r) == match sixths.floor_mod(6) {
+    0 => (1, 0)
+    1 => (0, 1)
+    2 => (-1, 1)
+    3 => (-1, 0)
+    4 => (0, -1)
+    else => (1, -1)
+  }
+}
+
+// Whether the line through two spots is this many twelfths of a turn clockwise from level.
+pub spec fn runs_along(from: Hex, to: Hex, line: Sixths) -> Bool {
+  (q, r) = (to.q - from.q, to.r - from.r)
+  match line {
+    0 => r == 0
+    1 => q == r
+    2 => q == 0
+    3 => r == -2 * q
+    4 => r == -q
+    else => q == -2 * r
+  }
+}
+
 pub fn Hex.touches(self, other: Hex) -> Bool {
   claim result == are_neighbors(self, other)
 

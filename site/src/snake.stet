@@ -1,5 +1,5 @@
 // The snake, and the two ways in which it moves. Nothing here knows what lies on the ground.
-import ./hex { Hex, Sixths, are_neighbors }
+import ./hex { Hex, Sixths, are_neighbors, is_heading, runs_along }
 
 // Segments are numbered from 0, which is the head.
 pub type Move =
@@ -61,8 +61,21 @@ pub fn Snake.can_try(self, move: Move) -> Bool {
   }
 }
 
+// A flip lifts all that's between its planted segments, and a swing lifts the end that has fewer.
+pub spec fn is_lifted(length: Int, move: Move, segment: Int) -> Bool {
+  match move {
+    :flip(front, back) => segment > front and segment < back
+    :swing(pivot, _) => {
+      (ahead, behind) = (pivot, length - 1 - pivot)
+      if ahead <= behind { segment < pivot } else { segment > pivot }
+    }
+  }
+}
+
 // Whether the move takes this segment off the ground.
 pub fn Snake.lifts(self, move: Move, segment: Int) -> Bool {
+  claim result == is_lifted(@segments.size, move, segment)
+
   match move {
     :flip(front, back) => front < segment < back
     :swing(pivot, _) => if pivot * 2 < @length() { segment < pivot } else { segment > pivot }
@@ -95,6 +108,48 @@ pub fn Snake.lifted_segments(self, move: Move) -> List<Hex> {
   lifted
 }
 
+// What a move does to each link, which is the step from one segment to the next. Since the planted
+// segments stay where they are, this leaves just one shape.
+pub spec fn has_moved(before: [Hex], move: Move, after: [Hex]) -> Bool {
+  opaque
+
+  after.size == before.size and every link in 1..before.size {
+    if is_lifted(before.size, move, link - 1) or is_lifted(before.size, move, link) {
+      match move {
+        :swing(_, angle) => is_turned(before, after, link, angle)
+        :flip(front, back) => is_flipped(before, after, link, front, back)
+      }
+    }
+  }
+}
+
+spec fn is_turned(before: [Hex], after: [Hex], link: Int, angle: Sixths) -> Bool {
+  every heading: Sixths {
+    if is_heading(before[link - 1], before[link], heading) {
+      is_heading(after[link - 1], after[link], heading + angle)
+    }
+  }
+}
+
+// A link is mirrored in the line between the planted segments, if the grid has such a line. If not,
+// the loop's links come in the opposite order, which is half a turn.
+spec fn is_flipped(before: [Hex], after: [Hex], link: Int, front: Int, back: Int) -> Bool {
+  opposite = front + back + 1 - link
+  has_mirror = any line: Sixths { runs_along(before[front], before[back], line) }
+  every heading: Sixths {
+    if has_mirror {
+      every line: Sixths {
+        if runs_along(before[front], before[back], line)
+            and is_heading(before[link - 1], before[link], heading) {
+          is_heading(after[link - 1], after[link], line - heading)
+        }
+      }
+    } else if is_heading(before[opposite - 1], before[opposite], heading) {
+      is_heading(after[link - 1], after[link], heading)
+    }
+  }
+}
+
 // Where every segment would be after the move. They may overlap, but the geometry alone keeps them
 // connected.
 pub fn Snake.shape_after(self, move: Move) -> List<Hex> {
@@ -102,6 +157,7 @@ pub fn Snake.shape_after(self, move: Move) -> List<Hex> {
   claim result.size == @length()
   claim is_connected(result)
   claim every i in 0..@length() { @lifts(move, i) or result[i] == @segments[i] }
+  claim has_moved(@segments, move, result)
 
   List.filled_by(@length(), i => if @lifts(move, i) {
     @landing_spot(move, i)
