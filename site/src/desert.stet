@@ -3,7 +3,7 @@ import ./hex { Hex, are_neighbors }
 import ./ridge { is_pressed_evenly, is_shoved_to }
 import ./snake { Move, Snake, has_moved, is_lifted, overlaps }
 import ./terrain { Terrain }
-import ./things { Landing, Thing, are_apart, is_barred }
+import ./things { Landing, Thing, are_apart, has_rolled, have_swapped }
 
 // Why a move can't be made.
 pub type Refusal = nothing_moves | on_itself | off_the_sand | on_a_stone | on_a_beetle | on_a_pebble
@@ -89,9 +89,14 @@ pub fn Desert.after(self, move: Move) -> Desert? {
 
   claim if result is some(next) {
     every i in 0..@things.size {
-      next.things[i] != @things[i] or has_excuse(self, next, i, next.snake.lifted_segments(move))
+      has_rolled(@things, next.things, i, @terrain.value, Landing {
+        body: next.snake.segments,
+        landed: next.snake.lifted_segments(move),
+      })
     }
   }
+
+  claim if result is some(next) { not have_swapped(@things, next.things) }
 
   if @refusal_of(move) is not none { return none }
   moved = try @snake.moved(move)
@@ -123,18 +128,4 @@ spec fn obeys_ridge(before: Thing, after: Thing, landed: [Hex]) -> Bool {
       and not before.is_home
       and after.kind == before.kind
       and is_shoved_to(before.spot, after.spot, landed))
-}
-
-// A thing that's shoved does move, unless its way is barred or another is shoved to the same spot.
-spec fn has_excuse(before: Desert, after: Desert, index: Int, landed: [Hex]) -> Bool {
-  thing = before.things[index]
-  every goal: Hex {
-    if not thing.is_home and is_shoved_to(thing.spot, goal, landed) {
-      is_barred(thing.spot, goal, after.terrain.value, after.snake.segments)
-        or after.things.any(other => other.is_at(goal))
-        or any i in 0..before.things.size {
-          i != index and is_shoved_to(before.things[i].spot, goal, landed)
-        }
-    }
-  }
 }

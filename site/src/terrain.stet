@@ -9,6 +9,8 @@ pub table Ground | is_open: Bool {
   burrow         | true
 }
 
+claim every ground: Ground { ground.is_open == (ground != :stone and ground != :outside) }
+
 // A spot that isn't listed is outside the clearing.
 pub data Terrain { spots: Map<Hex, Ground> = Map() }
 

@@ -22,16 +22,19 @@ pub spec fn are_apart(things: [Thing]) -> Bool {
 pub data Landing { body: [Hex], landed: [Hex] }
 
 pub fn is_solid(spot: Hex, terrain: Terrain, body: [Hex]) -> Bool {
+  claim result == (terrain.spots.get(spot) is none | some(:outside | :stone) or body.has(spot))
+
   not terrain.at(spot).is_open or body.has(spot)
 }
 
 // The thing as it would be after its shove if it were the only one, or none if it would stay put.
 pub fn Thing.shoved(self, terrain: Terrain, landing: Landing) -> Thing? {
-  claim if result is some(rolled) { is_shoved_to(@spot, rolled.spot, landing.landed) }
   claim every goal: Hex {
-    if not @is_home and is_shoved_to(@spot, goal, landing.landed) {
-      result?.spot == goal or is_barred(@spot, goal, terrain, landing.body)
-    }
+    (result?.spot == goal) == heads_for(self, goal, terrain, landing)
+  }
+
+  claim if result is some(rolled) {
+    rolled.kind == @kind and rolled.is_home == takes_home(rolled.spot, self, terrain)
   }
 
   if @is_home { return none }
@@ -42,8 +45,21 @@ pub fn Thing.shoved(self, terrain: Terrain, landing: Landing) -> Thing? {
   Thing { kind: @kind, spot, is_home: @kind == :beetle and terrain.at(spot) == :burrow }
 }
 
+// Whether the thing is shoved to the goal, with nothing solid in its way.
+pub spec fn heads_for(thing: Thing, goal: Hex, terrain: Terrain, landing: Landing) -> Bool {
+  opaque
+
+  not thing.is_home
+    and is_shoved_to(thing.spot, goal, landing.landed)
+    and not is_barred(thing.spot, goal, terrain, landing.body)
+}
+
+spec fn takes_home(spot: Hex, thing: Thing, terrain: Terrain) -> Bool {
+  thing.kind == :beetle and terrain.at(spot) == :burrow
+}
+
 // Whether the goal is solid, or is reached by a slant that's solid on both sides.
-pub spec fn is_barred(from: Hex, goal: Hex, terrain: Terrain, body: [Hex]) -> Bool {
+spec fn is_barred(from: Hex, goal: Hex, terrain: Terrain, body: [Hex]) -> Bool {
   is_solid(goal, terrain, body)
     or (not are_neighbors(from, goal) and every between: Hex {
       if are_neighbors(from, between) and are_neighbors(between, goal) {
@@ -71,25 +87,83 @@ fn has_rival(shoved: [Thing?], index: Int, goal: Thing) -> Bool {
   false
 }
 
+// A thing gets to the spot that it heads for exactly when no other contests that spot or is left on
+// it. In any other case it stays as it was.
+pub spec fn has_rolled(
+  before: [Thing],
+  after: [Thing],
+  index: Int,
+  terrain: Terrain,
+  landing: Landing,
+) -> Bool {
+  opaque
+
+  (was, now) = (before[index], after[index])
+  (now == was or (now.kind == was.kind and heads_for(was, now.spot, terrain, landing)))
+    and every goal: Hex {
+      if heads_for(was, goal, terrain, landing) {
+        is_taken = any other in 0..after.size { other != index and after[other].is_at(goal) }
+        (now.spot == goal) == not (is_taken or is_contested(before, index, goal, terrain, landing))
+      }
+    }
+}
+
+// Whether another thing heads for the goal too, and they aren't two beetles with a burrow to share.
+spec fn is_contested(
+  things: [Thing],
+  index: Int,
+  goal: Hex,
+  terrain: Terrain,
+  landing: Landing,
+) -> Bool {
+  any other in 0..things.size {
+    other != index
+      and heads_for(things[other], goal, terrain, landing)
+      and not (takes_home(goal, things[index], terrain)
+        and takes_home(goal, things[other], terrain))
+  }
+}
+
+// Whether two things have passed through each other.
+pub spec fn have_swapped(before: [Thing], after: [Thing]) -> Bool {
+  any i in 0..before.size {
+    any j in 0..before.size {
+      before[i].spot != before[j].spot
+        and after[i].spot == before[j].spot
+        and after[j].spot == before[i].spot
+    }
+  }
+}
+
 // Returns the things, in the same order, as they are once the landing has shoved them.
 pub fn rolled(things: [Thing], terrain: Terrain, landing: Landing) -> List<Thing> {
   proved require are_apart(things)
-  spec goals = things.map(thing => thing.shoved(terrain, landing))
   claim result.size == things.size and are_apart(result)
-  claim every i in 0..things.size { result[i] == things[i] or goals[i] == result[i] }
-
-  // A thing that has somewhere to go is held back only by another thing.
+  claim every i in 0..things.size { has_rolled(things, result, i, terrain, landing) }
   claim every i in 0..things.size {
-    if goals[i] is some(goal) and result[i] != goal {
-      has_rival(goals, i, goal) or result.any(other => other.is_at(goal.spot))
-    }
+    result[i] == things[i] or result[i].is_home == takes_home(result[i].spot, things[i], terrain)
   }
+
+  claim not have_swapped(things, result)
 
   shoved = things.map(thing => thing.shoved(terrain, landing))
   var now = things.list()
 
   // One thing may be waiting for another to roll out of its way.
-  while next_to_roll(now, shoved) is some((index, goal)) { now[index] = goal }
+  while next_to_roll(now, shoved) is some((index, goal)) {
+    invariant now.size == things.size and are_apart(now)
+    invariant every i in 0..things.size {
+      now[i] == things[i]
+        or (shoved[i] == now[i]
+          and not has_rival(shoved, i, now[i])
+          and every j in 0..things.size { j == i or not now[j].is_at(now[i].spot) })
+    }
+
+    invariant not have_swapped(things, now)
+
+    now[index] = goal
+  }
+
   now
 }
 

@@ -61,3 +61,18 @@ test "two things that are shoved at each other don't swap" {
   facing = [beetle(0, 0), pebble(1, 0)]
   expect roll(facing, [spot(-1, 0), spot(2, 0)]) == facing
 }
+
+test "three things that are shoved round in a ring all stay" {
+  ring = [beetle(0, 0), pebble(1, 0), beetle(0, 1)]
+  landed = [spot(-1, 0), spot(2, -1), spot(0, 2)]
+  expect roll(ring, landed) == ring
+  expect roll(ring[..2], landed) == [beetle(1, 0), pebble(0, 1)]
+}
+
+test "a thing that's walled off from a spot doesn't keep another out of it" {
+  things = [beetle(0, 0), pebble(-2, 2)]
+  landed = [spot(0, -1), spot(1, -1), spot(-3, 2)]
+  wall = [(spot(-1, 1), Ground.stone), (spot(0, 1), Ground.outside)]
+  expect roll(things, landed) == things
+  expect roll(things, landed, features: wall) == [beetle(0, 0), pebble(-1, 2)]
+}
