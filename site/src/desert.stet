@@ -69,6 +69,10 @@ pub fn Desert.refusal_of(self, move: Move) -> Refusal? {
 
 // Returns none if the move is refused.
 pub fn Desert.after(self, move: Move) -> Desert? {
+  // The other claims are about calls that return. Only a coordinate that overflows can stop one.
+  claim terminates
+  claim never panics except [Hex.plus, Hex.minus, Hex.touches, Hex.turned, Hex.mirrored]
+
   claim (result is not none) == (@snake.can_try(move) and has_room(self, @snake.shape_after(move)))
   claim if result is some(next) {
     next.terrain == @terrain
@@ -102,6 +106,10 @@ pub fn Desert.after(self, move: Move) -> Desert? {
   moved = try @snake.moved(move)
   landed = moved.lifted_segments(move)
   rolled = things.rolled(@things, @terrain.value, Landing { body: moved.segments, landed })
+  prove every i in 0..@things.size { obeys_ridge(@things[i], rolled[i], landed) } by {
+    ridge.shove_needs_uneven_press(@things[i].spot, rolled[i].spot, landed)
+  }
+
   Desert { terrain: @terrain, snake: moved, things: rolled }
 }
 

@@ -59,6 +59,12 @@ pub spec fn is_pressed_evenly(spot: Hex, landed: [Hex]) -> Bool {
   }
 }
 
+pub proof fn shove_needs_uneven_press(from: Hex, to: Hex, landed: [Hex]) {
+  claim if is_shoved_to(from, to, landed) {
+    not is_pressed_evenly(from, landed) and any segment in landed { are_neighbors(segment, from) }
+  }
+}
+
 fn press_along(spot: Hex, step: Hex, landed: [Hex]) -> Int {
   forward = if landed.has(spot.minus(step)) { 1 } else { 0 }
   backward = if landed.has(spot.plus(step)) { 1 } else { 0 }

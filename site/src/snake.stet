@@ -78,7 +78,7 @@ pub fn Snake.lifts(self, move: Move, segment: Int) -> Bool {
 
   match move {
     :flip(front, back) => front < segment < back
-    :swing(pivot, _) => if pivot * 2 < @length() { segment < pivot } else { segment > pivot }
+    :swing(pivot, _) => if pivot <= (@length() - 1) / 2 { segment < pivot } else { segment > pivot }
   }
 }
 
@@ -92,6 +92,7 @@ pub fn Snake.stretch_of(self, move: Move) -> (Int, Int) {
 
 // The spots of the segments that the move lifts, from the head toward the tail.
 pub fn Snake.lifted_segments(self, move: Move) -> List<Hex> {
+  claim never panics
   claim every spot in result {
     any i in 0..@length() { @lifts(move, i) and @segments[i] == spot }
   }
@@ -167,6 +168,8 @@ pub fn Snake.shape_after(self, move: Move) -> List<Hex> {
 }
 
 fn Snake.landing_spot(self, move: Move, segment: Int) -> Hex {
+  require @can_try(move) and 0 <= segment < @length() and @lifts(move, segment)
+
   match move {
     :flip(front, back) => @flipped(segment, front, back)
     :swing(pivot, angle) => {
@@ -180,6 +183,8 @@ fn Snake.landing_spot(self, move: Move, segment: Int) -> Hex {
 // the grid's lines of symmetry, the image would fall between spots. Then the loop takes half a turn
 // about the middle of the line, which also puts it on the other side.
 fn Snake.flipped(self, segment: Int, front: Int, back: Int) -> Hex {
+  require 0 <= front < segment < back < @length()
+
   (start, end) = (@segments[front], @segments[back])
   match end.minus(start).mirror_line() {
     some(line) => start.plus(@segments[segment].minus(start).mirrored(line))
@@ -199,6 +204,8 @@ pub fn Snake.moved(self, move: Move) -> Snake? {
 
 // Every move that there is to try, whether or not it has room to land.
 pub fn Snake.moves(self) -> List<Move> {
+  claim never panics
+
   // Par and the hints are only right if none is left out.
   claim every move: Move {
     result.has(move) == (@can_try(move) and move is not :swing(_, 0))

@@ -151,6 +151,7 @@ pub fn rolled(things: [Thing], terrain: Terrain, landing: Landing) -> List<Thing
 
   // One thing may be waiting for another to roll out of its way.
   while next_to_roll(now, shoved) is some((index, goal)) {
+    decreases range_list(0, now.size).count(i => shoved[i] != now[i])
     invariant now.size == things.size and are_apart(now)
     invariant every i in 0..things.size {
       now[i] == things[i]
@@ -161,7 +162,14 @@ pub fn rolled(things: [Thing], terrain: Terrain, landing: Landing) -> List<Thing
 
     invariant not have_swapped(things, now)
 
+    spec earlier = now
     now[index] = goal
+    proof count_differs_at(
+      range_list(0, now.size),
+      index,
+      i => shoved[i] != earlier[i],
+      i => shoved[i] != now[i],
+    )
   }
 
   now
