@@ -56,6 +56,11 @@ pub fn Desert.obstacle_at(self, spot: Hex) -> Refusal? {
 
 // Only the spots where the snake comes down matter, and never the ones that it passes over.
 pub fn Desert.refusal_of(self, move: Move) -> Refusal? {
+  claim (result is none) == (@snake.can_try(move) and has_room(self, @snake.shape_after(move)))
+  claim if @snake.can_try(move) and result is some(refusal) {
+    is_true_of(refusal, self, @snake.shape_after(move))
+  }
+
   if not @snake.can_try(move) { return :nothing_moves }
   shape = @snake.shape_after(move)
   if shape == @snake.segments { return :nothing_moves }
@@ -123,6 +128,17 @@ spec fn has_room(desert: Desert, shape: [Hex]) -> Bool {
   shape != desert.snake.segments and not overlaps(shape) and every spot in shape {
     desert.terrain.at(spot).is_open
       and every thing in desert.things { thing.is_home or thing.spot != spot }
+  }
+}
+
+spec fn is_true_of(refusal: Refusal, desert: Desert, shape: [Hex]) -> Bool {
+  match refusal {
+    :nothing_moves => shape == desert.snake.segments
+    :on_itself => overlaps(shape)
+    :off_the_sand => any spot in shape { desert.terrain.at(spot) == :outside }
+    :on_a_stone => any spot in shape { desert.terrain.at(spot) == :stone }
+    :on_a_beetle => any spot in shape { desert.things.has(Thing { kind: :beetle, spot }) }
+    :on_a_pebble => any spot in shape { desert.things.has(Thing { kind: :pebble, spot }) }
   }
 }
 
