@@ -5,12 +5,25 @@ import ./snake { Move, Snake }
 // The move, and the snake as it lay after it.
 pub data Track { move: Move, snake: Snake }
 
-pub data Attempt { desert: Desert, tracks: List<Track> = [] }
+// Other files can't write these, so the desert can't change without a move being counted.
+pub type Attempt { pub readonly desert: Desert, pub readonly tracks: List<Track> }
+
+pub fn Attempt.new(take start: Desert) -> Attempt {
+  claim result.desert == start and result.move_count() == 0
+
+  Attempt { desert: start, tracks: [] }
+}
 
 pub fn Attempt.move_count(self) -> Int { @tracks.size }
 
 // Returns none if the move is refused, or the level is already won.
 pub fn Attempt.after(self, move: Move) -> Attempt? {
+  claim result?.desert == if @desert.is_won() { none } else { @desert.after(move) }
+  claim if result is some(next) {
+    next.move_count() == @move_count() + 1
+      and next.tracks == @tracks + [Track { move, snake: next.desert.snake }]
+  }
+
   if @desert.is_won() { return none }
   desert = try @desert.after(move)
   Attempt { desert, tracks: @tracks + [Track { move, snake: desert.snake }] }

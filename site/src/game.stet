@@ -14,7 +14,7 @@ pub var level = progress.last_played()
 pub live level_number = levels.find(@level).map(index => index + 1)
 pub live next_level = if @level_number is some(number) { levels.get(number) } else { none }
 
-pub var attempt = Attempt { desert: @level.start() }
+pub var attempt = Attempt(@level.start())
 pub live desert = @attempt.desert
 
 var history = undo.History<Attempt>.new()
@@ -74,7 +74,7 @@ fn make(move: Move) {
 
 pub fn open(chosen: Level) {
   @level = chosen
-  @attempt = Attempt { desert: @level.start() }
+  @attempt = Attempt(@level.start())
   @history.clear()
   settle()
   if @level_number is not none { progress.record_visit(@level) }
@@ -91,7 +91,7 @@ pub fn step_forward() {
 // Starting over is a step like any other, so it can be undone.
 pub fn start_over() {
   if @attempt.move_count() > 0 { @history.record(@attempt) }
-  @attempt = Attempt { desert: @level.start() }
+  @attempt = Attempt(@level.start())
   settle()
 }
 

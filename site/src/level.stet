@@ -19,5 +19,10 @@ pub fn Level.par(self) -> Int { @route.size }
 pub const spare_moves = 3
 
 pub fn Level.stars_for(self, moves: Int) -> Int {
+  spec over_par = moves - @route.size
+  claim (result == 3) == (over_par <= 0)
+  claim (result == 2) == (1 <= over_par <= 3)
+  claim (result == 1) == (over_par > 3)
+
   if moves <= @par() { 3 } else if moves <= @par() + spare_moves { 2 } else { 1 }
 }

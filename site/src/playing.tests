@@ -2,10 +2,12 @@
 import test_tabs { BrowserTab, TestColor, css, open_tab, wait }
 import ./camera { Camera }
 import ./choices
+import ./desert { Desert }
 import ./hex { Hex }
 import ./level { Level }
 import ./levels { levels }
 import ./point { Point, center_of }
+import ./snake { Move }
 
 pub data Player { tab: BrowserTab, level: Level }
 
@@ -54,18 +56,23 @@ pub fn Player.pick(self, column: Int, row: Int) {
   @tab.pointer_up()
 }
 
+// Plants a segment and presses on the move, so that letting go makes it.
+pub fn Player.hold(self, desert: Desert, move: Move) {
+  for planted in [none, some(choices.pins_of(move)[0])] {
+    place = choices.lead_to(move, choices.targets(desert, planted)) else panic("there's no lead")
+    at = @camera().to_screen(place)
+    @tab.point_at(css("canvas"), at.x, at.y)
+    @tab.pointer_down()
+    if planted is none { @tab.pointer_up() }
+  }
+}
+
 // Makes each move of the level's route, without waiting for any to play out.
 pub fn Player.follow_route(self) {
   var desert = @level.start()
   for move in @level.route {
-    for planted in [none, some(choices.pins_of(move)[0])] {
-      place = choices.lead_to(move, choices.targets(desert, planted)) else panic("there's no lead")
-      at = @camera().to_screen(place)
-      @tab.point_at(css("canvas"), at.x, at.y)
-      @tab.pointer_down()
-      @tab.pointer_up()
-    }
-
+    @hold(desert, move)
+    @tab.pointer_up()
     desert = desert.after(move) else panic("a move was refused")
   }
 }

@@ -2,7 +2,7 @@ import ./levels { levels }
 
 test "straying is counted from the last position that was on the route" {
   level = levels[1]
-  var attempt = Attempt { desert: level.start() }
+  var attempt = Attempt(level.start())
   expect next_move(level, attempt.desert) == :flip(0, 5)
   attempt = attempt.after(:flip(0, 5)) else panic("refused")
   expect next_move(level, attempt.desert) == :swing(2, 1)
