@@ -11,6 +11,13 @@ import ./level_list { LevelList }
 import ./progress
 import ./victory { Victory }
 
+// Nothing else on the page can write to what's saved, and so go around the rule about best scores.
+claim never uses Storage.set except [
+  progress.record_win,
+  progress.record_visit,
+  progress.toggle_sound,
+]
+
 type Overlay = levels | help
 
 var overlay: Overlay? = none

@@ -1,19 +1,10 @@
 // What the browser remembers between visits.
-import json { Json }
 import storage
 import ./level { Level }
 import ./levels { levels }
+import ./scores { Progress }
 
-// Levels go by their names, so that scores survive a change in their order.
-data Progress {
-  fewest_moves: Map<Text, Int> = Map(),
-  last_played: Text = "",
-  is_muted: Bool = false,
-}
-
-Progress is Json
-
-live saved = storage.slot("sidewinder-steps", Progress {})
+live saved = storage.slot("sidewinder-steps", Progress())
 
 pub live is_muted = @saved.value.is_muted
 pub live total_stars = levels.sum(level => stars_in(level))
@@ -25,13 +16,10 @@ pub fn last_played() -> Level {
   levels.first_where(level => level.name == @saved.value.last_played) else levels[0]
 }
 
-pub fn record_visit(level: Level) { @saved.change(it => it.last_played = copy level.name) }
+pub fn record_visit(level: Level) { @saved.change(it => it.record_visit(level.name)) }
 
 pub fn record_win(level: Level, moves: Int) {
-  @saved.change(it => {
-    edit best = it.fewest_moves.get_or_insert(level.name, moves)
-    best = min(best, moves)
-  })
+  @saved.change(it => it.record_win(level.name, moves))
 }
 
-pub fn toggle_sound() { @saved.change(it => it.is_muted = not it.is_muted) }
+pub fn toggle_sound() { @saved.change(it => it.toggle_sound()) }

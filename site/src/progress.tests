@@ -84,6 +84,37 @@ test "saved text that can't be read is no obstacle" {
   expect tab.texts(css("h2")) == ["1. First Shade"]
 }
 
+test "scores that were saved before are read, and outlast every other kind of save" {
+  tab = open_blank_tab()
+  scores = `"fewest_moves":{"First Shade":4,"The Flip":2}`
+  tab.store(:local, "sidewinder-steps", "\{{scores},\"last_played\":\"The Flip\"}")
+  tab.set_frame_rate(4)
+  tab.visit("/")
+  expect tab.texts(css("h2")) == ["2. The Flip"]
+  tab.click("Sound")
+  tab.click("Levels")
+  tab.click(css(".tile", showing: "The Kiln"))
+  tab.reload()
+  tab.click("Levels")
+  expect tab.texts(css(".tile small"))[..3] == ["Best 4, par 1", "Best 2, par 2", "Par 2"]
+}
+
+test "a worse win doesn't replace a score from another tab that this one hasn't heard of" {
+  set_time_limit(120s)
+  player = playing.start()
+  player.tab.store(
+    :local,
+    "sidewinder-steps",
+    `{"fewest_moves":{"First Shade":1}}`,
+    is_heard: false,
+  )
+  win_first_level(player, wasted_pairs: 1)
+  expect verdict(player.tab).0 == "2 of 3 stars"
+  player.tab.reload()
+  player.tab.click("Levels")
+  expect player.tab.texts(css(".tile small"))[0] == "Best 1, par 1"
+}
+
 test "turning the sound off is remembered" {
   tab = playing.start().tab
   expect tab.attribute("Sound", "aria-pressed") == "true"
