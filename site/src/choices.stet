@@ -14,17 +14,64 @@ const reach = 0.58
 // With nothing planted, every segment is a target. With one planted, the others are the far ends of
 // flips, and each place where the free end's tip would come down is a swing.
 pub fn targets(desert: Desert, planted: Int?) -> List<Target> {
+  // Every move that's allowed is on offer, once any of its pins is planted.
+  claim every move: Move {
+    if is_planted_for(move, planted) and is_allowed(desert, move) { offers(result, move) }
+  }
+
+  claim every target in result { is_fitting(target.choice, desert, planted) }
+
   var all = List<Target>()
   for segment, spot in desert.snake.segments {
+    invariant every target in all { is_fitting(target.choice, desert, planted) }
+    invariant every front: Int {
+      every back: Int {
+        flip = Move.flip(front, back)
+        if ((planted == front and back < segment) or (planted == back and front < segment))
+            and is_allowed(desert, flip) {
+          offers(all, flip)
+        }
+      }
+    }
+
     all.push(Target { choice: choice_on(desert, planted, segment), at: center_of(spot) })
   }
 
   pivot = planted else return all
   for angle in 1..6 {
+    invariant every target in all { is_fitting(target.choice, desert, planted) }
+    invariant every move: Move {
+      if is_planted_for(move, planted)
+          and is_allowed(desert, move)
+          and not (move is :swing(_, turn) and turn >= angle) {
+        offers(all, move)
+      }
+    }
+
     if swing_target(desert, pivot, :swing(pivot, angle)) is some(target) { all.push(target) }
   }
 
   all
+}
+
+spec fn is_allowed(desert: Desert, move: Move) -> Bool {
+  desert.refusal_of(move) returns _ and desert.refusal_of(move) is none
+}
+
+spec fn offers(all: [Target], move: Move) -> Bool {
+  any target in all { target.choice == :make(move) }
+}
+
+spec fn is_planted_for(move: Move, planted: Int?) -> Bool {
+  match move {
+    :flip(front, back) => planted == front or planted == back
+    :swing(pivot, _) => planted == pivot
+  }
+}
+
+// A move is only on offer if it keeps the planted segment down, and has a shape to preview.
+spec fn is_fitting(choice: Choice, desert: Desert, planted: Int?) -> Bool {
+  if choice is :make(move) { is_planted_for(move, planted) and desert.snake.can_try(move) }
 }
 
 // If there's no loop between the two segments, picking the second plants it in place of the first.
@@ -36,6 +83,12 @@ fn choice_on(desert: Desert, planted: Int?, segment: Int) -> Choice {
 }
 
 fn swing_target(desert: Desert, pivot: Int, swing: Move) -> Target? {
+  claim if result is some(target) {
+    target.choice == :make(swing) and desert.snake.can_try(swing)
+  }
+
+  claim if is_allowed(desert, swing) { result is not none }
+
   snake = desert.snake
   if not snake.can_try(swing) { return none }
   tip = snake.shape_after(swing)[if snake.lifts(swing, 0) { 0 } else { snake.length() - 1 }]

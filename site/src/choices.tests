@@ -52,6 +52,22 @@ test "every move that can be made can be picked, from each of its planted segmen
   }
 }
 
+test "the arrow keys reach every move that's allowed, and none that's refused" {
+  desert = levels[each(0..levels.size)].start()
+  is_forward = each(true, false)
+  for pin in 0..desert.snake.length() {
+    all = targets(desert, pin)
+    var reached = Set<Move>(), current: Choice? = none
+    for _ in all {
+      current = neighbor_of(current, all, desert, is_forward)
+      if current is some(:make(move)) { reached.add(move) }
+    }
+
+    allowed = desert.snake.moves().filter(move => desert.after(move) is not none)
+    expect reached == Set.of(allowed.filter(move => pins_of(move).has(pin)))
+  }
+}
+
 test "following the lead makes the move, whatever is planted at first" {
   move = each(Move.flip(0, 2), Move.swing(2, 1))
   var planted: Int? = each(none, some(0), some(2), some(5))

@@ -57,6 +57,7 @@ pub fn Desert.obstacle_at(self, spot: Hex) -> Refusal? {
 // Only the spots where the snake comes down matter, and never the ones that it passes over.
 pub fn Desert.refusal_of(self, move: Move) -> Refusal? {
   claim (result is none) == (@snake.can_try(move) and has_room(self, @snake.shape_after(move)))
+  claim if move is :swing(_, 0) { result == :nothing_moves }
   claim if @snake.can_try(move) and result is some(refusal) {
     is_true_of(refusal, self, @snake.shape_after(move))
   }
