@@ -23,7 +23,6 @@ pub fn targets(desert: Desert, planted: Int?) -> List<Target> {
 
   var all = List<Target>()
   for segment, spot in desert.snake.segments {
-    invariant every target in all { is_fitting(target.choice, desert, planted) }
     invariant every front: Int {
       every back: Int {
         flip = Move.flip(front, back)
@@ -39,7 +38,6 @@ pub fn targets(desert: Desert, planted: Int?) -> List<Target> {
 
   pivot = planted else return all
   for angle in 1..6 {
-    invariant every target in all { is_fitting(target.choice, desert, planted) }
     invariant every move: Move {
       if is_planted_for(move, planted)
           and is_allowed(desert, move)

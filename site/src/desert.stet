@@ -112,6 +112,8 @@ pub fn Desert.after(self, move: Move) -> Desert? {
   moved = try @snake.moved(move)
   landed = moved.lifted_segments(move)
   rolled = things.rolled(@things, @terrain.value, Landing { body: moved.segments, landed })
+
+  // Whatever rolled was shoved, and so was touched unevenly. Without this, the search is long.
   prove every i in 0..@things.size { obeys_ridge(@things[i], rolled[i], landed) } by {
     ridge.shove_needs_uneven_press(@things[i].spot, rolled[i].spot, landed)
   }

@@ -213,8 +213,6 @@ pub fn Snake.moves(self) -> List<Move> {
 
   var moves = List<Move>()
   for back in 2..@length() {
-    invariant @lists_all_before((0, back, 0), moves)
-
     for front in 0..back - 1 {
       invariant @lists_all_before((0, back, front), moves)
 
@@ -223,8 +221,6 @@ pub fn Snake.moves(self) -> List<Move> {
   }
 
   for pivot in 1..@length() - 1 {
-    invariant @lists_all_before((1, pivot, 0), moves)
-
     for angle in 1..6 {
       invariant @lists_all_before((1, pivot, angle), moves)
 
