@@ -15,6 +15,7 @@ It's written in Stet, whose pages are experimental. It has only been tried in Ch
 - **Flip.** Pick two segments, and the loop between them flips across.
 - Two clicks, two taps or one drag make a move. Point at a move, or hold a finger on it, to see what it would do.
 - The arrow keys choose, and Enter picks. Z is Undo, H gives a hint, and ? lists the rest.
+- On a phone that's held sideways, the score and the buttons are beside the board.
 
 ## The rules, and what the brief left open
 
@@ -22,31 +23,54 @@ It's written in Stet, whose pages are experimental. It has only been tried in Ch
 - A loop lands as its mirror image in the line between the planted segments. If that image would fall between the spots, the loop takes half a turn about the middle of that line instead, which also puts it on the other side.
 - The snake can't land on itself, a hot stone, a beetle or a pebble, or outside the clearing. It can lie over a burrow.
 - Each segment that lands presses the six spots around it, straight away from itself. Planted segments press nothing. A beetle or a pebble rolls to the nearest spot in the direction of the sum of its presses.
-- A roll is stopped by a stone, the snake, the edge, or a thing that stays where it is. A slanting roll is also stopped if both of the spots that it passes between are stone, snake or outside. Two things that head for one spot both stay put, unless they're beetles and it's a burrow.
+- A roll is stopped by a stone, the snake, the edge, or a thing that stays where it is. A slanting roll is also stopped if both of the spots that it passes between are stone, snake or outside. Two things that head for one spot both stay put, unless they're beetles and it's a burrow. One whose roll is stopped by a stone, the snake or the edge isn't heading anywhere. Things that are shoved at each other, or round in a ring, all stay put.
 - A burrow holds any number of beetles, and they stay there. A pebble sits on top of a burrow, and shuts it until it's rolled off.
 - "Reaching shade" means the head, and it has to be there while every beetle is home.
 - Par is the fewest moves possible, and gets three stars. Up to three more get two, and any other win gets one. Hints and Undo cost nothing, and no level is locked.
-- The browser keeps your best scores, the numbered level that you last opened, and the sound switch. A reload starts that level over.
+- The browser keeps your best scores, the numbered level that you last opened, and the sound switch. A reload starts that level over. If what was saved can't be read, the scores start afresh.
 
 ## What's proved
 
-These hold for every position and every move. They're claims on `Snake` and `Desert`, which no other code can build or alter, and on `Desert.after`, which makes every move. The proofs assume that coordinates don't overflow 64 bits.
+These hold for every position and every move. No other code can build or alter a `Snake`, a `Desert` or an `Attempt`, and `Desert.after` makes every move.
 
-- The snake keeps its number of segments. Each touches the next, and no two share a spot.
-- Planted segments stay where they are.
-- A move is allowed exactly when it changes the snake's shape and every spot of the new shape is clear. What it passes over makes no difference.
-- A beetle or a pebble stays put unless a lifted segment lands right beside it. It also stays put if it's pressed equally from both sides.
-- If it moves, it goes to the nearest spot directly away from the landing. If it's pressed unevenly, it does move, unless its way is barred or another thing is pressed toward the same spot.
-- No beetle or pebble is lost, or ends up on a stone, under the snake, outside the clearing or on another, apart from beetles that are down a burrow.
-- A level is won exactly when the head is in the shade and every beetle is in a burrow.
+**The snake**
+
+- It keeps its number of segments. Each touches the next, and no two share a spot.
+- A flip lifts the segments between the planted two, and a swing lifts the nearer end. The rest stay where they are.
+- A swing turns the lifted end by its angle. A flip lands as the mirror image, or the half turn, that's described above.
+- A move is allowed exactly when it changes the snake's shape, and the new shape is inside the clearing and off itself, the stones, the pebbles and the beetles that are out. What it passes over makes no difference. A refusal names something that really is in the way, or says that nothing would move.
+
+**Beetles and pebbles**
+
+- One stays put unless a lifted segment lands right beside it. It also stays put if it's pressed equally from both sides, or is down a burrow.
+- If it moves, it goes to the nearest spot directly away from the landing.
+- One that's pressed unevenly stays put in just these cases: that spot is a stone, the snake or outside; the roll slants between two such spots; another thing heads for that spot too, unless both are beetles and it's a burrow; or another thing is on that spot after the move, as a pebble on a burrow is. Two never swap places.
+- None is lost, or ends up on a stone, under the snake, outside the clearing or on another, apart from beetles that are down a burrow.
+
+**Playing and scoring**
+
+- The list of moves that par and the hints are searched from has every move that's allowed.
+- With a segment planted, every allowed move that plants it is among the board's choices.
+- A preview is refused exactly when the move is. Otherwise it has the shape that the snake then takes, just the rolls that then happen, the things that are touched but stay, and whether the head reaches the shade.
+- A move adds exactly one to the count, which starts at 0. There's no move after a win.
+- A level is won exactly when the head is in the shade and every beetle is in a burrow. A count gets the stars that are given above.
+- Recording a win keeps the lower of the old and new counts. No change to the record of scores loses one or makes it worse, and the page saves only on a win, a visit to a level, or the sound switch.
+
+### Where the proofs stop
+
+- **They're about calls that return.** `stet prove` also lists some claims as assuming that the code which they call returns: `Snake.shape_after`, `Snake.moves`, `Desert.refusal_of` and `Desert.after`. It's proved that listing the moves can't panic, and that a move always ends and can only panic if a coordinate overflows 64 bits. That's checked at run time, and no level is even twenty spots across. Memory and time are assumed not to run out.
+- **They stop at plain values.** No claim says that the page passes the rules the right position, or draws and words their answers faithfully.
+- **They stop at the browser's storage.** That each save changes the latest record, and doesn't replace it, is only tested. If two tabs save within a few milliseconds, one change may be lost.
 
 ## What's only tested
 
-- Which segments a move lifts, and that their new shape is the flip or the swing that's described above.
-- Which kinds of ground count as clear, and that two beetles can go down one burrow together.
-- That each level can be won in par, and a full search finds nothing shorter. For the daily dunes, that's tried on two years of dates and on random ones.
-- That every allowed move can be picked on the board.
-- The page: the pointer, touch and keys, Undo, hints, scores and saving. Tests read the canvas back at chosen spots, and play all eighteen levels with the mouse.
+- That each level can be won in par, and nothing shorter wins. Two separate searches agree on that for the eighteen levels. For the daily dunes, one is run on two years of dates and on random ones.
+- That the search behind a hint finds a shortest win, and how many moves a hint says to undo.
+- That three things which are shoved round in a ring stay put.
+- That a sketch is read as it's drawn, and that the grid's directions run clockwise in the picture.
+- That the pointer and the arrow keys can reach each of the board's choices, and where a refused move is crossed out.
+- The page: the pointer, touch and keys, hints, scores and saving. The count, the preview's words, Undo, Redo and Restart are compared with a plain model. Tests read the canvas back at chosen spots, and play all eighteen levels with the mouse.
+- That the board and every button fit in eight sizes of window, four of them phones that are held sideways.
 
 No test listens to the sounds. A hint's search is bounded, so far from the known route it may miss a win and tell you to undo.
 
@@ -58,7 +82,7 @@ It's all in site/src, with each file's tests beside it.
 |-|-|
 | The rules | hex, snake, terrain, ridge, things, desert |
 | Levels | sketch, level, levels, daily, solver, route |
-| Plain functions for the page | attempt, choices, forecast, words, point, camera, pose, flight |
+| Plain functions for the page | attempt, choices, forecast, scores, words, point, camera, pose, flight |
 | State | game, hints, progress, sound |
 | Views | app, board, advice, victory, level_list, help, and their small parts |
 | Painting | scene, and paint/ |
