@@ -28,6 +28,16 @@ test "one drag from a segment to another makes a flip" {
   expect player.moves() == "1"
 }
 
+test "a click at the edge of a segment plants it, and doesn't pick the ring that appears there" {
+  player = playing.start()
+  edge = player.pixel(8, 4).toward(player.pixel(7, 3), 0.54)
+  player.tab.point_at(css("canvas"), edge.x, edge.y)
+  expect player.advice() == "Plant segment 2 of 6."
+  player.tab.pointer_down()
+  player.tab.pointer_up()
+  expect player.moves() == "0" and player.advice().starts_with("Segment 2 is planted.")
+}
+
 test "a drag that ends on bare sand makes no move, and leaves the segment planted" {
   player = playing.start()
   player.point_at(6, 4)
