@@ -35,7 +35,7 @@ pub fn Player.move(self, first: (Int, Int), second: (Int, Int)) {
   wait(1.75s)
 }
 
-fn Player.camera(self) -> Camera {
+pub fn Player.camera(self) -> Camera {
   box = @tab.bounding_box(css("canvas"))
   Camera.fitting(@level.start().terrain.value, Point { x: box.width, y: box.height })
 }

@@ -1,0 +1,50 @@
+import math { tau }
+import random
+import test_tabs { css }
+import ./playing { Player }
+import ./point { center_of, polar }
+
+with test_tabs
+
+// Presses and lets go, with a hand that isn't quite steady.
+fn shaky_pick(player: Player, at: Point, slip: Point, is_touch: Bool) {
+  (tab, board, end) = (player.tab, css("canvas"), at + slip)
+  if is_touch {
+    tab.finger_down(board, at.x, at.y)
+    tab.finger_move(board, end.x, end.y)
+    tab.finger_up()
+  } else {
+    tab.pointer_down()
+    tab.point_at(board, end.x, end.y)
+    tab.pointer_up()
+  }
+}
+
+// The places are drawn from around the edges of the segments, where one choice meets another.
+test "a click or a tap does just what pointing there said that it would" {
+  set_time_limit(240s)
+  (number, is_touch, count) = each((3, false, 40), (9, true, 15))
+  player = playing.start_level(number)
+  player.tab.set_reduced_motion(true)
+  (camera, segments) = (player.camera(), player.level.start().snake.segments)
+  var rng = random.new(number), plants = 0, moves = 0
+  for _ in 0..count {
+    middle = center_of(segments[rng.below(segments.size)])
+    at = camera.to_screen(middle + polar(0.45 + rng.float() * 0.15, rng.float() * tau))
+    player.tab.point_at(css("canvas"), at.x, at.y)
+    said = player.advice()
+    shaky_pick(player, at, polar(rng.float() * 6.0, rng.float() * tau), is_touch)
+
+    is_move = said.starts_with("Swing the") or said.starts_with("Flip between")
+    expect player.moves() == if is_move { "1" } else { "0" }
+    if is_move {
+      moves += 1
+      player.tab.press("z")
+    } else if said.strip_prefix("Plant segment ") is some(rest) {
+      plants += 1
+      expect player.advice().starts_with("Segment {rest.cut(' ').0} is planted.")
+    }
+  }
+
+  expect plants >= count / 5 and moves >= count / 5
+}
