@@ -9,14 +9,28 @@ import ./paint/light
 import ./point { Point }
 import ./scene
 
-// A button or a finger that's down, and the choice that it came down on.
-data Press { pointer: Int, began_on: Choice? }
+// A button or a finger that's down, with the place and the choice that it came down on.
+data Press { pointer: Int, place: Point, began_on: Choice? }
+
+// A press that stays this near to where it came down, in spots, is a click and not a drag.
+const wobble = 0.3
 
 var press: Press? = none
 
-fn choice_under(event: PointerEvent) -> Choice? {
+fn place_of(event: PointerEvent) -> Point {
   camera = Camera.fitting(game.desert.terrain.value, Point { x: event.width, y: event.height })
-  choices.choice_at(game.targets, camera.to_picture(Point { x: event.x, y: event.y }))
+  camera.to_picture(Point { x: event.x, y: event.y })
+}
+
+fn choice_under(event: PointerEvent) -> Choice? {
+  place = place_of(event)
+  if @press is some(held) and place.distance_to(held.place) < wobble {
+    // Planting puts new targets around the pointer, and the same click mustn't pick one of those.
+    if held.began_on is some(:plant(_)) { return none }
+    return choices.choice_at(game.targets, held.place)
+  }
+
+  choices.choice_at(game.targets, place)
 }
 
 fn is_extra_finger(event: PointerEvent) -> Bool {
@@ -26,8 +40,9 @@ fn is_extra_finger(event: PointerEvent) -> Bool {
 // A segment is planted as soon as it's pressed, so that one drag can make a whole move.
 fn begin_press(event: PointerEvent) {
   if event.button != 0 or is_extra_finger(event) { return }
-  choice = choice_under(event)
-  @press = Press { pointer: event.id, began_on: choice }
+  place = place_of(event)
+  choice = choices.choice_at(game.targets, place)
+  @press = Press { pointer: event.id, place, began_on: choice }
   if choice is some(:plant(segment)) { game.choose(:plant(segment)) } else { game.aim(choice) }
 }
 
@@ -38,8 +53,8 @@ fn follow(event: PointerEvent) {
 fn end_press(event: PointerEvent) {
   if is_extra_finger(event) { return }
   began_on = (@press else return).began_on
-  @press = none
   choice = choice_under(event)
+  @press = none
   game.aim(choice)
   match (began_on, choice) {
     (_, some(:make(move))) => game.choose(:make(move))
