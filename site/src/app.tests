@@ -136,6 +136,28 @@ test "the key that wins a level doesn't also press Next level, even if the card 
   expect tab.is_focused("Next level")
 }
 
+test "a Space that's still held when the card comes doesn't press Next level" {
+  tab = playing.start().tab
+  for key in ["right", "right", "right", "space", "left", "left", "left"] { tab.press(key) }
+  tab.key_down("space")
+  wait(2s)
+  tab.key_repeat("space")
+  tab.key_up("space")
+  expect tab.texts(css("h2")) == ["1. First Shade", "Shade in 1 move"]
+}
+
+test "the tap that wins a level doesn't also press Play again, which appears under the finger" {
+  player = playing.start_level(3)
+  player.tab.set_reduced_motion(true)
+  player.tab.resize(375, 667)
+  for (column, row) in [(13, 3), (3, 3), (11, 5), (15, 5)] {
+    player.touch(column, row)
+    player.tab.finger_up()
+  }
+
+  expect player.tab.texts(css("h2")) == ["3. The Whole Length", "Shade in 2 moves"]
+}
+
 test "a move onto a stone is refused, and the reason stays on show after a tap" {
   player = playing.start_level(4)
   for (column, row) in [(2, 2), (7, 1)] {
