@@ -56,11 +56,16 @@ pub fn Player.pick(self, column: Int, row: Int) {
   @tab.pointer_up()
 }
 
+// Where to pick next on the way to the move.
+pub fn Player.lead_to(self, move: Move, desert: Desert, planted: Int?) -> Point {
+  place = choices.lead_to(move, choices.targets(desert, planted)) else panic("there's no lead")
+  @camera().to_screen(place)
+}
+
 // Plants a segment and presses on the move, so that letting go makes it.
 pub fn Player.hold(self, desert: Desert, move: Move) {
   for planted in [none, some(choices.pins_of(move)[0])] {
-    place = choices.lead_to(move, choices.targets(desert, planted)) else panic("there's no lead")
-    at = @camera().to_screen(place)
+    at = @lead_to(move, desert, planted)
     @tab.point_at(css("canvas"), at.x, at.y)
     @tab.pointer_down()
     if planted is none { @tab.pointer_up() }
