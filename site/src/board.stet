@@ -124,6 +124,8 @@ pub view Board() {
     on.pointerdown={begin_press(event)}
     on.pointermove={follow(event)}
     on.pointerup={end_press(event)}
+    // A tap would otherwise end in a click on whatever it has just brought up under the finger.
+    on.touchend={event.prevent_default()}
     on.pointercancel={cancel_press(event)}
     on.pointerleave={if not event.touch { game.aim(none) }}
   ></canvas>

@@ -8,7 +8,12 @@ pub view Victory(on.browse) {
   live par = game.level.par()
   live stars = game.level.stars_for(@moves)
 
-  <section class="victory" aria-label="Level won">
+  // The Space that made the winning move may still be down when a button here takes the focus.
+  <section
+    class="victory"
+    aria-label="Level won"
+    on.keydown={if event.repeat and event.key == " " { event.prevent_default() }}
+  >
     <Stars count={@stars}/>
     <div>
       <h2>"Shade in {@moves.with_noun("move", "moves")}"</h2>
