@@ -168,6 +168,18 @@ test "a move onto a stone is refused, and the reason stays on show after a tap" 
   expect player.moves() == "0" and player.advice().starts_with("Too hot!")
 }
 
+test "the keyboard can find out that a move would land on a stone" {
+  player = playing.start()
+  for key in ["right", "right", "enter"] { player.tab.press(key) }
+  var heard = List<Text>()
+  for _ in 0..10 {
+    player.tab.press("shift+right")
+    heard.push(player.advice())
+  }
+
+  expect heard.any(sentence => sentence.starts_with("Too hot!"))
+}
+
 test "the help opens and closes, and the game's keys do nothing behind it" {
   player = playing.start()
   player.move((6, 4), (4, 2))
