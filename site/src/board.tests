@@ -1,6 +1,7 @@
 import math { tau }
 import random
 import test_tabs { css }
+import ./choices
 import ./playing { Player }
 import ./point { center_of, polar }
 
@@ -47,4 +48,31 @@ test "a click or a tap does just what pointing there said that it would" {
   }
 
   expect plants >= count / 5 and moves >= count / 5
+}
+
+test "the keys bring up all that the pointer can, whether it's allowed or refused" {
+  set_time_limit(120s)
+  (number, pin) = each((3, 1), (6, 2), (11, 4))
+  player = playing.start_level(number)
+  tab = player.tab
+  tab.press("right")
+  for _ in 0..pin { tab.press("right") }
+  tab.press("enter")
+
+  targets = choices.targets(player.level.start(), pin)
+  var by_keys = List<Text>(), by_pointer = List<Text>()
+  key = each("shift+right", "shift+left")
+  for _ in targets {
+    tab.press(key)
+    by_keys.push(player.advice())
+  }
+
+  camera = player.camera()
+  for target in targets {
+    at = camera.to_screen(target.at)
+    tab.point_at(css("canvas"), at.x, at.y)
+    by_pointer.push(player.advice())
+  }
+
+  expect by_keys.sorted() == by_pointer.sorted()
 }
