@@ -14,7 +14,7 @@ It's written in Stet, whose pages are experimental. It has only been tried in Ch
 - **Swing.** Pick a segment to plant it, and then a ring on the sand. The nearer end swings there.
 - **Flip.** Pick two segments, and the loop between them flips across.
 - Two clicks, two taps or one drag make a move. A click or a tap picks what it came down on, even if the hand slips a little. Point at a move, or hold a finger on it, to see what it would do.
-- The arrow keys choose, and Enter picks. Z is Undo, H gives a hint, and ? lists the rest.
+- The arrow keys choose, and Enter picks. They skip the moves that are refused, so hold Shift with Left or Right to see why those are. Z is Undo, H gives a hint, and ? lists the rest.
 - On a phone that's held sideways, the score and the buttons are beside the board.
 
 ## The rules, and what the brief left open

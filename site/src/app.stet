@@ -29,11 +29,8 @@ fn press_key(event: KeyEvent) {
 
 fn run(command: Command) {
   match command {
-    :next | :previous => {
-      // The board takes the focus, so that Enter picks there and doesn't press a button.
-      if not game.is_won { Window.focus("board") }
-      game.aim_along(command == :next)
-    }
+    :next | :previous => aim_along(command == :next)
+    :next_of_all | :previous_of_all => aim_along(command == :next_of_all, with_refused: true)
     :unplant => game.choose(:unplant)
     :undo => game.step_back()
     :redo => game.step_forward()
@@ -43,6 +40,12 @@ fn run(command: Command) {
     :help => @overlay = :help
     :sound => progress.toggle_sound()
   }
+}
+
+fn aim_along(is_forward: Bool, with_refused: Bool = false) {
+  // The board takes the focus, so that Enter picks there and doesn't press a button.
+  if not game.is_won { Window.focus("board") }
+  game.aim_along(is_forward, with_refused)
 }
 
 view Page() {

@@ -127,11 +127,19 @@ pub fn lead_to(move: Move, all: [Target]) -> Point? {
   none
 }
 
-// The choice after `current`, or before it, for the arrow keys. Moves that are refused are skipped.
-pub fn neighbor_of(current: Choice?, all: [Target], desert: Desert, is_forward: Bool) -> Choice? {
-  var open = all.map(target => target.choice)
-  open.retain(choice => not (choice is :make(move) and desert.refusal_of(move) is not none))
-  if not is_forward { open.reverse() }
-  index = open.find_where(choice => choice == current) else return open.first()
-  open[(index + 1) % open.size]
+// The choice after `current`, or before it, for the arrow keys. Moves that are refused are skipped,
+// unless they're asked for.
+pub fn neighbor_of(
+  current: Choice?,
+  all: [Target],
+  desert: Desert,
+  is_forward: Bool,
+  with_refused: Bool = false,
+) -> Choice? {
+  var ring = all.map(target => target.choice)
+  if not is_forward { ring.reverse() }
+  next = ring.find_where(choice => choice == current).map(index => index + 1) else 0
+  (ring[next..] + ring[..next]).first_where(choice => {
+    with_refused or not (choice is :make(move) and desert.refusal_of(move) is not none)
+  })
 }

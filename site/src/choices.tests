@@ -68,6 +68,15 @@ test "the arrow keys reach every move that's allowed, and none that's refused" {
   }
 }
 
+test "from a move that's refused, an arrow key goes on to the nearest that isn't" {
+  desert = levels[0].start()
+  all = targets(desert, 1)
+  onto_stone = Choice.make(:swing(1, 5))
+  expect desert.refusal_of(:swing(1, 5)) == :on_a_stone
+  expect neighbor_of(onto_stone, all, desert, false) == :make(:swing(1, 4))
+  expect neighbor_of(onto_stone, all, desert, true) == :plant(0)
+}
+
 test "following the lead makes the move, whatever is planted at first" {
   move = each(Move.flip(0, 2), Move.swing(2, 1))
   var planted: Int? = each(none, some(0), some(2), some(5))

@@ -1,11 +1,29 @@
 // The keyboard's shortcuts.
 import widgets/shortcuts
 
-pub type Command = next | previous | unplant | undo | redo | restart | hint | levels | help | sound
+pub type Command =
+  | next
+  | previous
+  | next_of_all
+  | previous_of_all
+  | unplant
+  | undo
+  | redo
+  | restart
+  | hint
+  | levels
+  | help
+  | sound
 
 pub const commands: List<shortcuts.Command<Command>> = [
   shortcuts.Command { id: :next, label: "Next choice", keys: "right" },
   shortcuts.Command { id: :previous, label: "Previous choice", keys: "left" },
+  shortcuts.Command { id: :next_of_all, label: "Next, even if it's refused", keys: "shift+right" },
+  shortcuts.Command {
+    id: :previous_of_all,
+    label: "Previous, even if it's refused",
+    keys: "shift+left",
+  },
   shortcuts.Command { id: :unplant, label: "Let go", keys: "escape" },
   shortcuts.Command { id: :undo, label: "Undo", keys: "z" },
   shortcuts.Command { id: :redo, label: "Redo", keys: "y" },

@@ -37,9 +37,9 @@ pub live preview = if @aimed is some(:make(move)) { some(forecast.of(@desert, mo
 
 pub fn aim(choice: Choice?) { @aimed = choice }
 
-pub fn aim_along(is_forward: Bool) {
+pub fn aim_along(is_forward: Bool, with_refused: Bool) {
   current = if @aimed is none and @planted is not none { some(Choice.unplant) } else { @aimed }
-  @aimed = choices.neighbor_of(current, @targets, @desert, is_forward)
+  @aimed = choices.neighbor_of(current, @targets, @desert, is_forward, with_refused: with_refused)
 }
 
 pub fn choose_aimed() {
