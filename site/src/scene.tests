@@ -93,6 +93,23 @@ test "with reduced motion, a move is over at once" {
   expect look(player, [(7, 3), (8, 4), (7, 1)]) == ["snake", "sand", "sand"]
 }
 
+// Watches the place that the glow's rings sweep over, in the first level.
+fn is_stirring(player: Player) -> Bool {
+  var looks = Set<List<TestColor>>()
+  for _ in 0..4 {
+    wait(300ms)
+    looks.add([0.55, 0.65, 0.75].map(beside => player.color_at(6, 4, beside: beside)))
+  }
+
+  looks.size > 1
+}
+
+test "asking for reduced motion stills a page that's already open" {
+  player = playing.start()
+  player.tab.set_reduced_motion(true)
+  expect not is_stirring(player)
+}
+
 test "no clicks or keys upset the page" {
   set_time_limit(120s)
   player = playing.start_level(3)
