@@ -93,12 +93,12 @@ test "with reduced motion, a move is over at once" {
   expect look(player, [(7, 3), (8, 4), (7, 1)]) == ["snake", "sand", "sand"]
 }
 
-// Watches the place that the glow's rings sweep over, in the first level.
+// Watches the first level's glow, at points that are too close for its ring to slip between.
 fn is_stirring(player: Player) -> Bool {
   var looks = Set<List<TestColor>>()
   for _ in 0..4 {
     wait(300ms)
-    looks.add([0.55, 0.65, 0.75].map(beside => player.color_at(6, 4, beside: beside)))
+    looks.add(List.filled_by(6, i => player.color_at(6, 4, beside: 0.55 + F64(i) * 0.05)))
   }
 
   looks.size > 1
@@ -108,6 +108,24 @@ test "asking for reduced motion stills a page that's already open" {
   player = playing.start()
   player.tab.set_reduced_motion(true)
   expect not is_stirring(player)
+}
+
+test "the scenery and the moves both follow the motion setting, whatever it was at first" {
+  set_time_limit(120s)
+  player = playing.start()
+  tab = player.tab
+  was_reduced = each(true, false)
+  tab.set_reduced_motion(was_reduced)
+  tab.reload()
+  for is_reduced in [was_reduced, not was_reduced, was_reduced] {
+    tab.set_reduced_motion(is_reduced)
+    expect is_stirring(player) == not is_reduced
+  }
+
+  tab.set_reduced_motion(not was_reduced)
+  player.pick(6, 4)
+  player.pick(8, 2)
+  expect tab.is_visible("Next level") == not was_reduced
 }
 
 test "no clicks or keys upset the page" {
