@@ -83,7 +83,6 @@ fn setting_of(canvas: HTMLCanvasElement) -> Setting {
 // The ground takes a while to paint, so it's kept on a second canvas until its setting changes.
 fn animate(canvas: HTMLCanvasElement) {
   backdrop = document.create_element("canvas")
-  is_still = game.prefers_stillness()
   var milliseconds = 0.0
   loop {
     setting = setting_of(canvas)
@@ -95,7 +94,7 @@ fn animate(canvas: HTMLCanvasElement) {
     pen = brush.prepare(canvas, camera, setting.density)
     loop {
       cover(pen, backdrop)
-      scene.paint(pen, if is_still { 0.0 } else { milliseconds / 1000.0 })
+      scene.paint(pen, if game.prefers_stillness() { 0.0 } else { milliseconds / 1000.0 })
       milliseconds = await Window.next_frame()
 
       // A browser that's short of memory may wipe a canvas, which also resets its pen.
