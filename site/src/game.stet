@@ -69,7 +69,7 @@ fn make(move: Move) {
   @history.record(@attempt)
   @attempt = next
   plant(none)
-  if @is_won { progress.record_win(@level, @attempt.move_count()) }
+  if next.desert.is_won() { progress.record_win(@level, next) }
 }
 
 pub fn open(chosen: Level) {

@@ -1,5 +1,6 @@
 // What the browser remembers between visits.
 import storage
+import ./attempt { Attempt }
 import ./level { Level }
 import ./levels { levels }
 import ./scores { Progress }
@@ -18,8 +19,10 @@ pub fn last_played() -> Level {
 
 pub fn record_visit(level: Level) { @saved.change(it => it.record_visit(level.name)) }
 
-pub fn record_win(level: Level, moves: Int) {
-  @saved.change(it => it.record_win(level.name, moves))
+pub fn record_win(level: Level, won: Attempt) {
+  proved require won.desert.is_won()
+
+  @saved.change(it => it.record_win(level.name, won))
 }
 
 pub fn toggle_sound() { @saved.change(it => it.toggle_sound()) }

@@ -1,5 +1,6 @@
 // The record that the browser keeps. Other files can change it only by the methods here.
 import json { Json }
+import ./attempt { Attempt }
 
 // Levels go by their names, so that scores survive a change in their order.
 pub type Progress {
@@ -19,16 +20,29 @@ spec fn keeps_scores(before: Progress, after: Progress) -> Bool {
 }
 
 pub fn Progress.new() -> Progress { Progress {} }
-pub fn Progress.record_visit(edit self, name: Str) { @last_played = name }
-pub fn Progress.toggle_sound(edit self) { @is_muted = not @is_muted }
 
-pub fn Progress.record_win(edit self, name: Str, moves: Int) {
+pub fn Progress.record_visit(edit self, name: Str) {
+  claim @fewest_moves == old @fewest_moves
+
+  @last_played = name
+}
+
+pub fn Progress.toggle_sound(edit self) {
+  claim @fewest_moves == old @fewest_moves
+
+  @is_muted = not @is_muted
+}
+
+// A score can never be taken back, so it has to be the count of an attempt that really was won.
+pub fn Progress.record_win(edit self, name: Str, won: Attempt) {
+  proved require won.desert.is_won()
   spec earlier = (old @fewest_moves).get(name)
+  spec moves = won.tracks.size
   claim @fewest_moves.get(name) == if earlier is some(best) and best < moves { best } else { moves }
   claim every other: Text {
     other == name or @fewest_moves.get(other) == (old @fewest_moves).get(other)
   }
 
-  edit best = @fewest_moves.get_or_insert(name, moves)
-  best = min(best, moves)
+  edit best = @fewest_moves.get_or_insert(name, won.move_count())
+  best = min(best, won.move_count())
 }
