@@ -21,6 +21,12 @@ pub fn targets(desert: Desert, planted: Int?) -> List<Target> {
 
   claim every target in result { is_fitting(target.choice, desert, planted) }
 
+  // Every segment can be planted, so there's a way to every allowed move from a fresh board.
+  claim if planted is none {
+    result.size == desert.snake.segments.size
+      and every segment, target in result { target.choice == :plant(segment) }
+  }
+
   var all = List<Target>()
   for segment, spot in desert.snake.segments {
     invariant every front: Int {
