@@ -3,7 +3,7 @@ import ./hex { Hex, are_neighbors }
 import ./ridge { is_pressed_evenly, is_shoved_to }
 import ./snake { Move, Snake, has_moved, is_lifted, overlaps }
 import ./terrain { Terrain }
-import ./things { Landing, Thing, are_apart, has_rolled, have_swapped }
+import ./things { Landing, Thing, are_apart, has_rolled, have_circled, have_swapped }
 
 // Why a move can't be made.
 pub type Refusal = nothing_moves | on_itself | off_the_sand | on_a_stone | on_a_beetle | on_a_pebble
@@ -107,6 +107,9 @@ pub fn Desert.after(self, move: Move) -> Desert? {
   }
 
   claim if result is some(next) { not have_swapped(@things, next.things) }
+  claim if result is some(next) {
+    every group: List<Int> { not have_circled(@things, next.things, group) }
+  }
 
   if @refusal_of(move) is not none { return none }
   moved = try @snake.moved(move)

@@ -135,6 +135,15 @@ pub spec fn have_swapped(before: [Thing], after: [Thing]) -> Bool {
   }
 }
 
+// Whether the things in this group have gone round in a ring, each into a spot that another left.
+pub spec fn have_circled(before: [Thing], after: [Thing], group: [Int]) -> Bool {
+  group.size > 0 and every i in group {
+    0 <= i < before.size
+      and after[i].spot != before[i].spot
+      and any j in group { 0 <= j < before.size and after[j].spot == before[i].spot }
+  }
+}
+
 // Returns the things, in the same order, as they are once the landing has shoved them.
 pub fn rolled(things: [Thing], terrain: Terrain, landing: Landing) -> List<Thing> {
   proved require are_apart(things)
@@ -145,6 +154,7 @@ pub fn rolled(things: [Thing], terrain: Terrain, landing: Landing) -> List<Thing
   }
 
   claim not have_swapped(things, result)
+  claim every group: List<Int> { not have_circled(things, result, group) }
 
   shoved = things.map(thing => thing.shoved(terrain, landing))
   var now = things.list()
@@ -161,6 +171,7 @@ pub fn rolled(things: [Thing], terrain: Terrain, landing: Landing) -> List<Thing
     }
 
     invariant not have_swapped(things, now)
+    invariant every group: List<Int> { not have_circled(things, now, group) }
 
     spec earlier = now
     now[index] = goal

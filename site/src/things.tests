@@ -69,6 +69,12 @@ test "three things that are shoved round in a ring all stay" {
   expect roll(ring[..2], landed) == [beetle(1, 0), pebble(0, 1)]
 }
 
+test "the rule against rings knows a ring from a line that moves up" {
+  ring = [beetle(0, 0), pebble(1, 0), beetle(0, 1)]
+  claim have_circled(ring, [beetle(1, 0), pebble(0, 1), beetle(0, 0)], [0, 1, 2])
+  claim not have_circled(ring, [beetle(1, 0), pebble(0, 1), beetle(-1, 1)], [0, 1, 2])
+}
+
 test "a thing that's walled off from a spot doesn't keep another out of it" {
   things = [beetle(0, 0), pebble(-2, 2)]
   landed = [spot(0, -1), spot(1, -1), spot(-3, 2)]
