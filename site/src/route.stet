@@ -24,5 +24,7 @@ pub fn next_move(level: Level, desert: Desert) -> Move? {
 pub fn moves_astray(level: Level, attempt: Attempt) -> Int {
   on_route = stops(level.start(), level.route)
   visited = stops(level.start(), attempt.tracks.map(track => track.move))
-  visited.size - (visited.find_last_where(desert => on_route.has(desert)) else 0)
+  last = visited.find_last_where(desert => on_route.has(desert))
+    else panic("an attempt starts on its level's route")
+  visited.size - last
 }
