@@ -9,6 +9,14 @@ It's written in Stet, whose pages are experimental. It has only been tried in Ch
     stet test           # runs the tests, many of them in Chromium
     stet release        # writes the site to site/dist
 
+## Questions for the owner
+
+- **Should a reload keep the moves made so far?** It starts the level over, and leaves a daily dune for the last numbered level. Keeping them means saving after every move.
+- **Should a player be told when the saved scores can't be read?** One bad field starts them all afresh, without a word. The old text is kept in the browser as `sidewinder-steps.unread`, but the page never offers it back.
+- **Does it matter that two tabs can lose a save?** It takes two saves within a few milliseconds, and each needs a click or a key in its own tab. A record for each level would stop it, but changes what's saved.
+- **Is "Undo" a good enough hint?** One move off the route in the last level, that's the answer about half the time, because the search gives up. A longer search would keep the player waiting for a win that's over par.
+- **Should a very small window scroll?** At 320 by 256, which is a laptop zoomed to 400%, the board is only 80 pixels wide.
+
 ## How to play
 
 - **Swing.** Pick a segment to plant it, and then a ring on the sand. The nearer end swings there.
@@ -31,7 +39,7 @@ It's written in Stet, whose pages are experimental. It has only been tried in Ch
 
 ## What's proved
 
-These hold for every position and every move. No other code can build or alter a `Snake`, a `Desert` or an `Attempt`, and `Desert.after` makes every move.
+These hold for every position and every move. No other code can alter a `Snake`, a `Desert` or an `Attempt`. It can set up a new one, if that keeps the same rules, and `Desert.after` makes every move.
 
 **The snake**
 
@@ -44,35 +52,36 @@ These hold for every position and every move. No other code can build or alter a
 
 - One stays put unless a lifted segment lands right beside it. It also stays put if it's pressed equally from both sides, or is down a burrow.
 - If it moves, it goes to the nearest spot directly away from the landing.
-- One that's pressed unevenly stays put in just these cases: that spot is a stone, the snake or outside; the roll slants between two such spots; another thing heads for that spot too, unless both are beetles and it's a burrow; or another thing is on that spot after the move, as a pebble on a burrow is. Two never swap places.
+- One whose presses don't cancel out stays put in just these cases: that spot is a stone, the snake or outside; the roll slants between two such spots; another thing heads for that spot too, unless both are beetles and it's a burrow; or another thing is on that spot after the move, as a pebble on a burrow is. Two never swap places, and none go round in a ring.
 - None is lost, or ends up on a stone, under the snake, outside the clearing or on another, apart from beetles that are down a burrow.
 
 **Playing and scoring**
 
 - The list of moves that par and the hints are searched from has every move that's allowed.
-- With a segment planted, every allowed move that plants it is among the board's choices.
+- With nothing planted, each segment is among the board's choices. With one planted, so is every allowed move that plants it.
 - A preview is refused exactly when the move is. Otherwise it has the shape that the snake then takes, just the rolls that then happen, the things that are touched but stay, and whether the head reaches the shade.
 - A move adds exactly one to the count, which starts at 0. There's no move after a win.
 - A level is won exactly when the head is in the shade and every beetle is in a burrow. A count gets the stars that are given above.
-- Recording a win keeps the lower of the old and new counts. No change to the record of scores loses one or makes it worse, and the page saves only on a win, a visit to a level, or the sound switch.
+- Only an attempt that's won can set a score, which is then the lower of its count and the old score. No change to the record loses a score or makes it worse. The page saves in just three ways: to record a win, a visit to a level, or the sound switch.
 
 ### Where the proofs stop
 
-- **They're about calls that return.** `stet prove` also lists some claims as assuming that the code which they call returns: `Snake.shape_after`, `Snake.moves`, `Desert.refusal_of` and `Desert.after`. It's proved that listing the moves can't panic, and that a move always ends and can only panic if a coordinate overflows 64 bits. That's checked at run time, and no level is even twenty spots across. Memory and time are assumed not to run out.
-- **They stop at plain values.** No claim says that the page passes the rules the right position, or draws and words their answers faithfully.
+- **They're about calls that return.** `stet prove` also lists some claims as assuming that the code which they call returns: `Snake.shape_after`, `Snake.moves`, `Desert.refusal_of` and `Desert.after`. It's proved that listing the moves can't panic, and that a move always ends and can only panic if a coordinate overflows 64 bits. That's checked at run time, and no level is even twenty spots across. Memory and time are assumed not to run out. That the page records only a won attempt also rests on Stet's model of a page, which is experimental.
+- **They stop at plain values.** No claim says that the page passes the rules the right position, records every win and under the right level, or draws and words their answers faithfully.
 - **They stop at the browser's storage.** That each save changes the latest record, and doesn't replace it, is only tested. If two tabs save within a few milliseconds, one change may be lost.
 
 ## What's only tested
 
 - That each level can be won in par, and nothing shorter wins. Two separate searches agree on that for the eighteen levels. For the daily dunes, one is run on two years of dates and on random ones.
 - That the search behind a hint finds a shortest win, and how many moves a hint says to undo.
-- That three things which are shoved round in a ring stay put.
 - That a sketch is read as it's drawn, and that the grid's directions run clockwise in the picture.
-- That the pointer and the arrow keys can reach each of the board's choices, and where a refused move is crossed out.
+- That the pointer and the arrow keys can reach each allowed move, that Shift and the arrow keys bring up all that the pointer can, and where a refused move is crossed out.
+- That a click or a tap does what pointing there said, and that the press which wins a level doesn't also press a button on its card.
+- That the picture follows the device's setting for reduced motion, even if that changes.
 - The page: the pointer, touch and keys, hints, scores and saving. The count, the preview's words, Undo, Redo and Restart are compared with a plain model. Tests read the canvas back at chosen spots, and play all eighteen levels with the mouse.
 - That the board and every button fit in eight sizes of window, four of them phones that are held sideways.
 
-No test listens to the sounds. A hint's search is bounded, so far from the known route it may miss a win and tell you to undo.
+No test listens to the sounds. By touch, a visit's first sound comes late, since a browser plays nothing until a finger has been lifted. A hint's search is bounded, so far from the known route it may miss a win and tell you to undo.
 
 ## The code
 
