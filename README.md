@@ -14,7 +14,7 @@ It's written in Stet, whose pages are experimental. It has only been tried in Ch
 - **Should a reload keep the moves made so far?** It starts the level over, and leaves a daily dune for the last numbered level. Keeping them means saving after every move.
 - **Should a player be told when the saved scores can't be read?** One bad field starts them all afresh, without a word. The old text is kept in the browser as `sidewinder-steps.unread`, but the page never offers it back.
 - **Does it matter that two tabs can lose a save?** It takes two saves within a few milliseconds, and each needs a click or a key in its own tab. A record for each level would stop it, but changes what's saved.
-- **Is "Undo" a good enough hint?** One move off the route in the last level, that's the answer about half the time, because the search gives up. A longer search would keep the player waiting for a win that's over par.
+- **Is "Undo" a good enough hint?** One move off the route in the last level, that's the answer about half the time, because the search gives up. It already takes a second or two, and a longer one would mostly find wins that are over par.
 - **Should a very small window scroll?** At 320 by 256, which is a laptop zoomed to 400%, the board is only 80 pixels wide.
 
 ## How to play
