@@ -1,7 +1,9 @@
 // Helpers with which page tests play the game as a person would.
 import test_tabs { BrowserTab, TestColor, css, open_tab, wait }
+import time { Date }
 import ./camera { Camera }
 import ./choices
+import ./daily
 import ./desert { Desert }
 import ./hex { Hex }
 import ./level { Level }
@@ -21,11 +23,35 @@ pub fn start() -> Player {
 }
 
 // Opens the page, and goes to the level with this number.
-pub fn start_level(number: Int) -> Player {
-  tab = start().tab
+pub fn start_level(number: Int) -> Player { open_level(start().tab, number) }
+
+pub fn open_level(tab: BrowserTab, number: Int) -> Player {
   tab.click("Levels")
   tab.click(css(".tile", showing: levels[number - 1].name))
   Player { tab, level: levels[number - 1] }
+}
+
+// `today` has to be the page's date, which is 2027-03-01 until a test has waited.
+pub fn open_dune(tab: BrowserTab, today: Str) -> Player {
+  tab.click("Levels")
+  tab.click(css(".tile", showing: "Today's dune"))
+  Player { tab, level: daily.level_for(Date.parse(today) else panic("that isn't a date")) }
+}
+
+// Leaves the page for this long, and then loads it again.
+pub fn come_back(tab: BrowserTab, later: Duration) {
+  tab.hide()
+  wait(later)
+  tab.show()
+  tab.reload()
+}
+
+// What the Levels dialog says: its total, and then the line on each tile, with the dune's last.
+pub fn scores_in(tab: BrowserTab) -> (Text, List<Text>) {
+  tab.click("Levels")
+  scores = (tab.texts(css("dialog .note")).join(""), tab.texts(css(".tile small")))
+  tab.click("Close")
+  scores
 }
 
 // Picks two spots, and waits for the move to play out.
@@ -72,10 +98,12 @@ pub fn Player.hold(self, desert: Desert, move: Move) {
   }
 }
 
-// Makes each move of the level's route, without waiting for any to play out.
-pub fn Player.follow_route(self) {
+pub fn Player.follow_route(self) { @play(@level.route) }
+
+// Makes each move from the level's start, without waiting for any to play out.
+pub fn Player.play(self, moves: [Move]) {
   var desert = @level.start()
-  for move in @level.route {
+  for move in moves {
     @hold(desert, move)
     @tab.pointer_up()
     desert = desert.after(move) else panic("a move was refused")
@@ -96,3 +124,4 @@ pub fn Player.color_at(self, column: Int, row: Int, beside: F64 = 0.0) -> TestCo
 pub fn Player.advice(self) -> Text { @tab.texts(css(".advice")).join("") }
 pub fn Player.shows_tip(self) -> Bool { @advice().starts_with(@level.tip) }
 pub fn Player.moves(self) -> Text { @tab.texts(css("#moves")).join("") }
+pub fn Player.title(self) -> Text { @tab.texts(css("header h2")).join("") }

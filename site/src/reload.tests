@@ -1,0 +1,55 @@
+// What a reload brings back.
+import test_tabs { css }
+import ./playing { Player }
+
+with test_tabs
+
+// Opens level 3, and flips between segments 1 and 8.
+fn start_with_flip() -> Player {
+  player = playing.start_level(3)
+  player.move((13, 3), (3, 3))
+  player
+}
+
+fn standing(player: Player) -> List<Text> { player.tab.texts(css("header h2, #moves, #beetles")) }
+
+test "an unfinished game comes back and can be won, and a won one doesn't come back" {
+  set_time_limit(120s)
+  player = start_with_flip()
+  tab = player.tab
+  tab.reload()
+  expect standing(player) == ["3. The Whole Length", "1", "3 of 3"] and tab.is_disabled("Redo")
+  player.move((11, 5), (15, 5))
+  expect tab.is_visible("Shade in 2 moves")
+  tab.reload()
+  expect standing(player) == ["3. The Whole Length", "0", "0 of 3"]
+  expect playing.scores_in(tab).1[2] == "Best 2, par 2"
+}
+
+test "a move that came back can be undone for good, and opening another level drops the game" {
+  set_time_limit(120s)
+  player = start_with_flip()
+  tab = player.tab
+  tab.reload()
+  tab.click("Undo")
+  expect standing(player) == ["3. The Whole Length", "0", "0 of 3"] and tab.is_disabled("Undo")
+  tab.reload()
+  expect player.moves() == "0"
+
+  player.move((13, 3), (3, 3))
+  _ = playing.open_level(tab, 4)
+  tab.reload()
+  expect standing(player) == ["4. Sidewinding", "0"]
+}
+
+test "a dune with a move in it comes back on a later day, until it's restarted" {
+  set_time_limit(120s)
+  tab = playing.start_level(3).tab
+  player = playing.open_dune(tab, "2027-03-01")
+  player.play([:swing(2, 4)])
+  playing.come_back(tab, 24h)
+  expect player.title() == "Dune of 2027-03-01" and player.moves() == "1"
+  tab.click("Restart")
+  tab.reload()
+  expect player.title() == "3. The Whole Length" and player.moves() == "0"
+}
