@@ -1,22 +1,66 @@
 // Plays the page beside a plain model, and compares them after every step.
 import random
-import test_tabs { css }
+import test_tabs { BrowserTab, css }
 import ./desert { Desert }
+import ./level { Level }
+import ./levels { levels }
 import ./playing { Player }
+import ./point { center_of }
 import ./words
 
 with test_tabs
 
-// A number picks one of the moves of its kind.
-type Step = allowed(Int) | refused(Int) | undo | redo | restart
+// A number picks one of the moves of its kind. `win` starts over and plays the level's route.
+type Step =
+  | allowed(Int)
+  | refused(Int)
+  | undo
+  | redo
+  | restart
+  | win
+  | open(number: Int)
+  | open_dune
+  | reload
+  | switch_tab
 
-// Every position that Undo and Redo can reach, with its count of moves.
-data Model { positions: List<(Desert, Int)>, at: Int = 0 }
+// A game is its level, and each position that it has been in, from the start.
+data Game { level: Level, positions: List<Desert> }
 
-fn Model.go_to(edit self, position: Desert, count: Int) {
-  @positions.truncate(@at + 1)
-  @positions.push((position, count))
+fn new_game(level: Level) -> Game { Game { level, positions: [level.start()] } }
+fn Game.count(self) -> Int { @positions.size - 1 }
+fn Game.position(self) -> Desert { @positions[@count()] }
+
+// A tab, with every game that Undo and Redo can reach in it.
+data Model { tab: BrowserTab, games: List<Game>, at: Int = 0 }
+
+fn Model.game(self) -> Game { @games[@at] }
+fn Model.player(self) -> Player { Player { tab: @tab, level: @game().level } }
+
+fn Model.go_to(edit self, game: Game) {
+  @games.truncate(@at + 1)
+  @games.push(game)
   @at += 1
+}
+
+fn Model.make(edit self, move: Move) {
+  game = @game()
+  next = game.position().after(move) else panic("a move was refused")
+  @go_to(Game { ..game, positions: game.positions + [next] })
+}
+
+fn Model.restart(edit self) {
+  @tab.press("r")
+  if @game().count() > 0 { @go_to(new_game(@game().level)) }
+}
+
+// Each of the game's moves can be undone, and nothing else.
+fn Model.begin(edit self, game: Game) {
+  @games = List.filled_by(game.positions.size, count => Game {
+    ..game,
+    positions: game.positions[..count + 1],
+  })
+
+  @at = game.count()
 }
 
 // The moves that have a place on the board, whether or not they're allowed.
@@ -26,48 +70,90 @@ fn offered(position: Desert) -> List<Move> {
   })
 }
 
-fn try_move(player: Player, edit model: Model, number: Int, is_allowed: Bool) {
-  (position, count) = copy model.positions[model.at]
+fn Model.try_move(edit self, number: Int, is_allowed: Bool) {
+  (player, position) = (@player(), @game().position())
   moves = offered(position).filter(move => (position.after(move) is not none) == is_allowed)
   if moves.is_empty() or position.is_won() { return }
   move = moves[number % moves.size]
   player.hold(position, move)
   expect player.advice() == words.about_forecast(position.snake, forecast.of(position, move))
-  player.tab.pointer_up()
-  if position.after(move) is some(next) {
-    model.go_to(next, count + 1)
-  } else {
-    player.tab.press("escape")
+  @tab.pointer_up()
+  if is_allowed { @make(move) } else { @tab.press("escape") }
+}
+
+fn Model.expect_shown(self) {
+  (player, game) = (@player(), @game())
+  position = game.position()
+  expect player.title().ends_with(game.level.name)
+  expect @tab.texts(css("#moves, #beetles"))
+    == ["{game.count()}", "{position.beetles_home()} of {position.beetle_count()}"]
+  expect @tab.is_disabled("Undo") == (@at == 0)
+  expect @tab.is_disabled("Redo") == (@at == @games.size - 1)
+}
+
+fn Model.expect_snake_in_place(self) {
+  (player, segments) = (@player(), @game().position().snake.segments)
+  camera = player.camera()
+  for i, spot in segments {
+    at = camera.to_screen(center_of(spot))
+    @tab.point_at(css("canvas"), at.x, at.y)
+    expect player.advice() == "Plant segment {i + 1} of {segments.size}."
   }
 }
 
-fn expect_as_modeled(steps: [Step]) {
-  player = playing.start_level(3)
-  tab = player.tab
-  tab.set_reduced_motion(true)
-  var model = Model { positions: [(player.level.start(), 0)] }
+fn expect_as_modeled(steps: [Step], tab_count: Int = 1) {
+  var last_numbered = levels[2], changed_last = new_game(levels[2])
+  var models = List<Model>(), current = 0
+  for _ in 0..tab_count {
+    tab = playing.start_level(3).tab
+    tab.set_reduced_motion(true)
+    models.push(Model { tab, games: [changed_last] })
+  }
+
   for step in steps {
+    edit model = models[current]
+    (tab, before) = (copy model.tab, model.game())
     match step {
-      :allowed(number) => try_move(player, edit model, number, true)
-      :refused(number) => try_move(player, edit model, number, false)
+      :allowed(number) => model.try_move(number, true)
+      :refused(number) => model.try_move(number, false)
       :undo => {
         tab.press("z")
         if model.at > 0 { model.at -= 1 }
       }
       :redo => {
         tab.press("y")
-        if model.at < model.positions.size - 1 { model.at += 1 }
+        if model.at < model.games.size - 1 { model.at += 1 }
       }
-      :restart => {
-        tab.press("r")
-        if model.positions[model.at].1 > 0 { model.go_to(player.level.start(), 0) }
+      :restart => model.restart()
+      :win => {
+        model.restart()
+        model.player().follow_route()
+        for move in before.level.route { model.make(move) }
+        changed_last = model.game()
       }
+      :open(number) => {
+        chosen = playing.open_level(tab, number).level
+        if chosen != before.level {
+          model.begin(new_game(chosen))
+          last_numbered = chosen
+        }
+      }
+      :open_dune => {
+        chosen = playing.open_dune(tab, "2027-03-01").level
+        if chosen != before.level { model.begin(new_game(chosen)) }
+      }
+      :reload => {
+        tab.reload()
+        is_unfinished = changed_last.count() > 0 and not changed_last.position().is_won()
+        model.begin(if is_unfinished { copy changed_last } else { new_game(last_numbered) })
+        model.expect_shown()
+        model.expect_snake_in_place()
+      }
+      :switch_tab => current = (current + 1) % tab_count
     }
 
-    (position, count) = model.positions[model.at]
-    expect tab.texts(css("#moves, #beetles")) == ["{count}", "{position.beetles_home()} of 3"]
-    expect tab.is_disabled("Undo") == (model.at == 0)
-    expect tab.is_disabled("Redo") == (model.at == model.positions.size - 1)
+    if step != :reload and model.game() != before { changed_last = model.game() }
+    for other in models { other.expect_shown() }
   }
 }
 
@@ -93,4 +179,36 @@ test "the count, the preview, Undo and Redo follow random steps" {
   steps.push(:restart)
   rng.shuffle(edit steps)
   expect_as_modeled(steps)
+}
+
+test "a reload brings back just the moves that stand, and never a won game" {
+  set_time_limit(120s)
+  expect_as_modeled([
+    :allowed(7), :allowed(0), :allowed(5), :undo, :reload, :redo, :undo, :undo, :undo, :redo,
+    :reload, :restart, :undo, :reload, :restart, :reload, :undo, :win, :undo, :reload, :win, :undo,
+    :redo, :reload, :open_dune, :win, :reload,
+  ])
+}
+
+test "a tab whose game doesn't change leaves another's to be kept" {
+  set_time_limit(120s)
+  expect_as_modeled(
+    [
+      :allowed(7), :switch_tab, :restart, :undo, :redo, :refused(0), :open(3), :reload, :allowed(2),
+      :switch_tab, :reload, :switch_tab, :open(5), :switch_tab, :undo, :switch_tab, :reload,
+    ],
+    tab_count: 2,
+  )
+}
+
+test "whatever two tabs do, each keeps its board, and a reload gets the game that changed last" {
+  set_time_limit(240s)
+  var rng = random.new(each(1, 2, 3))
+  var steps: List<Step> = [:restart, :win, :open(3), :open(5), :open_dune, :refused(0), :redo]
+  for _ in 0..5 {
+    steps.extend([:allowed(rng.below(99)), :allowed(rng.below(99)), :undo, :switch_tab, :reload])
+  }
+
+  rng.shuffle(edit steps)
+  expect_as_modeled(steps, tab_count: 2)
 }
