@@ -11,7 +11,6 @@ It's written in Stet, whose pages are experimental. It has only been tried in Ch
 
 ## Questions for the owner
 
-- **Should a reload keep the moves made so far?** It starts the level over, and leaves a daily dune for the last numbered level. Keeping them means saving after every move.
 - **Should a player be told when the saved scores can't be read?** One bad field starts them all afresh, without a word. The old text is kept in the browser as `sidewinder-steps.unread`, but the page never offers it back.
 - **Does it matter that two tabs can lose a save?** It takes two saves within a few milliseconds, and each needs a click or a key in its own tab. A record for each level would stop it, but changes what's saved.
 - **Is "Undo" a good enough hint?** One move off the route in the last level, that's the answer about half the time, because the search gives up. It already takes a second or two, and a longer one would mostly find wins that are over par.
@@ -35,7 +34,10 @@ It's written in Stet, whose pages are experimental. It has only been tried in Ch
 - A burrow holds any number of beetles, and they stay there. A pebble sits on top of a burrow, and shuts it until it's rolled off.
 - "Reaching shade" means the head, and it has to be there while every beetle is home.
 - Par is the fewest moves possible, and gets three stars. Up to three more get two, and any other win gets one. Hints and Undo cost nothing, and no level is locked.
-- The browser keeps your best scores, the numbered level that you last opened, and the sound switch. A reload starts that level over. If what was saved can't be read, the scores start afresh.
+- The browser keeps your best scores, the numbered level that you last opened, and the sound switch. If what was saved can't be read, the scores start afresh.
+- It also keeps one unfinished game, which a reload brings back with its level, position and count, even if that's an earlier day's dune. Undo takes its moves back one by one, and Redo starts empty. With no move made, or after a win, a reload opens the last numbered level at its start.
+- Opening another level drops the game. Among tabs, the one that changed last is kept, and no tab's play changes another's board.
+- A saved game is dropped whole, silently, if it can't be read, names no level, has a move that the rules refuse, or is already won. So is one that the browser has no room for.
 
 ## What's proved
 
@@ -62,7 +64,13 @@ These hold for every position and every move. No other code can alter a `Snake`,
 - A preview is refused exactly when the move is. Otherwise it has the shape that the snake then takes, just the rolls that then happen, the things that are touched but stay, and whether the head reaches the shade.
 - A move adds exactly one to the count, which starts at 0. There's no move after a win.
 - A level is won exactly when the head is in the shade and every beetle is in a burrow. A count gets the stars that are given above.
-- Only an attempt that's won can set a score, which is then the lower of its count and the old score. No change to the record loses a score or makes it worse. The page saves in just three ways: to record a win, a visit to a level, or the sound switch.
+- Only an attempt that's won can set a score, which is then the lower of its count and the old score. No change to the record loses a score or makes it worse. The page saves in just four ways: to record a win, a visit to a level, the sound switch, or the game.
+
+**A saved game**
+
+- What's made for saving is the level's name and the attempt's moves, exactly when there's a move and no win.
+- A game that's been read comes back exactly when its level is found, it has a move, the rules allow each one, and none wins. It's then just what those moves make from the start of a level of that name, and so is each step that's handed to Undo.
+- Saving a game never writes where the scores are kept, and restoring one writes nothing.
 
 ### Where the proofs stop
 
@@ -78,7 +86,8 @@ These hold for every position and every move. No other code can alter a `Snake`,
 - That the pointer and the arrow keys can reach each allowed move, that Shift and the arrow keys bring up all that the pointer can, and where a refused move is crossed out.
 - That a click or a tap does what pointing there said, and that the press which wins a level doesn't also press a button on its card.
 - That the picture follows the device's setting for reduced motion, even if that changes.
-- The page: the pointer, touch and keys, hints, scores and saving. The count, the preview's words, Undo, Redo and Restart are compared with a plain model. Tests read the canvas back at chosen spots, and play all eighteen levels with the mouse.
+- The page: the pointer, touch and keys, hints, scores and saving. The count, the preview's words, Undo, Redo, Restart and reloads are compared with a plain model. Tests read the canvas back at chosen spots, and play all eighteen levels with the mouse.
+- That every change to a game is saved, in one tab or two, and that a level is found by its name.
 - That the board and every button fit in eight sizes of window, four of them phones that are held sideways.
 
 No test listens to the sounds. By touch, a visit's first sound comes late, since a browser plays nothing until a finger has been lifted. A hint's search is bounded, so far from the known route it may miss a win and tell you to undo.
@@ -91,7 +100,7 @@ It's all in site/src, with each file's tests beside it.
 |-|-|
 | The rules | hex, snake, terrain, ridge, things, desert |
 | Levels | sketch, level, levels, daily, solver, route |
-| Plain functions for the page | attempt, choices, forecast, scores, words, point, camera, pose, flight |
+| Plain functions for the page | attempt, choices, forecast, scores, saved_game, words, point, camera, pose, flight |
 | State | game, hints, progress, sound |
 | Views | app, board, advice, victory, level_list, help, and their small parts |
 | Painting | scene, and paint/ |

@@ -15,6 +15,7 @@ import ./victory { Victory }
 claim never uses Storage.set except [
   progress.record_win,
   progress.record_visit,
+  progress.record_game,
   progress.toggle_sound,
 ]
 

@@ -9,7 +9,7 @@ pub data Track { move: Move, snake: Snake }
 pub type Attempt { pub readonly desert: Desert, pub readonly tracks: List<Track> }
 
 pub fn Attempt.new(take start: Desert) -> Attempt {
-  claim result.desert == start and result.move_count() == 0
+  claim identical(result.desert, start) and result.move_count() == 0
 
   Attempt { desert: start, tracks: [] }
 }
@@ -18,7 +18,7 @@ pub fn Attempt.move_count(self) -> Int { @tracks.size }
 
 // Returns none if the move is refused, or the level is already won.
 pub fn Attempt.after(self, move: Move) -> Attempt? {
-  claim result?.desert == if @desert.is_won() { none } else { @desert.after(move) }
+  claim identical(result?.desert, if @desert.is_won() { none } else { @desert.after(move) })
   claim if result is some(next) {
     next.move_count() == @move_count() + 1
       and next.tracks == @tracks + [Track { move, snake: next.desert.snake }]

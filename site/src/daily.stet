@@ -9,6 +9,7 @@ import ./sketch
 import ./snake { Move }
 import ./solver
 
+const title = "Dune of "
 const par = 4
 const stone_count = 4
 
@@ -30,7 +31,7 @@ pub fn level_for(date: Date) -> Level {
   loop {
     (draft, route) = try_to_draw(edit rng) else continue
     return Level {
-      name: "Dune of {date}",
+      name: "{title}{date}",
       hour: Hour.all[rng.below(Hour.all.size)],
       tip: "The wind shapes a new dune every day, and everyone gets the same one.",
       sketch: sketch.write(draft),
@@ -38,6 +39,9 @@ pub fn level_for(date: Date) -> Level {
     }
   }
 }
+
+// Returns none if that isn't a dune's name.
+pub fn date_of(name: Str) -> Date? { Date.parse(try name.strip_prefix(title)) }
 
 fn try_to_draw(edit rng: Rng) -> (Draft, List<Move>)? {
   var draft = Map.of(try sketch.marks_of(clearing), pair => pair)

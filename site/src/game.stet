@@ -10,14 +10,19 @@ import ./progress
 import ./snake { Move }
 import ./sound
 
-pub var level = progress.last_played()
+const undo_steps = 1000
+
+// What's saved is read just once, so that no other tab's play can change this one's board.
+var opening = progress.last_game()
+
+pub var level = @opening.level
 pub live level_number = levels.find(@level).map(index => index + 1)
 pub live next_level = if @level_number is some(number) { levels.get(number) } else { none }
 
-pub var attempt = Attempt(@level.start())
+pub var attempt = @opening.attempt
 pub live desert = @attempt.desert
 
-var history = undo.History<Attempt>.new()
+var history = history_of(@opening.earlier)
 pub live can_undo = @history.can_undo()
 pub live can_redo = @history.can_redo()
 
@@ -34,6 +39,13 @@ pub var aimed: Choice? = none
 pub live is_won = @desert.is_won()
 pub live targets = if @is_won or @is_airborne { [] } else { choices.targets(@desert, @planted) }
 pub live preview = if @aimed is some(:make(move)) { some(forecast.of(@desert, move)) } else { none }
+
+// However long the game that came back, Undo reaches its start.
+fn history_of(earlier: [Attempt]) -> undo.History<Attempt> {
+  var steps = undo.History<Attempt>.new(max_steps: earlier.size + undo_steps)
+  for before in earlier { steps.record(before) }
+  steps
+}
 
 pub fn aim(choice: Choice?) { @aimed = choice }
 
@@ -69,6 +81,7 @@ fn make(move: Move) {
   @history.record(@attempt)
   @attempt = next
   plant(none)
+  progress.record_game(@level, next)
   if next.desert.is_won() { progress.record_win(@level, next) }
 }
 
@@ -76,23 +89,30 @@ pub fn open(chosen: Level) {
   @level = chosen
   @attempt = Attempt(@level.start())
   @history.clear()
-  settle()
+  arrive()
   if @level_number is not none { progress.record_visit(@level) }
 }
 
 pub fn step_back() {
-  if @history.undo(edit @attempt) { settle() }
+  if @history.undo(edit @attempt) { arrive() }
 }
 
 pub fn step_forward() {
-  if @history.redo(edit @attempt) { settle() }
+  if @history.redo(edit @attempt) { arrive() }
 }
 
 // Starting over is a step like any other, so it can be undone.
 pub fn start_over() {
-  if @attempt.move_count() > 0 { @history.record(@attempt) }
+  if @attempt.move_count() == 0 { return settle() }
+  @history.record(@attempt)
   @attempt = Attempt(@level.start())
+  arrive()
+}
+
+// Follows any change to the game that isn't a move.
+fn arrive() {
   settle()
+  progress.record_game(@level, @attempt)
 }
 
 // Drops whatever was under way in the position that has just been left.

@@ -6,6 +6,7 @@ import ./level { Level }
 import ./levels { levels }
 import ./playing { Player }
 import ./point { center_of }
+import ./saved_game { SavedGame }
 import ./words
 
 with test_tabs
@@ -211,4 +212,16 @@ test "whatever two tabs do, each keeps its board, and a reload gets the game tha
 
   rng.shuffle(edit steps)
   expect_as_modeled(steps, tab_count: 2)
+}
+
+// A thousand presses of Undo would take minutes in Chromium.
+test "Undo reaches the start of a game that came back, even after more than a thousand moves" {
+  saved = SavedGame { level: "The Whole Length", moves: List.filled(1002, Move.flip(0, 7)) }
+  game = saved.resume() else panic("the game was dropped")
+  var steps = history_of(game.earlier), current = copy game.attempt
+  for count in reverse 0..1002 {
+    expect steps.undo(edit current) and current.move_count() == count
+  }
+
+  expect not steps.can_undo()
 }

@@ -1,5 +1,12 @@
 // The puzzles, in the order that they're played. sketch.stet explains the marks.
+import ./daily
 import ./level { Level }
+
+// The numbered level or the daily dune that has this name.
+pub fn named(name: Str) -> Level? {
+  if daily.date_of(name) is some(date) { return daily.level_for(date) }
+  levels.first_where(level => level.name == name)
+}
 
 pub const levels: List<Level> = [
   Level {

@@ -1,11 +1,18 @@
 // What the browser remembers between visits.
+import json
 import storage
 import ./attempt { Attempt }
 import ./level { Level }
 import ./levels { levels }
+import ./saved_game { Game, SavedGame }
 import ./scores { Progress }
 
-live saved = storage.slot("sidewinder-steps", Progress())
+const scores_key = "sidewinder-steps"
+
+// The game has a key of its own, so that nothing which befalls it can touch the scores.
+const game_key = "sidewinder-steps-game"
+
+live saved = storage.slot(scores_key, Progress())
 
 pub live is_muted = @saved.value.is_muted
 pub live total_stars = levels.sum(level => stars_in(level))
@@ -13,8 +20,33 @@ pub live total_stars = levels.sum(level => stars_in(level))
 pub fn best_in(level: Level) -> Int? { @saved.value.fewest_moves.get(level.name) }
 pub fn stars_in(level: Level) -> Int { best_in(level).map(moves => level.stars_for(moves)) else 0 }
 
-pub fn last_played() -> Level {
+fn last_played() -> Level {
   levels.first_where(level => level.name == @saved.value.last_played) else levels[0]
+}
+
+// The unfinished game, or else a new one in the last numbered level.
+pub fn last_game() -> Game {
+  claim never uses Storage.set
+
+  if unfinished_game() is some(game) { return game }
+  level = last_played()
+  Game { level, attempt: Attempt(level.start()) }
+}
+
+fn unfinished_game() -> Game? {
+  (try json.try_decode<SavedGame>(try Storage.get(:local, game_key))).resume()
+}
+
+pub fn record_game(level: Level, attempt: Attempt) {
+  claim before Storage.set(_, key, _) { key != scores_key }
+
+  // If there's no room for this game, an older one mustn't come back in its place.
+  if SavedGame.of(level, attempt) is some(game)
+      and Storage.set(:local, game_key, json.encode(game)) {
+    return
+  }
+
+  _ = Storage.set(:local, game_key, none)
 }
 
 pub fn record_visit(level: Level) { @saved.change(it => it.record_visit(level.name)) }

@@ -4,6 +4,8 @@ import ./playing { Player }
 
 with test_tabs
 
+const game_key = "sidewinder-steps-game"
+
 // Opens level 3, and flips between segments 1 and 8.
 fn start_with_flip() -> Player {
   player = playing.start_level(3)
@@ -52,4 +54,49 @@ test "a dune with a move in it comes back on a later day, until it's restarted" 
   tab.click("Restart")
   tab.reload()
   expect player.title() == "3. The Whole Length" and player.moves() == "0"
+}
+
+test "a damaged game is dropped whole and silently, and the scores stay as they were" {
+  set_time_limit(120s)
+  first = playing.start()
+  first.follow_route()
+  tab = first.tab
+  player = playing.open_level(tab, 3)
+  player.move((13, 3), (3, 3))
+  saved = tab.stored(:local, game_key) else panic("no game was saved")
+  expect saved == `{"level":"The Whole Length","moves":[{"flip":[0,7]}]}`
+  scores = tab.stored(:local, "sidewinder-steps")
+  tab.click("Restart")
+  fresh = tab.screen().replace("[Undo]", "[Undo, disabled]")
+
+  for (good, bad) in [
+    (`{"flip":[0,7]}`, `{"swing":[98,1]}`),
+    (`{"flip":[0,7]}`, `{"flip":[0,7]},{"swing":[98,1]}`),
+    (`{"flip":[0,7]}`, `{"flip":[0,7]},{"swing":[2,6]}`),
+    (`{"flip":[0,7]}`, `{"flip":[0,7]},{"flip":[-9223372036854775808,9223372036854775807]}`),
+    (`{"flip":[0,7]}`, `{"flip":[0,7]},{"swing":[2,1]}`),
+    (`{"flip":[0,7]}`, `{"flip":[0,7]},{"swing":[2,1]},{"swing":[2,5]}`),
+    (`The Whole Length","moves":[{"flip":[0,7]}`, `The Flip","moves":[`),
+    ("The Whole Length", "Nowhere"),
+    ("The Whole Length", "Dune of 2027-02-30"),
+    ("]}]}", "]}"),
+  ] {
+    tab.store(:local, game_key, saved.replace(good, bad))
+    tab.reload()
+    expect tab.screen() == fresh
+    expect tab.stored(:local, "sidewinder-steps") == scores
+  }
+
+  expect playing.scores_in(tab).1[..3] == ["Best 1, par 1", "Par 2", "Par 2"]
+}
+
+test "if the storage is full, a move that was undone doesn't come back" {
+  set_time_limit(120s)
+  player = start_with_flip()
+  player.move((13, 3), (3, 3))
+  player.tab.set_storage_full(true)
+  player.tab.click("Undo")
+  expect player.moves() == "1"
+  player.tab.reload()
+  expect player.moves() == "0"
 }

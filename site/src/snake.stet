@@ -1,4 +1,5 @@
 // The snake, and the two ways in which it moves. Nothing here knows what lies on the ground.
+import json { Json }
 import ./hex { Hex, Sixths, are_neighbors, is_heading, runs_along }
 
 // Segments are numbered from 0, which is the head.
@@ -7,6 +8,8 @@ pub type Move =
   | flip(front: Int, back: Int)
   // One segment stays planted, and the nearer end of the snake swings around it.
   | swing(pivot: Int, angle: Sixths)
+
+pub Move is Json
 
 // Other files can't write `segments`, so every snake anywhere is in one piece and off itself.
 pub type Snake { pub readonly segments: List<Hex> }
