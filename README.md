@@ -11,7 +11,6 @@ It's written in Stet, whose pages are experimental. It has only been tried in Ch
 
 ## Questions for the owner
 
-- **Should a player be told when the saved scores can't be read?** One bad field starts them all afresh, without a word. The old text is kept in the browser as `sidewinder-steps.unread`, but the page never offers it back.
 - **Does it matter that two tabs can lose a save?** It takes two saves within a few milliseconds, and each needs a click or a key in its own tab. A record for each level would stop it, but changes what's saved.
 - **Is "Undo" a good enough hint?** One move off the route in the last level, that's the answer about half the time, because the search gives up. It already takes a second or two, and a longer one would mostly find wins that are over par.
 - **Should a very small window scroll?** At 320 by 256, which is a laptop zoomed to 400%, the board is only 80 pixels wide.
@@ -34,8 +33,10 @@ It's written in Stet, whose pages are experimental. It has only been tried in Ch
 - A burrow holds any number of beetles, and they stay there. A pebble sits on top of a burrow, and shuts it until it's rolled off.
 - "Reaching shade" means the head, and it has to be there while every beetle is home.
 - Par is the fewest moves possible, and gets three stars. Up to three more get two, and any other win gets one. Hints and Undo cost nothing, and no level is locked.
-- The browser keeps your best scores, the numbered level that you last opened, and the sound switch. If what was saved can't be read, the scores start afresh.
-- It also keeps one unfinished game, which a reload brings back with its level, position and count, even if that's an earlier day's dune. Undo takes its moves back one by one, and Redo starts empty. With no move made, or after a win, a reload opens the last numbered level at its start.
+- The browser keeps your best scores, the numbered level that you last opened, and the sound switch.
+- If what's saved is damaged, every good part is kept. A best is good if it's a whole number that fits in 64 bits, and no less than its level's par. A bad best counts as none, and a bad switch or last level gets its default. Bests for unknown levels are left alone, whatever they hold.
+- If a best was lost, or the whole text was unreadable, the page says "Some saved scores couldn't be read." until the first pick of a segment or change of level. It saves the good parts at once, so a reload doesn't say it again, unless there was no room to. The damaged text is put aside as `sidewinder-steps.unread`.
+- The browser also keeps one unfinished game, which a reload brings back with its level, position and count, even if that's an earlier day's dune. Undo takes its moves back one by one, and Redo starts empty. With no move made, or after a win, a reload opens the last numbered level at its start.
 - Opening another level drops the game. Among tabs, the one that changed last is kept, and no tab's play changes another's board.
 - A saved game is dropped whole, silently, if it can't be read, names no level, has a move that the rules refuse, or is already won. So is one that the browser has no room for.
 
@@ -64,7 +65,8 @@ These hold for every position and every move. No other code can alter a `Snake`,
 - A preview is refused exactly when the move is. Otherwise it has the shape that the snake then takes, just the rolls that then happen, the things that are touched but stay, and whether the head reaches the shade.
 - A move adds exactly one to the count, which starts at 0. There's no move after a win.
 - A level is won exactly when the head is in the shade and every beetle is in a burrow. A count gets the stars that are given above.
-- Only an attempt that's won can set a score, which is then the lower of its count and the old score. No change to the record loses a score or makes it worse. The page saves in just four ways: to record a win, a visit to a level, the sound switch, or the game.
+- Only an attempt that's won can set a score, which is then the lower of its count and the old score. No change to the record loses a score or makes it worse. The page saves in just five ways: to record a win, a visit to a level, the sound switch or the game, and to mend damaged scores.
+- No best that's under its level's par is ever read from what was saved.
 
 **A saved game**
 
@@ -87,6 +89,7 @@ These hold for every position and every move. No other code can alter a `Snake`,
 - That a click or a tap does what pointing there said, and that the press which wins a level doesn't also press a button on its card.
 - That the picture follows the device's setting for reduced motion, even if that changes.
 - The page: the pointer, touch and keys, hints, scores and saving. The count, the preview's words, Undo, Redo, Restart and reloads are compared with a plain model. Tests read the canvas back at chosen spots, and play all eighteen levels with the mouse.
+- That every good part of the saved scores is read and outlasts their mending, that a level's par is found by its name, and when the page says that some couldn't be read.
 - That every change to a game is saved, in one tab or two, and that a level is found by its name.
 - That the board and every button fit in eight sizes of window, four of them phones that are held sideways.
 
@@ -105,4 +108,4 @@ It's all in site/src, with each file's tests beside it.
 | Views | app, board, advice, victory, level_list, help, and their small parts |
 | Painting | scene, and paint/ |
 
-It uses Stet's look, icons, dialog, shortcuts and extra/undo. It leaves out toasts and tooltips, since the line under the board says each thing without covering the sand, and extra/zoomable, since the whole board always fits and a drag is a move.
+It uses Stet's look, icons, dialog, shortcuts and extra/undo. It leaves out toasts and tooltips, since the line under the board gives advice without covering the sand, and the message about scores has to go at the first pick, which a toast can't be told to. It also leaves out extra/zoomable, since the whole board always fits and a drag is a move.

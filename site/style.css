@@ -103,6 +103,20 @@ canvas.pointing {
   cursor: pointer;
 }
 
+/* It lies over the sand, so that the board doesn't move under the pick that clears it. */
+.loss {
+  position: absolute;
+  inset: 0 0 auto;
+  width: fit-content;
+  margin: 0 auto;
+  padding: 0.1rem 0.8rem 0.2rem;
+  border-radius: 0 0 var(--radius) var(--radius);
+  background: var(--night);
+  color: #ffa79b;
+  font-size: 0.9rem;
+  pointer-events: none;
+}
+
 /* Its height is fixed, so that a longer sentence doesn't move the board under the pointer. */
 .advice {
   display: grid;

@@ -17,6 +17,7 @@ claim never uses Storage.set except [
   progress.record_visit,
   progress.record_game,
   progress.toggle_sound,
+  progress.mend,
 ]
 
 type Overlay = levels | help
@@ -58,6 +59,9 @@ view Page() {
     </header>
     <div class="stage">
       <Board/>
+      if progress.is_telling_of_loss {
+        <p role="alert" class="loss">"Some saved scores couldn't be read."</p>
+      }
       if game.shown_desert.is_won() { <Victory on.browse={run(:levels)}/> }
     </div>
     <footer>

@@ -10,7 +10,7 @@ import ./snake { Move }
 import ./solver
 
 const title = "Dune of "
-const par = 4
+pub const par = 4
 const stone_count = 4
 
 const clearing = """

@@ -37,7 +37,9 @@ test "a bad best counts as none, the page says so, and a real win replaces it" {
   expect total == "3 of 54 stars" and tiles[1] == "Par 2"
   expect tab.is_visible(message)
 
+  tab.set_reduced_motion(true)
   playing.open_level(tab, 2).follow_route()
+  expect tab.is_visible("Shade in 2 moves")
   tab.reload()
   expect not tab.is_visible(message)
   expect playing.scores_in(tab).1[1] == "Best 2, par 2"

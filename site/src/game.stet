@@ -59,6 +59,7 @@ pub fn choose_aimed() {
 }
 
 pub fn choose(choice: Choice) {
+  if choice != :unplant { progress.stop_telling_of_loss() }
   match choice {
     :plant(segment) => {
       plant(segment)
@@ -86,6 +87,7 @@ fn make(move: Move) {
 }
 
 pub fn open(chosen: Level) {
+  progress.stop_telling_of_loss()
   @level = chosen
   @attempt = Attempt(@level.start())
   @history.clear()

@@ -8,6 +8,12 @@ pub fn named(name: Str) -> Level? {
   levels.first_where(level => level.name == name)
 }
 
+// This doesn't make a dune, which takes a search.
+pub fn par_of(name: Str) -> Int? {
+  if daily.date_of(name) is not none { return daily.par }
+  levels.first_where(level => level.name == name)?.par()
+}
+
 pub const levels: List<Level> = [
   Level {
     name: "First Shade",

@@ -12,7 +12,14 @@ const scores_key = "sidewinder-steps"
 // The game has a key of its own, so that nothing which befalls it can touch the scores.
 const game_key = "sidewinder-steps-game"
 
-live saved = storage.slot(scores_key, Progress())
+live saved =
+  storage.slot(scores_key, Progress(), from_text: Progress.from_text, to_text: Progress.to_text)
+
+// Whether the page is saying that some scores couldn't be read.
+pub var is_telling_of_loss = false
+
+// If there's no room to mend the damage, it's found again at each save.
+var damage_told_of: Text? = none
 
 pub live is_muted = @saved.value.is_muted
 pub live total_stars = levels.sum(level => stars_in(level))
@@ -49,12 +56,35 @@ pub fn record_game(level: Level, attempt: Attempt) {
   _ = Storage.set(:local, game_key, none)
 }
 
-pub fn record_visit(level: Level) { @saved.change(it => it.record_visit(level.name)) }
+pub fn record_visit(level: Level) {
+  mend()
+  @saved.change(it => it.record_visit(level.name))
+}
 
 pub fn record_win(level: Level, won: Attempt) {
   proved require won.desert.is_won()
 
+  mend()
   @saved.change(it => it.record_win(level.name, won))
 }
 
-pub fn toggle_sound() { @saved.change(it => it.toggle_sound()) }
+pub fn toggle_sound() {
+  mend()
+  @saved.change(it => it.toggle_sound())
+}
+
+task mend_at_start { mend() }
+
+// If a best can't be read, this says so, and saves the rest so that it needn't be said again. It
+// has to come before any other save, which would drop that best without a word.
+fn mend() {
+  text = Storage.get(:local, scores_key) else return
+  found = scores.salvage(text)
+  if not found.has_loss or @damage_told_of == text { return }
+  @is_telling_of_loss = true
+  @damage_told_of = text
+  _ = Storage.set_if_unchanged(:local, scores_key, text, found.progress.to_text())
+  _ = Storage.set(:local, "{scores_key}.unread", text)
+}
+
+pub fn stop_telling_of_loss() { @is_telling_of_loss = false }
