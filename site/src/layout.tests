@@ -67,3 +67,30 @@ test "on a phone that's held sideways, a level can be won by touch, and the next
   tab.tap("Close")
   expect tab.texts(css("h2")) == ["2. The Flip"]
 }
+
+test "zoomed far in, the board is large enough to play, and the page scrolls to the rest" {
+  set_time_limit(120s)
+  screen = each(Screen { width: 320, height: 256 }, Screen { width: 427, height: 341 })
+  player = playing.start_level(18)
+  tab = player.tab
+  tab.resize(screen.width, screen.height)
+  board = tab.bounding_box(css("#board"))
+  expect board.width >= 300.0 and board.height >= 240.0
+  expect not tab.overflows_horizontally(css("html"))
+  for button in ["Levels", "Help", "Sound"] { expect screen.shows(tab.bounding_box(button)) }
+  tab.scroll_by(css("#board"), 0.0, 999.0)
+  for button in ["Hint", "Undo", "Redo", "Restart"] {
+    expect screen.shows(tab.bounding_box(button))
+  }
+
+  tab.click("Hint")
+  expect player.advice() == "Flip between segments 2 and 6. Follow the glow."
+  tab.scroll_by(css("#board"), 0.0, -999.0)
+  tab.scroll_by(css("#board"), 0.0, 40.0)
+  player.pick(3, 5)
+  player.point_at(3, 1)
+  expect tab.bounding_box(css("#board")).y == board.y - 40.0
+  expect player.advice().starts_with("Flip between segments 2 and 6")
+  player.pick(3, 1)
+  expect player.moves() == "1"
+}
