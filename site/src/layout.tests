@@ -1,6 +1,7 @@
 // The page in windows of several shapes. It doesn't scroll, so everything has to be inside.
+import random
 import test_tabs { BoundingBox, BrowserTab, css, wait }
-import ./playing
+import ./playing { Player }
 
 with test_tabs
 
@@ -93,4 +94,89 @@ test "zoomed far in, the board is large enough to play, and the page scrolls to 
   expect player.advice().starts_with("Flip between segments 2 and 6")
   player.pick(3, 1)
   expect player.moves() == "1"
+}
+
+// Expects that scrolling up and down is enough to bring each of these parts wholly into the window.
+fn expect_reachable(tab: BrowserTab, screen: Screen, selector: Str, count: Int) {
+  tab.scroll_by(css("#board"), 0.0, 999.0)
+  lowest = tab.bounding_boxes(css(selector))
+  tab.scroll_by(css("#board"), 0.0, -999.0)
+  boxes = tab.bounding_boxes(css(selector))
+  travel = boxes[0].y - lowest[0].y
+
+  // A page scrolls by whole pixels.
+  more = if travel > 0.0 { travel.to_int_clamped(0, 999) + 1 } else { 0 }
+  expect_laid_out(tab, Screen { ..screen, height: screen.height + more }, selector, count)
+  expect not tab.overflows_horizontally(css("html"))
+
+  // It scrolls only for the sake of the board's least height.
+  expect travel == 0.0 or tab.bounding_box(css("#board")).height == 240.0
+}
+
+test "any window that's 320 wide has a board of 300 by 240, and the rest within reach" {
+  set_time_limit(240s)
+  tab = playing.start_level(18).tab
+  var rng = random.new(1), screens = List<Screen>()
+  for width in [320, 480, 539, 540, 768] {
+    for height in [160, 239, 240, 479] { screens.push(Screen { width, height }) }
+  }
+
+  for _ in 0..20 {
+    screens.push(Screen { width: 320 + rng.below(500), height: 150 + rng.below(400) })
+  }
+
+  for screen in screens {
+    tab.resize(screen.width, screen.height)
+    board = tab.bounding_box(css("#board"))
+    expect board.width >= 300.0 and board.height >= 240.0
+    expect_reachable(tab, screen, "#board, hgroup, .tally div, .advice, button", 13)
+
+    // The bars stay beside the board wherever that leaves it wide enough.
+    if screen.width >= 540 and screen.height < 480 {
+      expect board.y == 0.0 and board.height == F64(max(screen.height, 240))
+    }
+  }
+}
+
+test "in the smallest windows, the card and the dialogs fit too" {
+  set_time_limit(120s)
+  screen = each(Screen { width: 320, height: 256 }, Screen { width: 540, height: 200 })
+  player = playing.start()
+  tab = player.tab
+  tab.resize(screen.width, screen.height)
+  tab.set_reduced_motion(true)
+  player.follow_route()
+  expect_reachable(tab, screen, ".victory, main > header, main > footer", 3)
+  for name in ["Levels", "Help"] {
+    tab.click(name)
+    expect_laid_out(tab, screen, "dialog", 1)
+    expect not tab.overflows_horizontally(css("dialog, .tiles, .lessons"))
+    tab.click("Close")
+  }
+}
+
+// Slides a finger from one of the first level's spots to another, and returns how far that
+// scrolled.
+fn swipe(player: Player, from: (Int, Int), to: (Int, Int)) -> F64 {
+  (tab, end) = (player.tab, player.pixel(to.0, to.1))
+  top = tab.bounding_box(css("#board")).y
+  player.touch(from.0, from.1)
+  tab.finger_move(css("#board"), end.x, end.y)
+  tab.finger_up()
+  top - tab.bounding_box(css("#board")).y
+}
+
+test "a finger on bare sand scrolls a page that's too tall, and one on the snake still drags" {
+  set_time_limit(120s)
+  player = playing.start()
+  player.tab.resize(360, 380)
+  expect swipe(player, (6, 4), (4, 2)) == 0.0 and player.moves() == "1"
+  wait(2s)
+  expect swipe(player, (13, 5), (12, 0)) > 0.0 and player.moves() == "1"
+}
+
+test "on a page that fits, a finger can still slide from bare sand to a move" {
+  player = playing.start()
+  player.pick(6, 4)
+  expect swipe(player, (9, 5), (8, 2)) == 0.0 and player.moves() == "1"
 }
