@@ -13,7 +13,6 @@ It's written in Stet, whose pages are experimental. It has only been tried in Ch
 
 - **Does it matter that two tabs can lose a save?** It takes two saves within a few milliseconds, and each needs a click or a key in its own tab. A record for each level would stop it, but changes what's saved.
 - **Is "Undo" a good enough hint?** One move off the route in the last level, that's the answer about half the time, because the search gives up. It already takes a second or two, and a longer one would mostly find wins that are over par.
-- **Should a very small window scroll?** At 320 by 256, which is a laptop zoomed to 400%, the board is only 80 pixels wide.
 
 ## How to play
 
@@ -21,7 +20,8 @@ It's written in Stet, whose pages are experimental. It has only been tried in Ch
 - **Flip.** Pick two segments, and the loop between them flips across.
 - Two clicks, two taps or one drag make a move. A click or a tap picks what it came down on, even if the hand slips a little. Point at a move, or hold a finger on it, to see what it would do.
 - The arrow keys choose, and Enter picks. They skip the moves that are refused, so hold Shift with Left or Right to see why those are. Z is Undo, H gives a hint, and ? lists the rest.
-- On a phone that's held sideways, the score and the buttons are beside the board.
+- In any window that's at least 320 pixels wide, the board is at least 300 by 240. If it and the rest don't then fit, the page scrolls up and down, and a finger on bare sand scrolls it.
+- On a phone that's held sideways, the score and the buttons are beside the board, if that leaves it wide enough.
 
 ## The rules, and what the brief left open
 
@@ -91,7 +91,7 @@ These hold for every position and every move. No other code can alter a `Snake`,
 - The page: the pointer, touch and keys, hints, scores and saving. The count, the preview's words, Undo, Redo, Restart and reloads are compared with a plain model. Tests read the canvas back at chosen spots, and play all eighteen levels with the mouse.
 - That every good part of the saved scores is read and outlasts their mending, that a level's par is found by its name, and when the page says that some couldn't be read.
 - That every change to a game is saved, in one tab or two, and that a level is found by its name.
-- That the board and every button fit in eight sizes of window, four of them phones that are held sideways.
+- That the board and every button fit in eight sizes of window, four of them phones that are held sideways. In some forty more, that the board has its least size, and the rest can be scrolled to.
 
 No test listens to the sounds. By touch, a visit's first sound comes late, since a browser plays nothing until a finger has been lifted. A hint's search is bounded, so far from the known route it may miss a win and tell you to undo.
 

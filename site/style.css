@@ -9,13 +9,14 @@
   --gold: #ffc85c;
   --cream: #fdf0d8;
   --faded: #cfb19c;
+  --least-board-height: 240px;
   background: var(--night);
 }
 
 main {
   display: grid;
-  grid-template: auto minmax(0, 1fr) auto / minmax(0, 1fr);
-  height: 100dvh;
+  grid-template: auto minmax(var(--least-board-height), 1fr) auto / minmax(0, 1fr);
+  min-height: 100dvh;
   background: var(--night);
   color: var(--cream);
 }
@@ -93,7 +94,7 @@ main > header h2 {
   inset: 0;
   width: 100%;
   height: 100%;
-  touch-action: none;
+  touch-action: pan-y;
   user-select: none;
   -webkit-tap-highlight-color: transparent;
   -webkit-touch-callout: none;
@@ -391,10 +392,13 @@ canvas:focus-visible {
   }
 }
 
-/* A phone that's held sideways has no height to spare, so the bars go beside the board. */
-@media (height < 30rem) and (orientation: landscape) {
+/* A phone that's held sideways has no height to spare, so the bars go beside the board, if that
+   leaves it 300 pixels. They give way to a scroll bar, which the query's width includes. */
+@media (height < 30rem) and (orientation: landscape) and (width >= calc(300px + 15rem)) {
   main {
-    grid-template: auto minmax(0, 1fr) / minmax(0, 1fr) clamp(15rem, 36vw, 19rem);
+    grid-template: auto minmax(0, 1fr) / minmax(300px, 1fr) minmax(0, clamp(15rem, 36vw, 19rem));
+    height: 100dvh;
+    min-height: var(--least-board-height);
   }
 
   .stage {
@@ -461,5 +465,13 @@ canvas:focus-visible {
     gap: 0;
     padding: 0;
     font-size: 0.75rem;
+  }
+}
+
+/* Beside a scroll bar, a long count could otherwise push the page sideways. */
+@media (height < 240px) {
+  .tally {
+    flex-wrap: wrap;
+    row-gap: 0;
   }
 }

@@ -46,6 +46,13 @@ fn begin_press(event: PointerEvent) {
   if choice is some(:plant(segment)) { game.choose(:plant(segment)) } else { game.aim(choice) }
 }
 
+// The board may fill the window, so a finger on bare sand scrolls a page that's too tall. Any other
+// touch is the game's. The browser sends this event just after the one that begins the press.
+fn is_scrolling_touch() -> Bool {
+  root = document.document_element
+  @press?.began_on is none and root.scroll_height > root.client_height
+}
+
 fn follow(event: PointerEvent) {
   if not is_extra_finger(event) { game.aim(choice_under(event)) }
 }
@@ -123,6 +130,7 @@ pub view Board() {
     on.pointerdown={begin_press(event)}
     on.pointermove={follow(event)}
     on.pointerup={end_press(event)}
+    on.touchstart={if not is_scrolling_touch() { event.prevent_default() }}
     // A tap would otherwise end in a click on whatever it has just brought up under the finger.
     on.touchend={event.prevent_default()}
     on.pointercancel={cancel_press(event)}

@@ -1,4 +1,4 @@
-// The page in windows of several shapes. It doesn't scroll, so everything has to be inside.
+// The page in windows of several shapes. It scrolls only if the board needs the room.
 import random
 import test_tabs { BoundingBox, BrowserTab, css, wait }
 import ./playing { Player }
@@ -17,7 +17,7 @@ const sideways_phones = [
 
 const other_screens = [
   Screen { width: 320, height: 568 },
-  Screen { width: 360, height: 380 },
+  Screen { width: 360, height: 430 },
   Screen { width: 700, height: 480 },
   Screen { width: 1024, height: 600 },
 ]
@@ -87,10 +87,12 @@ test "zoomed far in, the board is large enough to play, and the page scrolls to 
   tab.click("Hint")
   expect player.advice() == "Flip between segments 2 and 6. Follow the glow."
   tab.scroll_by(css("#board"), 0.0, -999.0)
-  tab.scroll_by(css("#board"), 0.0, 40.0)
+
+  // `point_at` scrolls the whole board into view, so this stops where it already is.
+  tab.scroll_by(css("#board"), 0.0, 70.0)
   player.pick(3, 5)
   player.point_at(3, 1)
-  expect tab.bounding_box(css("#board")).y == board.y - 40.0
+  expect tab.bounding_box(css("#board")).y == board.y - 70.0
   expect player.advice().starts_with("Flip between segments 2 and 6")
   player.pick(3, 1)
   expect player.moves() == "1"
@@ -116,7 +118,7 @@ fn expect_reachable(tab: BrowserTab, screen: Screen, selector: Str, count: Int) 
 test "any window that's 320 wide has a board of 300 by 240, and the rest within reach" {
   set_time_limit(240s)
   tab = playing.start_level(18).tab
-  var rng = random.new(1), screens = List<Screen>()
+  var rng = random.new(1), screens: List<Screen> = [Screen { width: 360, height: 380 }]
   for width in [320, 480, 539, 540, 768] {
     for height in [160, 239, 240, 479] { screens.push(Screen { width, height }) }
   }
@@ -130,6 +132,7 @@ test "any window that's 320 wide has a board of 300 by 240, and the rest within 
     board = tab.bounding_box(css("#board"))
     expect board.width >= 300.0 and board.height >= 240.0
     expect_reachable(tab, screen, "#board, hgroup, .tally div, .advice, button", 13)
+    expect tab.bounding_boxes(css("button")).all(box => min(box.width, box.height) >= 40.0)
 
     // The bars stay beside the board wherever that leaves it wide enough.
     if screen.width >= 540 and screen.height < 480 {
