@@ -1,5 +1,6 @@
 // These read the numbers on the snake back from the canvas, as a person would.
 import test_tabs { TestColor, css, wait }
+import unicode
 import ./playing { Player }
 import ./point { Point, center_of }
 
@@ -80,4 +81,39 @@ test "the two segments that a hint names show their numbers" {
   player.tab.click("Hint")
   expect player.advice() == "Flip between segments 2 and 6. Follow the glow."
   expect numbers_shown(player) == [2, 6]
+}
+
+// The numbers after "segment" or "segments" in a sentence.
+fn numbers_named(sentence: Str) -> List<Int> {
+  parts = unicode.lower(sentence).replace(".", " ").replace(":", " ").words().map(word => copy word)
+  var numbers = List<Int>()
+  for i, word in parts {
+    if i < 1 or not (parts[i - 1].starts_with("segment") or parts[i - 1] == "and") { continue }
+    if word.to_int() is some(number) { numbers.push(number) }
+  }
+
+  numbers
+}
+
+test "whatever the advice says, just the segments that it names show their numbers, upright" {
+  set_time_limit(240s)
+  (number, width, height, is_turned) = each((3, 375, 667, true), (14, 800, 560, false))
+  player = playing.start_level(number)
+  player.tab.resize(width, height, pixel_ratio: 2.0)
+  expect player.camera().is_turned == is_turned
+
+  // This goes along the snake, plants segment 3, goes round its moves, lets go and asks for a hint.
+  keys = List.filled(11, "right") + ["enter"] + List.filled(12, "shift+right") + ["escape", "h"]
+  var openings = Set<Text>(), named = Set<Int>(), refusals = 0
+  for key in keys {
+    player.tab.press(key)
+    said = player.advice()
+    expect numbers_shown(player) == numbers_named(said)
+    openings.add(said.cut(' ').0)
+    refusals += player.tab.count(css(".advice.refused"))
+    for segment in numbers_named(said) { named.add(segment) }
+  }
+
+  expect named.size == 8 and refusals > 0
+  expect ["Plant", "Segment", "Flip", "Swing"].all(word => openings.has(word))
 }
