@@ -101,7 +101,7 @@ fn animate(canvas: HTMLCanvasElement) {
     pen = brush.prepare(canvas, camera, setting.density)
     loop {
       cover(pen, backdrop)
-      scene.paint(pen, if game.prefers_stillness() { 0.0 } else { milliseconds / 1000.0 })
+      scene.paint(pen, camera, if game.prefers_stillness() { 0.0 } else { milliseconds / 1000.0 })
       milliseconds = await Window.next_frame()
 
       // A browser that's short of memory may wipe a canvas, which also resets its pen.

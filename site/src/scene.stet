@@ -1,5 +1,7 @@
 // Paints the game as it stands, from the ground up.
 import browser
+import ./advice
+import ./camera { Camera }
 import ./choices
 import ./flight
 import ./game
@@ -14,7 +16,7 @@ import ./paint/tracks
 import ./point { center_of }
 import ./pose
 
-pub fn paint(pen: Pen, seconds: F64) {
+pub fn paint(pen: Pen, camera: Camera, seconds: F64) {
   sun = light.at(game.level.hour)
   now = game.flight?.pose() else pose.at_rest(game.desert)
   paint_tracks(pen, sun)
@@ -27,6 +29,10 @@ pub fn paint(pen: Pen, seconds: F64) {
   } else {
     if hints.beacon is some(place) { marks.paint_beacon(pen, place, seconds) }
     paint_marks(pen)
+  }
+
+  for segment in advice.named_segments {
+    marks.paint_number(pen, camera, now.joints[segment].at, segment + 1)
   }
 }
 

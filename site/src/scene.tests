@@ -35,7 +35,9 @@ test "a flip is previewed where it lands, and leaves a groove that Undo smooths 
   player.pick(13, 3)
   player.point_at(3, 3)
   expect look(player, spots) == ["snake", "blue mark", "beetle", "green arrow", "shade"]
-  expect look(player, [(13, 3), (3, 3)]) == ["blue mark", "blue mark"]
+  for column in [13, 3] {
+    expect subject_of(player.color_at(column, 3, beside: 0.45)) == "blue mark"
+  }
 
   player.pick(3, 3)
   wait(2s)

@@ -1,6 +1,7 @@
 // The marks that show what's planted, what can be picked, and what the aimed move would do.
 import browser
 import math { tau }
+import ../camera { Camera }
 import ../choices { Target }
 import ../desert { Desert }
 import ../forecast { Forecast, Roll }
@@ -12,6 +13,7 @@ const allowed = "#1456b8"
 const refused = "#c8102e"
 const homeward = "#0b8043"
 const plain = "#4a2a1c"
+const plate = "#2b1a20"
 const halo = "rgb(255 255 255 / 0.9)"
 
 // A stake through a planted segment.
@@ -25,6 +27,27 @@ pub fn paint_pin(pen: Pen, at: Point) {
 pub fn paint_cursor(pen: Pen, at: Point) {
   brush.ring(pen, at, 0.44, 0.1, halo)
   brush.ring(pen, at, 0.44, 0.04, allowed)
+}
+
+// A segment's number on a plate, which stays upright and large enough to read on any board.
+pub fn paint_number(pen: Pen, camera: Camera, at: Point, number: Int) {
+  brush.placed(
+    pen,
+    at,
+    () => paint_plate(pen, "{number}"),
+    angle: if camera.is_turned { -tau / 4.0 } else { 0.0 },
+    size: max(1.0 / camera.zoom, 0.025),
+  )
+}
+
+// Its units are pixels, where it's at its smallest.
+fn paint_plate(pen: Pen, text: Str) {
+  brush.disc(pen, Point {}, 11.5, halo)
+  brush.disc(pen, Point {}, 10.5, plate)
+  pen.font = "bold 15px sans-serif"
+  pen.text_align = :center
+  pen.fill_style = "#fff"
+  pen.fill_text(text, 0, pen.measure_text(text).actual_bounding_box_ascent / 2.0)
 }
 
 // Each move that can be made gets a ring. One that's refused gets a faint cross, if it's a swing.
