@@ -15,6 +15,20 @@ import tempfile
 import threading
 import time
 
+ALT, CTRL, SHIFT = 1, 2, 8
+
+# What each layout types in the places of a US keyboard's Z, Y, R, H, M and L. Some of the Hindi
+# and Thai letters are vowel signs and tone marks.
+PLACES = ["KeyZ", "KeyY", "KeyR", "KeyH", "KeyM", "KeyL"]
+NOT_LATIN = ["янкрьд", "ЯНКРЬД", "ζυρημλ", "זטריצך", "ئغقاةم", "\u0946ब\u0940पसत", "ผ\u0e31พ\u0e49ทส"]
+
+# Where each Latin layout has z, y, r, h, m and l: US, French and Dvorak.
+LATIN = [
+    PLACES,
+    ["KeyW", "KeyY", "KeyR", "KeyH", "Semicolon", "KeyL"],
+    ["Slash", "KeyT", "KeyO", "KeyJ", "KeyM", "KeyP"],
+]
+
 
 class Tab:
     def __init__(self, browser):
@@ -43,10 +57,15 @@ class Tab:
         while self.run(f"document.querySelector('{selector}')?.textContent") != text:
             time.sleep(0.05)
 
-    def press(self, key, code):
+    def reload(self):
+        self.run("document.querySelector('header h2').remove()")
+        self.call("Page.reload")
+        self.wait_for("header h2", "3. The Whole Length")
+
+    def press(self, key, code, modifiers=0):
         """Returns the count of moves, once the page has been drawn again."""
         for kind in ["keyDown", "keyUp"]:
-            self.call("Input.dispatchKeyEvent", type=kind, key=key, code=code)
+            self.call("Input.dispatchKeyEvent", type=kind, key=key, code=code, modifiers=modifiers)
         self.run("new Promise(done => requestAnimationFrame(() => requestAnimationFrame(done)))")
         return self.run("document.querySelector('#moves').textContent")
 
@@ -58,14 +77,46 @@ def play(tab, address):
     tab.call("Page.navigate", url=address)
     tab.wait_for("header h2", "1. First Shade")
     tab.run("""localStorage["sidewinder-steps"] = '{"last_played":"The Whole Length"}'""")
-    tab.call("Page.reload")
-    tab.wait_for("header h2", "3. The Whole Length")
+    tab.reload()
 
     assert tab.flip() == "1"
     assert tab.press("я", "KeyZ") == "0", "the Russian key in Z's place should undo"
     assert tab.flip() == "1"
     assert tab.press("y", "KeyZ") == "1", "the German key in Z's place shouldn't undo"
     assert tab.press("z", "KeyY") == "0", "the German z should undo"
+
+    for letters in NOT_LATIN:
+        try_shortcuts(tab, zip(letters, PLACES))
+    for places in LATIN:
+        try_shortcuts(tab, zip("zyrhml", places))
+
+    # Latin letters, and keys that type no letter, don't go by their place.
+    assert tab.flip() == "1"
+    for key in ["w", "é", "ı", "ß", "µ", ";", "«", "؟", "٣", "Dead"]:
+        assert tab.press(key, "KeyZ") == "1", f"{key} shouldn't undo"
+    assert tab.press("Ω", "KeyZ", ALT) == tab.press("Я", "KeyZ", SHIFT) == "1"
+
+    # Thai has a letter in the place of the question mark.
+    tab.press("ฦ", "Slash", SHIFT)
+    assert tab.run("document.querySelector('dialog h2')?.textContent") == "How to play"
+
+
+def try_shortcuts(tab, keys):
+    undo, redo, restart, hint, sound, levels = keys
+    counts = [tab.flip(), tab.press(*undo), tab.press(*redo), tab.press(*restart)]
+    counts += [tab.press(*undo, CTRL), tab.press(*undo, CTRL | SHIFT)]
+    assert counts == ["1", "0", "1", "0", "1", "0"], (undo, counts)
+
+    tab.press(*hint)
+    assert tab.run("document.querySelector('.advice').textContent").endswith("the glow."), hint
+    for is_on in ["false", "true"]:
+        tab.press(*sound)
+        assert tab.run("document.querySelector('[aria-label=Sound]').ariaPressed") == is_on, sound
+    tab.press(*levels)
+    assert tab.run("document.querySelector('dialog h2')?.textContent") == "Levels", levels
+
+    # The hint would otherwise still be on show for the next layout.
+    tab.reload()
 
 
 def main():
@@ -77,7 +128,7 @@ def main():
         return
 
     signal.signal(signal.SIGALRM, lambda *_: sys.exit("the page took too long"))
-    signal.alarm(120)
+    signal.alarm(300)
     files = functools.partial(http.server.SimpleHTTPRequestHandler, directory=os.environ["SITE"])
     server = http.server.ThreadingHTTPServer(("127.0.0.1", 0), files)
     threading.Thread(target=server.serve_forever, daemon=True).start()
