@@ -20,7 +20,7 @@ It's written in Stet, whose pages are experimental. It has only been tried in Ch
 - **Flip.** Pick two segments, and the loop between them flips across.
 - Two clicks, two taps or one drag make a move. A click or a tap picks what it came down on, even if the hand slips a little. Point at a move, or hold a finger on it, to see what it would do.
 - Whenever the advice under the board names a segment, that segment shows its number. The head is 1.
-- The arrow keys choose, and Enter picks. They skip the moves that are refused, so hold Shift with Left or Right to see why those are. Z is Undo, H gives a hint, and ? lists the rest.
+- The arrow keys choose, and Enter picks. They skip the moves that are refused, so hold Shift with Left or Right to see why those are. Z is Undo, H gives a hint, and ? lists the rest. A key that types a letter which isn't Latin goes by its place on a US keyboard.
 - In any window that's at least 320 pixels wide, the board is at least 300 by 240. If it and the rest don't then fit, the page scrolls up and down, and a finger on bare sand scrolls it.
 - On a phone that's held sideways, the score and the buttons are beside the board, if that leaves it wide enough.
 
@@ -88,6 +88,7 @@ These hold for every position and every move. No other code can alter a `Snake`,
 - That a sketch is read as it's drawn, and that the grid's directions run clockwise in the picture.
 - That the pointer and the arrow keys can reach each allowed move, that Shift and the arrow keys bring up all that the pointer can, and where a refused move is crossed out.
 - That a click or a tap does what pointing there said, and that the press which wins a level doesn't also press a button on its card.
+- That the letter shortcuts work in other keyboard layouts. That's site/test/keyboards.py, which needs Python and `stet test --scripts`.
 - That just the segments which the advice names show their numbers, the right way up.
 - That the picture follows the device's setting for reduced motion, even if that changes.
 - The page: the pointer, touch and keys, hints, scores and saving. The count, the preview's words, Undo, Redo, Restart and reloads are compared with a plain model. Tests read the canvas back at chosen spots, and play all eighteen levels with the mouse.

@@ -3,7 +3,7 @@ import icons { Icon }
 import widgets/shortcuts
 import ./advice { Advice }
 import ./board { Board }
-import ./commands { Command, commands, habits }
+import ./commands { Command, as_latin, commands, habits }
 import ./game
 import ./help { Help }
 import ./hints
@@ -26,7 +26,7 @@ var overlay: Overlay? = none
 var listener = shortcuts.Listener()
 
 fn press_key(event: KeyEvent) {
-  if @listener.press(event, commands + habits) is some(command) { run(command) }
+  if @listener.press(as_latin(event), commands + habits) is some(command) { run(command) }
 }
 
 fn run(command: Command) {
