@@ -142,6 +142,27 @@ test "today's dune goes by the player's own date" {
   expect tab.texts(css("h2")) == ["Dune of 2027-02-28"]
 }
 
+test "a dune's win shows on its own tile, and on no other day's" {
+  set_time_limit(120s)
+  tab = playing.start().tab
+  tab.set_reduced_motion(true)
+  playing.open_dune(tab, "2027-03-01").follow_route()
+  tab.reload()
+  (total, tiles) = playing.scores_in(tab)
+  expect total == "0 of 54 stars" and tiles[18] == "Best 4, par 4"
+  expect stars_on_dune(tab) == "3 of 3 stars"
+
+  playing.come_back(tab, 24h)
+  expect playing.scores_in(tab).1[18] == "Par 4" and stars_on_dune(tab) == "0 of 3 stars"
+}
+
+fn stars_on_dune(tab: BrowserTab) -> Text {
+  tab.click("Levels")
+  stars = tab.name_of(css(".tiles:last-child .stars"))
+  tab.click("Close")
+  stars
+}
+
 test "two tabs keep each other's wins" {
   set_time_limit(120s)
   first = playing.start()
@@ -163,4 +184,6 @@ test "every level can be won in par with the mouse, one after another" {
   }
 
   expect tab.texts(css("dialog .note")) == ["54 of 54 stars"]
+  expect tab.texts(css(".tile small"))
+    == levels.map(level => "Best {level.par()}, par {level.par()}") + ["Par 4"]
 }
