@@ -66,7 +66,7 @@ These hold for every position and every move. No other code can alter a `Snake`,
 - A preview is refused exactly when the move is. Otherwise it has the shape that the snake then takes, just the rolls that then happen, the things that are touched but stay, and whether the head reaches the shade.
 - A move adds exactly one to the count, which starts at 0. There's no move after a win.
 - A level is won exactly when the head is in the shade and every beetle is in a burrow. A count gets the stars that are given above.
-- Only an attempt that's won can set a score, which is then the lower of its count and the old score. No change to the record loses a score or makes it worse. The page saves in just five ways: to record a win, a visit to a level, the sound switch or the game, and to mend damaged scores.
+- Only an attempt that's won can set a score. It sets that of the level that it's recorded for, to the lower of its count and the old score, and no other. No change to the record loses a score or makes it worse. The page saves in just five ways: to record a win, a visit to a level, the sound switch or the game, and to mend damaged scores.
 - No best that's under its level's par is ever read from what was saved.
 
 **A saved game**
@@ -78,7 +78,7 @@ These hold for every position and every move. No other code can alter a `Snake`,
 ### Where the proofs stop
 
 - **They're about calls that return.** `stet prove` also lists some claims as assuming that the code which they call returns: `Snake.shape_after`, `Snake.moves`, `Desert.refusal_of` and `Desert.after`. It's proved that listing the moves can't panic, and that a move always ends and can only panic if a coordinate overflows 64 bits. That's checked at run time, and no level is even twenty spots across. Memory and time are assumed not to run out. That the page records only a won attempt also rests on Stet's model of a page, which is experimental.
-- **They stop at plain values.** No claim says that the page passes the rules the right position, records every win and under the right level, or draws and words their answers faithfully.
+- **They stop at plain values.** No claim says that the page passes the rules the right position, records every win and for the level that was played, or draws and words their answers faithfully.
 - **They stop at the browser's storage.** That each save changes the latest record, and doesn't replace it, is only tested. If two tabs save within a few milliseconds, one change may be lost.
 
 ## What's only tested

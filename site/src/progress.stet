@@ -65,7 +65,7 @@ pub fn record_win(level: Level, won: Attempt) {
   proved require won.desert.is_won()
 
   mend()
-  @saved.change(it => it.record_win(level.name, won))
+  @saved.change(it => it.record_win(level, won))
 }
 
 pub fn toggle_sound() {

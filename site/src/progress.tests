@@ -156,6 +156,28 @@ test "a dune's win shows on its own tile, and on no other day's" {
   expect playing.scores_in(tab).1[18] == "Par 4" and stars_on_dune(tab) == "0 of 3 stars"
 }
 
+test "each win is saved under the title that it was played under, whatever the day" {
+  set_time_limit(240s)
+  tab = playing.start().tab
+  tab.set_reduced_motion(true)
+  var wins = Map<Text, Int>()
+  for today in ["2027-03-01", "2027-03-02", "2027-03-03"] {
+    // The last move is made on the next day, in the game that comes back.
+    player = playing.open_dune(tab, today)
+    (route, title) = (player.level.route, player.title())
+    player.play(route[..3])
+    playing.come_back(tab, 24h)
+    var desert = player.level.start()
+    for move in route[..3] { desert = desert.after(move) else panic("a move was refused") }
+    player.hold(desert, route[3])
+    tab.pointer_up()
+    wins[title] = 4
+
+    kept = json.parse(tab.stored(:local, scores_key) else panic("nothing is saved"))
+    expect kept.at("fewest_moves").json() == json.encode(wins)
+  }
+}
+
 fn stars_on_dune(tab: BrowserTab) -> Text {
   tab.click("Levels")
   stars = tab.name_of(css(".tiles:last-child .stars"))

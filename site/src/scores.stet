@@ -1,6 +1,7 @@
 // The record that the browser keeps. Other files can change it only by the methods here.
 import json { Json }
 import ./attempt { Attempt }
+import ./level { Level }
 import ./levels
 
 // Levels go by their names, so that scores survive a change in their order.
@@ -41,8 +42,9 @@ pub fn Progress.toggle_sound(edit self) {
 }
 
 // A score can never be taken back, so it has to be the count of an attempt that really was won.
-pub fn Progress.record_win(edit self, name: Str, won: Attempt) {
+pub fn Progress.record_win(edit self, level: Level, won: Attempt) {
   proved require won.desert.is_won()
+  spec name = level.name
   spec earlier = (old @fewest_moves).get(name)
   spec moves = won.tracks.size
   claim @fewest_moves.get(name) == if earlier is some(best) and best < moves { best } else { moves }
@@ -50,7 +52,7 @@ pub fn Progress.record_win(edit self, name: Str, won: Attempt) {
     other == name or @fewest_moves.get(other) == (old @fewest_moves).get(other)
   }
 
-  edit best = @fewest_moves.get_or_insert(name, won.move_count())
+  edit best = @fewest_moves.get_or_insert(level.name, won.move_count())
   best = min(best, won.move_count())
 }
 
