@@ -9,11 +9,6 @@ It's written in Stet, whose pages are experimental. It has only been tried in Ch
     stet test           # runs the tests, many of them in Chromium
     stet release        # writes the site to site/dist
 
-## Questions for the owner
-
-- **Does it matter that two tabs can lose a save?** It takes two saves within a few milliseconds, and each needs a click or a key in its own tab. A record for each level would stop it, but changes what's saved.
-- **Is "Undo" a good enough hint?** One move off the route in the last level, that's the answer about half the time, because the search gives up. It already takes a second or two, and a longer one would mostly find wins that are over par.
-
 ## How to play
 
 - **Swing.** Pick a segment to plant it, and then a ring on the sand. The nearer end swings there.
@@ -41,6 +36,12 @@ It's written in Stet, whose pages are experimental. It has only been tried in Ch
 - Opening another level drops the game. Among tabs, the one that changed last is kept, and no tab's play changes another's board.
 - A saved game is dropped whole, silently, if it can't be read, names no level, has a move that the rules refuse, or is already won. So is one that the browser has no room for.
 
+## Limits
+
+- If two tabs save within a few milliseconds, one change may be lost.
+- A hint's search is bounded, so off the known route it may miss a win and tell you to undo. One move off the route in the last level, that's the answer about half the time.
+- A very long game is slow to come back: 1,000 moves take a fifth of a second, 5,000 take a second, and 10,000 take five seconds and 500 MB.
+
 ## What's proved
 
 These hold for every position and every move. No other code can alter a `Snake`, a `Desert` or an `Attempt`. It can set up a new one, if that keeps the same rules, and `Desert.after` makes every move.
@@ -67,7 +68,7 @@ These hold for every position and every move. No other code can alter a `Snake`,
 - A move adds exactly one to the count, which starts at 0. There's no move after a win.
 - A level is won exactly when the head is in the shade and every beetle is in a burrow. A count gets the stars that are given above.
 - Only an attempt that's won can set a score. It sets that of the level that it's recorded for, to the lower of its count and the old score, and no other. No change to the record loses a score or makes it worse. The page saves in just five ways: to record a win, a visit to a level, the sound switch or the game, and to mend damaged scores.
-- No best that's under its level's par is ever read from what was saved.
+- No best that's under the par found for its name is ever read from what was saved.
 
 **A saved game**
 
@@ -77,9 +78,9 @@ These hold for every position and every move. No other code can alter a `Snake`,
 
 ### Where the proofs stop
 
-- **They're about calls that return.** `stet prove` also lists some claims as assuming that the code which they call returns: `Snake.shape_after`, `Snake.moves`, `Desert.refusal_of` and `Desert.after`. It's proved that listing the moves can't panic, and that a move always ends and can only panic if a coordinate overflows 64 bits. That's checked at run time, and no level is even twenty spots across. Memory and time are assumed not to run out. That the page records only a won attempt also rests on Stet's model of a page, which is experimental.
+- **They're about calls that return.** `stet prove` also lists some claims as assuming that the code which they call returns: `Snake.shape_after`, `Snake.moves`, `Desert.refusal_of`, `Desert.after`, and the finding and setting up of a saved game's level. It's proved that listing the moves can't panic, and that a move always ends and can only panic if a coordinate overflows 64 bits. That's checked at run time, and no level is even twenty spots across. Memory and time are assumed not to run out. That the page records only a won attempt, and that saving a game leaves the scores alone, also rest on Stet's model of a page, which is experimental.
 - **They stop at plain values.** No claim says that the page passes the rules the right position, records every win and for the level that was played, or draws and words their answers faithfully.
-- **They stop at the browser's storage.** That each save changes the latest record, and doesn't replace it, is only tested. If two tabs save within a few milliseconds, one change may be lost.
+- **They stop at the browser's storage.** That each save changes the latest record, and doesn't replace it, is only tested. So is the text that's written, for the scores and for a game.
 
 ## What's only tested
 
@@ -96,11 +97,11 @@ These hold for every position and every move. No other code can alter a `Snake`,
 - That every change to a game is saved, in one tab or two, and that a level is found by its name.
 - That the board and every button fit in eight sizes of window, four of them phones that are held sideways. In some forty more, that the board has its least size, and the rest can be scrolled to.
 
-No test listens to the sounds. By touch, a visit's first sound comes late, since a browser plays nothing until a finger has been lifted. A hint's search is bounded, so far from the known route it may miss a win and tell you to undo.
+No test listens to the sounds. By touch, a visit's first sound comes late, since a browser plays nothing until a finger has been lifted.
 
 ## The code
 
-It's all in site/src, with each file's tests beside it.
+It's all in site/src, with each file's tests beside it, apart from one script in site/test.
 
 | | |
 |-|-|
@@ -111,4 +112,4 @@ It's all in site/src, with each file's tests beside it.
 | Views | app, board, advice, victory, level_list, help, and their small parts |
 | Painting | scene, and paint/ |
 
-It uses Stet's look, icons, dialog, shortcuts and extra/undo. It leaves out toasts and tooltips, since the line under the board gives advice without covering the sand, and the message about scores has to go at the first pick, which a toast can't be told to. It also leaves out extra/zoomable, since the whole board always fits and a drag is a move.
+It uses Stet's look, icons, dialog, shortcuts and extra/undo. It leaves out toasts and tooltips, since the line under the board gives advice without covering the sand, and the message about scores has to go at the first pick, which a toast can't be told to. It also leaves out extra/zoomable, since the whole clearing always fits on the board and a drag is a move.
