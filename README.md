@@ -78,7 +78,7 @@ These hold for every position and every move. No other code can alter a `Snake`,
 
 ### Where the proofs stop
 
-- **They're about calls that return.** `stet prove` also lists some claims as assuming that the code which they call returns: `Snake.shape_after`, `Snake.moves`, `Desert.refusal_of`, `Desert.after`, and the finding and setting up of a saved game's level. It's proved that listing the moves can't panic, and that a move always ends and can only panic if a coordinate overflows 64 bits. That's checked at run time, and no level is even twenty spots across. Memory and time are assumed not to run out. That the page records only a won attempt, and that saving a game leaves the scores alone, also rest on Stet's model of a page, which is experimental.
+- **They're about calls that return.** `stet prove` also lists some claims as assuming that the code which they call returns: `Snake.shape_after`, `Snake.moves`, `Desert.refusal_of`, `Desert.after`, and the restoring of a saved game, which assumes that its level's sketch can be read. It's proved that listing the moves can't panic, and that a move always ends and can only panic if a coordinate overflows 64 bits. That's checked at run time, and no level is even twenty spots across. Memory and time are assumed not to run out. That the page records only a won attempt, and that saving a game leaves the scores alone, also rest on Stet's model of a page, which is experimental.
 - **They stop at plain values.** No claim says that the page passes the rules the right position, records every win and for the level that was played, or draws and words their answers faithfully.
 - **They stop at the browser's storage.** That each save changes the latest record, and doesn't replace it, is only tested. So is the text that's written, for the scores and for a game.
 

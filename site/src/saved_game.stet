@@ -43,7 +43,6 @@ pub fn SavedGame.resume(self) -> Game? {
   var attempt = Attempt(level.start()), earlier = List<Attempt>()
   for made, move in @moves {
     invariant earlier.size == made and is_made_by(attempt, start, @moves[..made])
-    invariant every count, before in earlier { is_made_by(before, start, @moves[..count]) }
 
     proof refusal_lasts(start, @moves, made + 1)
     next = try attempt.after(move)
