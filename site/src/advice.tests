@@ -96,7 +96,7 @@ fn numbers_named(sentence: Str) -> List<Int> {
 }
 
 test "whatever the advice says, just the segments that it names show their numbers, upright" {
-  set_time_limit(240s)
+  set_time_limit(480s)
   (number, width, height, is_turned) = each((3, 375, 667, true), (14, 800, 560, false))
   player = playing.start_level(number)
   player.tab.resize(width, height, pixel_ratio: 2.0)

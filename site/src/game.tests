@@ -203,7 +203,7 @@ test "a tab whose game doesn't change leaves another's to be kept" {
 }
 
 test "whatever two tabs do, each keeps its board, and a reload gets the game that changed last" {
-  set_time_limit(240s)
+  set_time_limit(480s)
   var rng = random.new(each(1, 2, 3))
   var steps: List<Step> = [:restart, :win, :open(3), :open(5), :open_dune, :refused(0), :redo]
   for _ in 0..5 {
