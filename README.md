@@ -36,6 +36,39 @@ It's written in Stet, whose pages are experimental. It has only been tried in Ch
 - Opening another level drops the game. Among tabs, the one that changed last is kept, and no tab's play changes another's board.
 - A saved game is dropped whole, silently, if it can't be read, names no level, has a move that the rules refuse, or is already won. So is one that the browser has no room for.
 
+## Your own levels
+
+**Making**
+
+- "Make a level", in Levels, opens an editor on a copy of the current level's start. The clearing's outline is fixed, and the editor never changes the unfinished game.
+- Choose sand, stone, shade, burrow, beetle or pebble, and pick spots. That replaces what was there, except that a pebble sits on a burrow. A spot under the snake is refused. A pick that changes nothing isn't an edit.
+- A new snake is 4 to 8 spots, head first. Each is bare sand or under the old snake, touches the one before, and is picked once. The old snake stands until you confirm. Until then Undo takes back the last pick, and Escape or choosing a tool drops them all.
+- In a snake of 5 or 7, neither end is nearer to the middle segment, and it's the head that swings around it.
+- The arrow keys move over the board as it's shown, and Enter picks. Z and Y are Undo and Redo.
+- A reload keeps each tab's editor and its layout, but not its par, its name or its Undo. A new tab gets the editor that changed last, if that was never left, so closing a tab loses nothing. Leaving asks first if the layout isn't the one that the editor opened on.
+
+**Par**
+
+- "Find par" gives the first that applies: "Add some shade.", "Add a burrow." if there's a beetle and no burrow, "Par N", "There's no way to win." or "Too hard to work out. Try a simpler level."
+- The search is limited by its work and never by the clock, so one layout gets the same answer on every device. It can be cancelled. Any edit, Undo or Redo cancels it, and withdraws the par.
+
+**Saving and playing**
+
+- Save needs a par, and a name of 1 to 30 characters after trimming. A letter with its accents, or an emoji, is one character. So that its link is short enough, a name also has to fit in 240 bytes, which any 30 code points do.
+- Saving closes the editor and shows the tile in Your levels, newest first. If there's no room, it says so, and the editor stays.
+- A level is its layout. Saving that again renames its tile, which keeps its place. A made level has its own best, even if it has the name or the layout of a numbered level.
+- It plays as a dune does, in the light of noon, and doesn't count toward the 54 stars.
+- No par is taken on trust. Before a level from a link or from what's saved is played, its par is found again, once in each visit. Meanwhile the page says "Checking the level…", which can be cancelled.
+- "Remove" asks first, and keeps the best. It isn't offered for the level being played. If another tab removes that level, its game goes on, and outlasts a reload.
+- A damaged saved level is dropped alone. One that was forged with a wrong par is dropped when it's picked, and the page says so.
+
+**Sharing**
+
+- "Copy link" copies a link that holds the layout and the name. If the browser refuses, the link is shown.
+- Opening a link adds the level to Your levels, unless its layout is already there, and plays it. If there's no room, the page says so, and the tile lasts until a reload. The link then leaves the address.
+- If the unfinished game is in that very level, it goes on. If the editor has unsaved edits, the page asks before it leaves them.
+- Anything after the address's "#" counts as a link. If it's cut short or unreadable, or the editor couldn't have saved its level, the page says "That link isn't a level." until the first pick or change of level, and opens as it would have.
+
 ## Limits
 
 - If two tabs save within a few milliseconds, one change may be lost.
