@@ -13,7 +13,7 @@ const title = "Dune of "
 pub const par = 4
 const stone_count = 4
 
-const clearing = """
+pub const clearing = """
     . . . . . . .
    . . . . . . . .
   . . . . . . . . .
