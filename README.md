@@ -72,6 +72,7 @@ It's written in Stet, whose pages are experimental. It has only been tried in Ch
 ## Limits
 
 - If two tabs save within a few milliseconds, one change may be lost.
+- "Find par" gives up once it has come to more than 200,000 positions, or tried every move from 100,000. That's enough for every numbered level but 16.
 - A hint's search is bounded, so off the known route it may miss a win and tell you to undo. One move off the route in the last level, that's the answer about half the time.
 - A very long game is slow to come back: 1,000 moves take a fifth of a second, 5,000 take a second, and 10,000 take five seconds and 500 MB.
 

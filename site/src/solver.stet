@@ -23,6 +23,9 @@ pub fn Search.new(start: Desert, most_moves: Int) -> Search {
 
 pub fn Search.is_over(self) -> Bool { @found is not none or @waiting.is_empty() }
 
+// How many different positions the search has come to.
+pub fn Search.reach(self) -> Int { @seen.size }
+
 // Tries every move from the next position.
 pub fn Search.advance(edit self) {
   lead = @waiting.pop_front() else return

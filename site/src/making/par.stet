@@ -1,0 +1,40 @@
+// Works out a layout's par.
+import ../snake { Move }
+import ../solver { Search }
+import ./layout { Layout }
+
+// How many positions a search may come to, which bounds its memory, and how many it may try every
+// move from, which bounds its time. They count work and not seconds, so that every device gives the
+// same answer. Lowering either would turn away levels that have been saved and shared.
+data Limits { reached: Int = 200_000, tried: Int = 100_000 }
+
+// `route` is one of the shortest ways to win.
+pub type Finding = no_shade | no_burrow | par(route: List<Move>) | no_way | too_hard
+
+pub fn find(layout: Layout) -> Finding { find_within(Limits {}, layout) }
+
+fn find_within(limits: Limits, layout: Layout) -> Finding {
+  if not layout.has(:shade) { return :no_shade }
+  if layout.has(:beetle) and not layout.has(:burrow) and not layout.has(:pebble_on_burrow) {
+    return :no_burrow
+  }
+
+  var search = Search(layout.start(), Int.max_value()), tried = 0
+  while not search.is_over() {
+    if search.reach() > limits.reached or tried >= limits.tried { return :too_hard }
+    search.advance()
+    tried += 1
+  }
+
+  if search.found is some(route) { :par(route) } else { :no_way }
+}
+
+pub fn Finding.sentence(self) -> Text {
+  match self {
+    :no_shade => "Add some shade."
+    :no_burrow => "Add a burrow."
+    :par(route) => "Par {route.size}"
+    :no_way => "There's no way to win."
+    :too_hard => "Too hard to work out. Try a simpler level."
+  }
+}
