@@ -1,6 +1,6 @@
 // The puzzles, in the order that they're played. sketch.stet explains the marks.
 import ./daily
-import ./level { Level }
+import ./level { Level, par_in }
 
 // The numbered level or the daily dune that has this name.
 pub fn named(name: Str) -> Level? {
@@ -8,10 +8,11 @@ pub fn named(name: Str) -> Level? {
   levels.first_where(level => level.name == name)
 }
 
-// This doesn't make a dune, which takes a search.
-pub fn par_of(name: Str) -> Int? {
-  if daily.date_of(name) is not none { return daily.par }
-  levels.first_where(level => level.name == name)?.par()
+// This doesn't make a dune or solve a made level, which takes a search.
+pub fn par_of(key: Str) -> Int? {
+  if daily.date_of(key) is not none { return daily.par }
+  if par_in(key) is some(par) { return par }
+  levels.first_where(level => level.name == key)?.par()
 }
 
 pub const levels: List<Level> = [

@@ -24,7 +24,8 @@ var damage_told_of: Text? = none
 pub live is_muted = @saved.value.is_muted
 pub live total_stars = levels.sum(level => stars_in(level))
 
-pub fn best_in(level: Level) -> Int? { @saved.value.fewest_moves.get(level.name) }
+pub fn best_under(key: Str) -> Int? { @saved.value.fewest_moves.get(key) }
+pub fn best_in(level: Level) -> Int? { best_under(level.key()) }
 pub fn stars_in(level: Level) -> Int { best_in(level).map(moves => level.stars_for(moves)) else 0 }
 
 fn last_played() -> Level {

@@ -4,7 +4,7 @@ import ./attempt { Attempt }
 import ./level { Level }
 import ./levels
 
-// Levels go by their names, so that scores survive a change in their order.
+// Levels go by their keys, so that scores survive a change in their order.
 pub type Progress {
   pub readonly fewest_moves: Map<Text, Int> = Map(),
   pub readonly last_played: Text = "",
@@ -44,7 +44,7 @@ pub fn Progress.toggle_sound(edit self) {
 // A score can never be taken back, so it has to be the count of an attempt that really was won.
 pub fn Progress.record_win(edit self, level: Level, won: Attempt) {
   proved require won.desert.is_won()
-  spec name = level.name
+  spec name = level.key()
   spec earlier = (old @fewest_moves).get(name)
   spec moves = won.tracks.size
   claim @fewest_moves.get(name) == if earlier is some(best) and best < moves { best } else { moves }
@@ -52,7 +52,7 @@ pub fn Progress.record_win(edit self, level: Level, won: Attempt) {
     other == name or @fewest_moves.get(other) == (old @fewest_moves).get(other)
   }
 
-  edit best = @fewest_moves.get_or_insert(level.name, won.move_count())
+  edit best = @fewest_moves.get_or_insert(level.key(), won.move_count())
   best = min(best, won.move_count())
 }
 

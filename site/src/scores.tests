@@ -1,5 +1,7 @@
 import time { Date }
 import ./levels { levels }
+import ./making/layout { Layout }
+import ./making/samples
 
 fn bests_in(text: Str) -> List<(Text, Int)> {
   salvage(text).progress.fewest_moves.map((name, best) => (copy name, best))
@@ -50,3 +52,34 @@ test "a value that's nested very deeply costs no good score" {
 }
 
 expect not salvage("\{\}").has_loss
+
+fn made(layout: Layout, name: Str) -> Level { Level.of(samples.solved(layout), name) }
+
+fn win(edit progress: Progress, level: Level) {
+  var attempt = Attempt(level.start())
+  for move in level.route {
+    attempt = attempt.after(move) else panic("a move was refused")
+  }
+
+  if attempt.desert.is_won() { progress.record_win(level, attempt) }
+}
+
+test "a made level's best goes by its layout, and never by its name" {
+  name = each("First Shade", "The Flip", "Dune of 2027-03-01")
+  (long, short) = (made(samples.five_mover(), name), made(samples.of_level(1), name))
+  var progress = Progress()
+  for level in [levels[1], long, short] { win(edit progress, level) }
+  expect bests_in(progress.to_text()) == [("The Flip", 2), (long.key(), 5), (short.key(), 1)]
+  expect made(samples.five_mover(), "Another").key() == long.key()
+}
+
+// Players' bests are saved under this text, so it can't change.
+expect made(samples.detour(), "Detour").key()
+  == "Made, with par 4:  . # . . ~ ~ .\n . 2 3 4 . ~ . .\n. 1 . # 5 . . . .\n"
+    + " . . # # 6 . . .\n. . . . # . . . .\n . . . . . . . ."
+
+test "a made level's best is bad if it's under par, like any other" {
+  key = json.quote(made(samples.five_mover(), "Mine").key())
+  found = salvage(`{"fewest_moves":{"The Flip":2,KEY:4}}`.replace("KEY", key))
+  expect found.has_loss and bests_in(found.progress.to_text()) == [("The Flip", 2)]
+}

@@ -8,8 +8,11 @@ import ./layout { Layout }
 // same answer. Lowering either would turn away levels that have been saved and shared.
 data Limits { reached: Int = 200_000, tried: Int = 100_000 }
 
-// `route` is one of the shortest ways to win.
-pub type Finding = no_shade | no_burrow | par(route: List<Move>) | no_way | too_hard
+// A layout, and one of the shortest ways to win it. Only a search can make one, so no par is ever
+// taken from a link or from saved text.
+pub type Solved { pub readonly layout: Layout, pub readonly route: List<Move> }
+
+pub type Finding = no_shade | no_burrow | par(Solved) | no_way | too_hard
 
 pub fn find(layout: Layout) -> Finding { find_within(Limits {}, layout) }
 
@@ -26,14 +29,14 @@ fn find_within(limits: Limits, layout: Layout) -> Finding {
     tried += 1
   }
 
-  if search.found is some(route) { :par(route) } else { :no_way }
+  if search.found is some(route) { :par(Solved { layout, route }) } else { :no_way }
 }
 
 pub fn Finding.sentence(self) -> Text {
   match self {
     :no_shade => "Add some shade."
     :no_burrow => "Add a burrow."
-    :par(route) => "Par {route.size}"
+    :par(solved) => "Par {solved.route.size}"
     :no_way => "There's no way to win."
     :too_hard => "Too hard to work out. Try a simpler level."
   }

@@ -1,5 +1,5 @@
 import ../levels { levels }
-import ./samples { of_level, put }
+import ./samples { detour, five_mover, of_level, put }
 
 test "levels 1 to 15 get the par that they have" {
   set_time_limit(120s)
@@ -8,7 +8,7 @@ test "levels 1 to 15 get the par that they have" {
 }
 
 test "what's missing is asked for, shade first, and a shut burrow is still a burrow" {
-  expect find(put(of_level(1), :stone, 4, 4)).sentence() == "Par 5"
+  expect find(five_mover()).sentence() == "Par 5"
   expect find(put(of_level(1), :pebble, 3, 1)).sentence() == "Par 5"
   var layout = put(of_level(1), :sand, 3, 1)
   expect find(put(layout, :pebble, 4, 2)).sentence() == "Par 1"
@@ -22,9 +22,8 @@ test "what's missing is asked for, shade first, and a shut burrow is still a bur
 
 // This snake can reach 49 positions, counting its first.
 test "there's no way to win only once every position has been tried" {
-  detour = put(of_level(4), :stone, 2, 1)
-  expect find(detour).sentence() == "Par 4"
-  walled_in = put(detour, :stone, 4, 1)
+  expect find(detour()).sentence() == "Par 4"
+  walled_in = put(detour(), :stone, 4, 1)
   expect find(walled_in) == :no_way
   expect find_within(Limits { reached: 49, tried: 49 }, walled_in) == :no_way
   expect find_within(Limits { reached: 48 }, walled_in) == :too_hard
