@@ -475,3 +475,48 @@ canvas:focus-visible {
     row-gap: 0;
   }
 }
+
+/* The editor */
+
+.making > footer {
+  display: grid;
+  grid-template-columns: minmax(0, 1fr) auto;
+  gap: 0.3rem 1rem;
+}
+
+.making .advice {
+  grid-column: 1 / -1;
+  height: 2.4rem;
+}
+
+.making .brushes button[aria-pressed="true"]:enabled {
+  background: var(--gold);
+  color: var(--night);
+}
+
+.making .brushes button[aria-pressed="true"]:enabled:hover {
+  background: var(--cream);
+}
+
+.brushes {
+  gap: 2px;
+}
+
+.making > footer .brushes button {
+  flex: 0 1 4.2rem;
+  flex-direction: column;
+  gap: 0;
+  min-width: 2.5rem;
+  padding: 0;
+  font-size: 0.72rem;
+}
+
+@media (width < 48rem) {
+  .making > footer {
+    grid-template-columns: minmax(0, 1fr);
+  }
+
+  .making > footer .brushes button {
+    flex: 1;
+  }
+}

@@ -1,5 +1,6 @@
 // The page: a bar with the score, the board, and a bar with advice and tools.
 import icons { Icon }
+import widgets/dialog
 import widgets/shortcuts
 import ./advice { Advice }
 import ./board { Board }
@@ -8,7 +9,10 @@ import ./game
 import ./help { Help }
 import ./hints
 import ./level_list { LevelList }
+import ./making/editor
+import ./making/workshop { Workshop }
 import ./progress
+import ./tool { Tool }
 import ./victory { Victory }
 
 // Nothing else on the page can write to what's saved, and so go around the rule about best scores.
@@ -26,7 +30,21 @@ var overlay: Overlay? = none
 var listener = shortcuts.Listener()
 
 fn press_key(event: KeyEvent) {
-  if @listener.press(as_latin(event), commands + habits) is some(command) { run(command) }
+  if editor.is_open {
+    if @listener.press(as_latin(event), workshop.commands) is some(command) {
+      run_in_editor(command)
+    }
+  } else if @listener.press(as_latin(event), commands + habits) is some(command) {
+    run(command)
+  }
+}
+
+fn run_in_editor(command: workshop.Command) {
+  match command {
+    :undo => editor.step_back()
+    :redo => editor.step_forward()
+    :help => @overlay = :help
+  }
 }
 
 fn run(command: Command) {
@@ -51,26 +69,31 @@ fn aim_along(is_forward: Bool, with_refused: Bool = false) {
 }
 
 view Page() {
-  <main class="dark" on.keydown={press_key(event)}>
-    <header>
-      <Title/>
-      <Tally/>
-      <Menu/>
-    </header>
-    <div class="stage">
-      <Board/>
-      if progress.is_telling_of_loss {
-        <p role="alert" class="loss">"Some saved scores couldn't be read."</p>
-      }
-      if game.shown_desert.is_won() { <Victory on.browse={run(:levels)}/> }
-    </div>
-    <footer>
-      <Advice/>
-      <Tools/>
-    </footer>
+  <main class="dark" class.making={editor.is_open} on.keydown={press_key(event)}>
+    if editor.is_open { <Workshop on.help={run(:help)}/> } else { <Game/> }
     if @overlay == :levels { <LevelList on.close={@overlay = none}/> }
     if @overlay == :help { <Help on.close={@overlay = none}/> }
+    <dialog.ConfirmDialog/>
   </main>
+}
+
+view Game() {
+  <header>
+    <Title/>
+    <Tally/>
+    <Menu/>
+  </header>
+  <div class="stage">
+    <Board/>
+    if progress.is_telling_of_loss {
+      <p role="alert" class="loss">"Some saved scores couldn't be read."</p>
+    }
+    if game.shown_desert.is_won() { <Victory on.browse={run(:levels)}/> }
+  </div>
+  <footer>
+    <Advice/>
+    <Tools/>
+  </footer>
 }
 
 view Title() {
@@ -100,8 +123,8 @@ view Tally() {
 
 view Menu() {
   <div class="tools">
-    <Tool label="Levels" icon={icons.map} command={:levels}/>
-    <Tool label="Help" icon={icons.circle_question_mark} command={:help}/>
+    <Tool label="Levels" icon={icons.map} on.click={run(:levels)}/>
+    <Tool label="Help" icon={icons.circle_question_mark} on.click={run(:help)}/>
     <button aria-label="Sound" aria-pressed={not progress.is_muted} on.click={run(:sound)}>
       <Icon name={if progress.is_muted { icons.volume_x } else { icons.volume_2 }}/>
     </button>
@@ -110,20 +133,14 @@ view Menu() {
 
 view Tools() {
   <div class="tools">
-    <Tool label="Hint" icon={icons.lightbulb} command={:hint} disabled={game.is_won}/>
-    <Tool label="Undo" icon={icons.undo_2} command={:undo} disabled={not game.can_undo}/>
-    <Tool label="Redo" icon={icons.redo_2} command={:redo} disabled={not game.can_redo}/>
+    <Tool label="Hint" icon={icons.lightbulb} on.click={run(:hint)} disabled={game.is_won}/>
+    <Tool label="Undo" icon={icons.undo_2} on.click={run(:undo)} disabled={not game.can_undo}/>
+    <Tool label="Redo" icon={icons.redo_2} on.click={run(:redo)} disabled={not game.can_redo}/>
     <Tool
       label="Restart"
       icon={icons.rotate_ccw}
-      command={:restart}
+      on.click={run(:restart)}
       disabled={game.attempt.move_count() == 0}
     />
   </div>
-}
-
-view Tool(label: Str, icon: icons.Drawing, command: Command, ...button) {
-  <button aria-label={label} on.click={run(command)} ...>
-    <Icon name={icon}/><span>{label}</span>
-  </button>
 }

@@ -1,26 +1,17 @@
-// The canvas: the loop that paints it, and the pointer's gestures on it.
+// The game's canvas, and the pointer's gestures on it.
 import browser
-import ./camera { Camera }
 import ./choices { Choice }
 import ./game
-import ./paint/brush { Pen }
-import ./paint/ground
-import ./paint/light
 import ./point { Point }
 import ./scene
+import ./stage { Scenery, wobble }
 
 // A button or a finger that's down, with the place and the choice that it came down on.
 data Press { pointer: Int, place: Point, began_on: Choice? }
 
-// A press that stays this near to where it came down, in spots, is a click and not a drag.
-const wobble = 0.3
-
 var press: Press? = none
 
-fn place_of(event: PointerEvent) -> Point {
-  camera = Camera.fitting(game.desert.terrain.value, Point { x: event.width, y: event.height })
-  camera.to_picture(Point { x: event.x, y: event.y })
-}
+fn place_of(event: PointerEvent) -> Point { stage.place_of(event, game.desert.terrain.value) }
 
 fn choice_under(event: PointerEvent) -> Choice? {
   place = place_of(event)
@@ -48,10 +39,7 @@ fn begin_press(event: PointerEvent) {
 
 // The board may fill the window, so a finger on bare sand scrolls a page that's too tall. Any other
 // touch is the game's. The browser sends this event just after the one that begins the press.
-fn is_scrolling_touch() -> Bool {
-  root = document.document_element
-  @press?.began_on is none and root.scroll_height > root.client_height
-}
+fn is_scrolling_touch() -> Bool { @press?.began_on is none and stage.is_page_too_tall() }
 
 fn follow(event: PointerEvent) {
   if not is_extra_finger(event) { game.aim(choice_under(event)) }
@@ -76,46 +64,7 @@ fn cancel_press(event: PointerEvent) {
   game.aim(none)
 }
 
-// All that the ground's picture depends on.
-data Setting { sketch: Text, size: Point, density: F64 }
-
-fn setting_of(canvas: HTMLCanvasElement) -> Setting {
-  Setting {
-    sketch: game.level.sketch,
-    size: Point { x: F64(canvas.client_width), y: F64(canvas.client_height) },
-    density: min(window.device_pixel_ratio, 2.0),
-  }
-}
-
-// The ground takes a while to paint, so it's kept on a second canvas until its setting changes.
-fn animate(canvas: HTMLCanvasElement) {
-  backdrop = document.create_element("canvas")
-  var milliseconds = 0.0
-  loop {
-    setting = setting_of(canvas)
-    terrain = game.desert.terrain
-    camera = Camera.fitting(terrain.value, setting.size)
-    ground_pen = brush.prepare(backdrop, camera, setting.density)
-    ground.paint(ground_pen, terrain.value, camera, light.at(game.level.hour))
-
-    pen = brush.prepare(canvas, camera, setting.density)
-    loop {
-      cover(pen, backdrop)
-      scene.paint(pen, camera, if game.prefers_stillness() { 0.0 } else { milliseconds / 1000.0 })
-      milliseconds = await Window.next_frame()
-
-      // A browser that's short of memory may wipe a canvas, which also resets its pen.
-      if setting_of(canvas) != setting or pen.get_transform().is_identity { break }
-    }
-  }
-}
-
-fn cover(pen: Pen, backdrop: HTMLCanvasElement) {
-  pen.save()
-  pen.reset_transform()
-  pen.draw_image(backdrop, 0, 0)
-  pen.restore()
-}
+fn scenery() -> Scenery { Scenery { sketch: game.level.sketch, hour: game.level.hour } }
 
 pub view Board() {
   <canvas
@@ -126,7 +75,14 @@ pub view Board() {
     on.keydown.enter.prevent={game.choose_aimed()}
     on.keydown.space.prevent={game.choose_aimed()}
     class.pointing={game.aimed is not none}
-    on.mount={await animate(element)}
+    on.mount={
+      @press = none
+      await stage.animate(
+        element,
+        () => scenery(),
+        (pen, camera, seconds) => scene.paint(pen, camera, seconds),
+      )
+    }
     on.pointerdown={begin_press(event)}
     on.pointermove={follow(event)}
     on.pointerup={end_press(event)}

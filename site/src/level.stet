@@ -35,7 +35,9 @@ pub fn Level.start(self) -> Desert { sketch.read(@sketch) else panic("a level's 
 pub fn Level.par(self) -> Int { @route.size }
 
 // What a level's best is saved under. A made level is its layout, whatever it's called.
-pub fn Level.key(self) -> Text { if @made is none { @name } else { made_key(@sketch, @par()) } }
+pub fn Level.key(self) -> Text {
+  if @made is none { @name } else { made_key(@sketch, @par()) }
+}
 
 const made_prefix = "Made, with par "
 

@@ -1,9 +1,11 @@
 // The dialog in which to pick a level. None is locked.
+import icons { Icon }
 import time
 import ./daily
 import ./game
 import ./level { Hour, Level }
 import ./levels { levels }
+import ./making/editor
 import ./panel { Panel }
 import ./progress
 import ./stars { Stars }
@@ -16,6 +18,11 @@ pub view LevelList(on.close) {
 
   fn open(level: Level) {
     if level != game.level { game.open(level) }
+    on.close()
+  }
+
+  fn make() {
+    editor.open(game.level)
     on.close()
   }
 
@@ -38,6 +45,8 @@ pub view LevelList(on.close) {
     <div class="tiles {@dune.hour.name}">
       <Tile title="Today's dune" level={@dune} on.pick={open(@dune)}/>
     </div>
+    <h3>"Your levels"</h3>
+    <button on.click={make()}><Icon name={icons.plus}/>"Make a level"</button>
   </Panel>
 }
 

@@ -180,7 +180,7 @@ test "each win is saved under the title that it was played under, whatever the d
 
 fn stars_on_dune(tab: BrowserTab) -> Text {
   tab.click("Levels")
-  stars = tab.name_of(css(".tiles:last-child .stars"))
+  stars = tab.name_of(css(".tiles:nth-of-type(4) .stars"))
   tab.click("Close")
   stars
 }
