@@ -484,6 +484,19 @@ canvas:focus-visible {
   gap: 0.3rem 1rem;
 }
 
+#verdict {
+  margin: 0;
+  color: var(--gold);
+  font-size: 1.1rem;
+  font-weight: 600;
+  line-height: 1.2;
+}
+
+#verdict.unknown {
+  color: var(--faded);
+  font-weight: 400;
+}
+
 .making .advice {
   grid-column: 1 / -1;
   height: 2.4rem;
@@ -512,6 +525,16 @@ canvas:focus-visible {
 }
 
 @media (width < 48rem) {
+  /* Its height is fixed, so that withdrawing a par doesn't move the board under a finger. */
+  #verdict {
+    order: 1;
+    align-content: center;
+    width: 100%;
+    height: 2.2rem;
+    font-size: 0.9rem;
+    text-align: center;
+  }
+
   .making > footer {
     grid-template-columns: minmax(0, 1fr);
   }

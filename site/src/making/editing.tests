@@ -1,5 +1,5 @@
 // Helpers with which page tests use the editor as a person would.
-import test_tabs { BrowserTab, TestColor, css }
+import test_tabs { BrowserTab, TestColor, css, wait }
 import ../camera { Camera }
 import ../playing
 import ../point { Point, center_of }
@@ -48,6 +48,15 @@ pub fn Maker.put(self, brush: Str, place: Int, row: Int) {
 }
 
 pub fn Maker.advice(self) -> Text { @tab.texts(css(".advice")).join("") }
+
+pub fn Maker.verdict(self) -> Text { @tab.texts(css("#verdict")).join("") }
+
+// In a test, a search takes 10 ms of the page's time.
+pub fn Maker.find_par(self) -> Text {
+  @tab.click("Find par")
+  wait(20ms)
+  @verdict()
+}
 
 // What the editor says is on the spot.
 pub fn Maker.content(self, place: Int, row: Int) -> Text {

@@ -5,6 +5,8 @@ import ../hex { Hex }
 import ../level { Level }
 import ../levels { levels }
 import ./layout { Layout, Objection, Piece }
+import ./par { Solved }
+import ./searches
 
 // The layout that the editor opened on, or none while it's closed.
 var original: Layout? = none
@@ -22,6 +24,10 @@ pub var brush = Piece.stone
 // The spot that the pointer or the keyboard is on, and why it was refused, if it has just been.
 pub var cursor: Hex? = none
 pub var objection: Objection? = none
+
+// What Find par last said about the layout as it stands.
+pub var verdict: Text? = none
+pub var solved: Solved? = none
 
 fn layout_of(level: Level) -> Layout {
   Layout.from_sketch(level.sketch) else panic("a level has no layout")
@@ -48,6 +54,7 @@ pub fn ask_to_leave() -> Bool {
     if not is_sure { return false }
   }
 
+  withdraw_par()
   @original = none
   true
 }
@@ -91,4 +98,20 @@ pub fn step_forward() {
 fn arrive_at(next: Layout) {
   @layout = next
   @objection = none
+  withdraw_par()
+}
+
+pub fn withdraw_par() {
+  find_par.stop()
+  @verdict = none
+  @solved = none
+}
+
+pub action find_par() {
+  skip if running
+
+  @verdict = "Working it out…"
+  finding = await searches.find(copy @layout)
+  @verdict = finding?.sentence() else searches.failure
+  if finding is some(:par(found)) { @solved = found }
 }

@@ -85,3 +85,52 @@ test "leaving with an edit asks first, and nothing in the editor changes the gam
   expect player.title() == "3. The Whole Length" and player.moves() == "1"
   expect tab.stored(:local, "sidewinder-steps-game") == game
 }
+
+test "Find par follows each edit, which withdraws the par before it" {
+  set_time_limit(120s)
+  maker = editing.start_from(1)
+  tab = maker.tab
+  expect maker.find_par() == "Par 1"
+  maker.put("Stone", 4, 4)
+  expect maker.verdict() == "No par yet"
+  expect maker.find_par() == "Par 5"
+  for spot in [(4, 4), (6, 5)] { maker.pick(spot.0, spot.1) }
+  expect maker.verdict() == "Par 5"
+  tab.click("Undo")
+  expect maker.verdict() == "No par yet"
+  maker.put("Pebble", 3, 1)
+  expect maker.find_par() == "Par 5"
+  maker.put("Sand", 3, 1)
+  expect maker.find_par() == "Add a burrow."
+  for (place, row) in [(5, 2), (6, 2), (5, 3), (6, 3)] { maker.pick(place, row) }
+  expect maker.find_par() == "Add some shade."
+}
+
+test "a snake that's walled in has no way to win" {
+  set_time_limit(120s)
+  maker = editing.start_from(4)
+  maker.put("Stone", 2, 1)
+  expect maker.find_par() == "Par 4"
+  maker.pick(4, 1)
+  expect maker.find_par() == "There's no way to win."
+}
+
+test "a search says nothing once it's cancelled, or overtaken by an edit, Undo or leaving" {
+  set_time_limit(120s)
+  maker = editing.start_from(1)
+  tab = maker.tab
+  maker.put("Stone", 4, 4)
+  for way in ["Cancel", "an edit", "Undo", "Leave"] {
+    tab.click("Find par")
+    expect maker.verdict() == "Working it out…"
+    if way == "an edit" { maker.pick(1, 1) } else { tab.click(way) }
+    if way == "Leave" {
+      tab.click("Lose my edits")
+      _ = editing.open_on(tab, maker.layout)
+    }
+
+    wait(1s)
+    expect maker.verdict() == "No par yet"
+    expect maker.content(4, 4) == if way == "Leave" { "sand." } else { "a stone." }
+  }
+}

@@ -24,8 +24,13 @@ fn advice() -> Text {
 }
 
 pub view Workshop(on.help) {
+  live is_searching = editor.find_par.running
+
   <header>
     <hgroup><h1>"Sidewinder Steps"</h1><h2>"Make a level"</h2></hgroup>
+    <p role="status" id="verdict" class.unknown={editor.verdict is none}>
+      {editor.verdict else "No par yet"}
+    </p>
     <div class="tools">
       <Tool label="Help" icon={icons.circle_question_mark} on.click={on.help()}/>
       <Tool label="Leave" icon={icons.x} on.click={_ = await editor.ask_to_leave()}/>
@@ -54,6 +59,11 @@ pub view Workshop(on.help) {
         icon={icons.redo_2}
         disabled={not editor.can_redo}
         on.click={editor.step_forward()}
+      />
+      <Tool
+        label={if @is_searching { "Cancel" } else { "Find par" }}
+        icon={if @is_searching { icons.square } else { icons.search }}
+        on.click={if @is_searching { editor.withdraw_par() } else { editor.find_par() }}
       />
     </div>
   </footer>
