@@ -9,6 +9,7 @@ import ./game
 import ./help { Help }
 import ./hints
 import ./level_list { LevelList }
+import ./making/easel
 import ./making/editor
 import ./making/workshop { Workshop }
 import ./progress
@@ -41,6 +42,8 @@ fn press_key(event: KeyEvent) {
 
 fn run_in_editor(command: workshop.Command) {
   match command {
+    :step(way) => easel.step(way)
+    :drop_picks => editor.drop_picks()
     :undo => editor.step_back()
     :redo => editor.step_forward()
     :help => @overlay = :help

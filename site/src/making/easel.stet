@@ -1,5 +1,6 @@
 // The editor's canvas: what's painted on it, and the pointer's picks.
 import browser
+import page
 import ../camera { Camera }
 import ../game
 import ../paint/brush { Pen }
@@ -11,7 +12,7 @@ import ../paint/sidewinder
 import ../point { Point, center_of }
 import ../pose
 import ../stage { Scenery, wobble }
-import ./cursor { spot_at }
+import ./cursor { Way, spot_at }
 import ./editor
 
 // A button or a finger that's down, and where it came down.
@@ -26,6 +27,7 @@ fn paint(pen: Pen, camera: Camera, seconds: F64) {
   ground.paint_burrows(pen, editor.desert.terrain.value, sun)
   figures.paint(pen, now.figures, sun, seconds)
   sidewinder.paint(pen, now.joints, sun, seconds)
+  marks.paint_new_snake(pen, camera, editor.picked.map(center_of))
   if editor.cursor is some(spot) { marks.paint_cursor(pen, center_of(spot)) }
 }
 
@@ -61,6 +63,19 @@ fn cancel_press(event: PointerEvent) {
   editor.aim(none)
 }
 
+// The board takes the focus, so that Enter picks there and doesn't press a button.
+pub fn step(way: Way) {
+  Window.focus("board")
+  from = editor.cursor else return editor.aim(editor.layout.pieces.keys()[0])
+  box = page.rect("#board") else return
+  camera = Camera.fitting(editor.desert.terrain.value, Point { x: box.width, y: box.height })
+  editor.aim(cursor.next_to(editor.layout, from, if camera.is_turned { cursor.on_turned_board(way) } else { way }))
+}
+
+fn pick_aimed() {
+  if editor.cursor is some(spot) { editor.pick(spot) }
+}
+
 pub view Easel() {
   <canvas
     id="board"
@@ -68,6 +83,8 @@ pub view Easel() {
     aria-label="Your level. The arrow keys choose a spot, and Enter picks it."
     tabindex="0"
     autofocus
+    on.keydown.enter.prevent={pick_aimed()}
+    on.keydown.space.prevent={pick_aimed()}
     class.pointing={editor.cursor is not none}
     on.mount={
       @press = none

@@ -16,10 +16,16 @@ pub var layout = layout_of(levels[0])
 pub live desert = @layout.start()
 
 var history = undo.History<Layout>.new(max_steps: Size.largest())
-pub live can_undo = @history.can_undo()
-pub live can_redo = @history.can_redo()
+pub live can_undo = @history.can_undo() or not @picked.is_empty()
+pub live can_redo = @history.can_redo() and @picked.is_empty()
 
-pub var brush = Piece.stone
+pub type Brush = put(Piece) | snake
+
+pub var brush = Brush.put(:stone)
+
+// The spots of a snake that's being laid, head first.
+pub var picked = List<Hex>()
+pub live can_confirm = @layout.with_snake(@picked) is not none
 
 // The spot that the pointer or the keyboard is on, and why it was refused, if it has just been.
 pub var cursor: Hex? = none
@@ -38,7 +44,7 @@ pub fn open(level: Level) {
   @original = @layout
   @history.clear()
   @cursor = none
-  choose(:stone)
+  choose(:put(:stone))
 }
 
 // Returns false if the player would rather stay.
@@ -59,8 +65,13 @@ pub fn ask_to_leave() -> Bool {
   true
 }
 
-pub fn choose(chosen: Piece) {
+pub fn choose(chosen: Brush) {
   @brush = chosen
+  drop_picks()
+}
+
+pub fn drop_picks() {
+  @picked = []
   @objection = none
 }
 
@@ -72,10 +83,21 @@ pub fn aim(spot: Hex?) {
 pub fn pick(spot: Hex) {
   @cursor = spot
   @objection = none
-  match @layout.with_piece(@brush, spot) {
-    some(next) => change_to(next)
-    none => @objection = :under_the_snake
+  match @brush {
+    :put(piece) => match @layout.with_piece(piece, spot) {
+      some(next) => change_to(next)
+      none => @objection = :under_the_snake
+    }
+    :snake => {
+      @objection = @layout.objection_to(@picked, spot)
+      if @objection is none { @picked.push(spot) }
+    }
   }
+}
+
+pub fn confirm_snake() {
+  change_to(@layout.with_snake(@picked) else return)
+  drop_picks()
 }
 
 fn change_to(next: Layout) {
@@ -84,12 +106,16 @@ fn change_to(next: Layout) {
   arrive_at(next)
 }
 
+// While a snake is being laid, this takes back its last spot.
 pub fn step_back() {
+  @objection = none
+  if @picked.pop() is not none { return }
   var earlier = copy @layout
   if @history.undo(edit earlier) { arrive_at(earlier) }
 }
 
 pub fn step_forward() {
+  if not @can_redo { return }
   var later = copy @layout
   if @history.redo(edit later) { arrive_at(later) }
 }

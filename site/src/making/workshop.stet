@@ -2,14 +2,19 @@
 import icons
 import widgets/shortcuts
 import ../tool { Tool }
-import ./cursor
+import ./cursor { Way }
 import ./easel { Easel }
 import ./editor
-import ./layout { Piece }
+import ./layout { longest_snake, shortest_snake }
 
-pub type Command = undo | redo | help
+pub type Command = step(Way) | drop_picks | undo | redo | help
 
 pub const commands: List<shortcuts.Command<Command>> = [
+  shortcuts.Command { id: :step(:left), label: "Left", keys: "left" },
+  shortcuts.Command { id: :step(:right), label: "Right", keys: "right" },
+  shortcuts.Command { id: :step(:up), label: "Up", keys: "up" },
+  shortcuts.Command { id: :step(:down), label: "Down", keys: "down" },
+  shortcuts.Command { id: :drop_picks, label: "Drop the new snake", keys: "escape" },
   shortcuts.Command { id: :undo, label: "Undo", keys: "z" },
   shortcuts.Command { id: :undo, label: "Undo", keys: "mod+z" },
   shortcuts.Command { id: :redo, label: "Redo", keys: "y" },
@@ -19,8 +24,18 @@ pub const commands: List<shortcuts.Command<Command>> = [
 
 fn advice() -> Text {
   if editor.objection is some(objection) { return objection.reason }
-  if editor.cursor is some(spot) { return cursor.describe(editor.layout, spot) }
-  "Pick a spot to put {editor.brush.label} there."
+  place = editor.cursor.map(spot => cursor.describe(editor.layout, spot))
+  match editor.brush {
+    :put(piece) => place else "Pick a spot to put {piece.label} there."
+    :snake => if place is some(said) { "{said} {about_snake()}" } else { about_snake() }
+  }
+}
+
+fn about_snake() -> Text {
+  count = editor.picked.size
+  if count == 0 { return "Pick {shortest_snake} to {longest_snake} spots, head first." }
+  if editor.can_confirm { return "Confirm these {count} segments." }
+  "Pick at least {shortest_snake - count} more."
 }
 
 pub view Workshop(on.help) {
@@ -40,14 +55,23 @@ pub view Workshop(on.help) {
   <footer>
     <p role="status" class="advice" class.refused={editor.objection is not none}>{advice()}</p>
     <div class="tools brushes" role="group" aria-label="What to put down">
-      <Brush label="Sand" icon={icons.grip} brush={:sand}/>
-      <Brush label="Stone" icon={icons.flame} brush={:stone}/>
-      <Brush label="Shade" icon={icons.tree_deciduous} brush={:shade}/>
-      <Brush label="Burrow" icon={icons.circle_dot} brush={:burrow}/>
-      <Brush label="Beetle" icon={icons.bug} brush={:beetle}/>
-      <Brush label="Pebble" icon={icons.egg} brush={:pebble}/>
+      <Brush label="Sand" icon={icons.grip} brush={:put(:sand)}/>
+      <Brush label="Stone" icon={icons.flame} brush={:put(:stone)}/>
+      <Brush label="Shade" icon={icons.tree_deciduous} brush={:put(:shade)}/>
+      <Brush label="Burrow" icon={icons.circle_dot} brush={:put(:burrow)}/>
+      <Brush label="Beetle" icon={icons.bug} brush={:put(:beetle)}/>
+      <Brush label="Pebble" icon={icons.egg} brush={:put(:pebble)}/>
+      <Brush label="Snake" icon={icons.worm} brush={:snake}/>
     </div>
     <div class="tools">
+      if editor.brush == :snake {
+        <Tool
+          label="Confirm"
+          icon={icons.check}
+          disabled={not editor.can_confirm}
+          on.click={editor.confirm_snake(); Window.focus("board")}
+        />
+      }
       <Tool
         label="Undo"
         icon={icons.undo_2}
@@ -69,7 +93,7 @@ pub view Workshop(on.help) {
   </footer>
 }
 
-view Brush(label: Str, icon: icons.Drawing, brush: Piece) {
+view Brush(label: Str, icon: icons.Drawing, brush: editor.Brush) {
   <Tool
     label={label}
     icon={icon}

@@ -78,6 +78,13 @@ pub fn paint_ghost(pen: Pen, desert: Desert, forecast: Forecast) {
   }
 }
 
+// The spots that have been picked for a snake in the editor.
+pub fn paint_new_snake(pen: Pen, camera: Camera, spots: [Point]) {
+  brush.line(pen, spots, 0.3, halo)
+  brush.line(pen, spots, 0.2, allowed)
+  for i, at in spots { paint_number(pen, camera, at, i + 1) }
+}
+
 pub fn paint_effects(pen: Pen, forecast: Forecast) {
   for spot in forecast.clashes {
     paint_cross(pen, center_of(spot), 0.18, 0.15, halo)
