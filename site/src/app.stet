@@ -9,6 +9,7 @@ import ./game
 import ./help { Help }
 import ./hints
 import ./level_list { LevelList }
+import ./making/draft
 import ./making/easel
 import ./making/editor
 import ./making/workshop { Workshop }
@@ -23,6 +24,7 @@ claim never uses Storage.set except [
   progress.record_game,
   progress.toggle_sound,
   progress.mend,
+  draft.keep,
 ]
 
 type Overlay = levels | help

@@ -7,7 +7,7 @@ import ./levels { levels }
 import ./saved_game { Game, SavedGame }
 import ./scores { Progress }
 
-const scores_key = "sidewinder-steps"
+pub const scores_key = "sidewinder-steps"
 
 // The game has a key of its own, so that nothing which befalls it can touch the scores.
 const game_key = "sidewinder-steps-game"

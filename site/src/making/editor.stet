@@ -4,15 +4,18 @@ import widgets/dialog
 import ../hex { Hex }
 import ../level { Level }
 import ../levels { levels }
+import ./draft { Draft }
 import ./layout { Layout, Objection, Piece }
 import ./par { Solved }
 import ./searches
 
+var opening = draft.last()
+
 // The layout that the editor opened on, or none while it's closed.
-var original: Layout? = none
+var original: Layout? = @opening?.original
 pub live is_open = @original is not none
 
-pub var layout = layout_of(levels[0])
+pub var layout = @opening?.layout else layout_of(levels[0])
 pub live desert = @layout.start()
 
 var history = undo.History<Layout>.new(max_steps: Size.largest())
@@ -40,8 +43,8 @@ fn layout_of(level: Level) -> Layout {
 }
 
 pub fn open(level: Level) {
+  @original = layout_of(level)
   arrive_at(layout_of(level))
-  @original = @layout
   @history.clear()
   @cursor = none
   choose(:put(:stone))
@@ -60,10 +63,22 @@ pub fn ask_to_leave() -> Bool {
     if not is_sure { return false }
   }
 
-  withdraw_par()
-  @original = none
+  close()
   true
 }
+
+fn close() {
+  withdraw_par()
+  @original = none
+  keep()
+}
+
+fn keep() {
+  draft.keep(if @original is some(before) { Draft { original: before, layout: @layout } } else { none })
+}
+
+// From now on, this tab doesn't follow what others do in their editors.
+task keep_at_start { keep() }
 
 pub fn choose(chosen: Brush) {
   @brush = chosen
@@ -125,6 +140,7 @@ fn arrive_at(next: Layout) {
   @layout = next
   @objection = none
   withdraw_par()
+  keep()
 }
 
 pub fn withdraw_par() {
