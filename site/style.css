@@ -118,6 +118,10 @@ canvas.pointing {
   pointer-events: none;
 }
 
+.loss + .loss {
+  top: 1.6rem;
+}
+
 /* Its height is fixed, so that a longer sentence doesn't move the board under the pointer. */
 .advice {
   display: grid;
@@ -269,6 +273,7 @@ dialog h3 {
 
 .tile b {
   grid-column: 2 / -1;
+  overflow-wrap: anywhere;
 }
 
 .tile .thumbnail {
@@ -476,12 +481,35 @@ canvas:focus-visible {
   }
 }
 
+/* Made levels */
+
+.yours .tiles {
+  margin-top: 0.5rem;
+}
+
+.made {
+  display: grid;
+  grid-template-rows: 1fr auto;
+}
+
+.checking {
+  display: grid;
+  grid-area: 1 / 1 / -1 / -1;
+  place-content: center;
+  justify-items: center;
+  font-size: 1.2rem;
+}
+
 /* The editor */
 
 .making > footer {
   display: grid;
-  grid-template-columns: minmax(0, 1fr) auto;
+  grid-template: "advice tools" "brushes form" / minmax(0, 1fr) auto;
   gap: 0.3rem 1rem;
+}
+
+.making > footer > .tools:not(.brushes) {
+  grid-area: tools;
 }
 
 #verdict {
@@ -498,8 +526,22 @@ canvas:focus-visible {
 }
 
 .making .advice {
-  grid-column: 1 / -1;
-  height: 2.4rem;
+  height: 2.6rem;
+}
+
+.making form {
+  display: flex;
+  gap: 0.5rem;
+}
+
+.making form > * {
+  min-height: 2.6rem;
+  margin: 0;
+}
+
+.making form input {
+  flex: 1;
+  width: 0;
 }
 
 .making .brushes button[aria-pressed="true"]:enabled {
@@ -536,7 +578,7 @@ canvas:focus-visible {
   }
 
   .making > footer {
-    grid-template-columns: minmax(0, 1fr);
+    grid-template: "advice" "brushes" "tools" "form" / minmax(0, 1fr);
   }
 
   .making > footer .brushes button {

@@ -12,7 +12,10 @@ import ./level_list { LevelList }
 import ./making/draft
 import ./making/easel
 import ./making/editor
+import ./making/opener { Checking }
+import ./making/shelf
 import ./making/workshop { Workshop }
+import ./notice { Notice }
 import ./progress
 import ./tool { Tool }
 import ./victory { Victory }
@@ -25,15 +28,18 @@ claim never uses Storage.set except [
   progress.toggle_sound,
   progress.mend,
   draft.keep,
+  shelf.write,
 ]
 
-type Overlay = levels | help
+type Overlay = levels(just_saved: Text?) | help
 
 var overlay: Overlay? = none
 var listener = shortcuts.Listener()
 
 fn press_key(event: KeyEvent) {
-  if editor.is_open {
+  if opener.is_checking {
+    if event.key == "Escape" { opener.cancel() }
+  } else if editor.is_open {
     if @listener.press(as_latin(event), workshop.commands) is some(command) {
       run_in_editor(command)
     }
@@ -61,7 +67,7 @@ fn run(command: Command) {
     :redo => game.step_forward()
     :restart => game.start_over()
     :hint => hints.ask()
-    :levels => @overlay = :levels
+    :levels => @overlay = :levels(none)
     :help => @overlay = :help
     :sound => progress.toggle_sound()
   }
@@ -75,8 +81,16 @@ fn aim_along(is_forward: Bool, with_refused: Bool = false) {
 
 view Page() {
   <main class="dark" class.making={editor.is_open} on.keydown={press_key(event)}>
-    if editor.is_open { <Workshop on.help={run(:help)}/> } else { <Game/> }
-    if @overlay == :levels { <LevelList on.close={@overlay = none}/> }
+    if opener.is_checking {
+      <Checking/>
+    } else if editor.is_open {
+      <Workshop on.help={run(:help)} on.save={@overlay = :levels(value)}/>
+    } else {
+      <Game/>
+    }
+    if @overlay is some(:levels(just_saved)) {
+      <LevelList just_saved={just_saved} on.close={@overlay = none}/>
+    }
     if @overlay == :help { <Help on.close={@overlay = none}/> }
     <dialog.ConfirmDialog/>
   </main>
@@ -93,6 +107,7 @@ view Game() {
     if progress.is_telling_of_loss {
       <p role="alert" class="loss">"Some saved scores couldn't be read."</p>
     }
+    <Notice/>
     if game.shown_desert.is_won() { <Victory on.browse={run(:levels)}/> }
   </div>
   <footer>
@@ -106,7 +121,7 @@ view Title() {
     <h1>"Sidewinder Steps"</h1>
     <h2>
       if game.level_number is some(number) { "{number}. " }
-      {game.level.name}
+      <bdi>{shelf.name_of(game.level)}</bdi>
     </h2>
   </hgroup>
 }

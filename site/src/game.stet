@@ -6,6 +6,7 @@ import ./flight { Flight, ends_at, lands_at, settles_at }
 import ./forecast
 import ./level { Level }
 import ./levels { levels }
+import ./notice
 import ./progress
 import ./snake { Move }
 import ./sound
@@ -59,7 +60,7 @@ pub fn choose_aimed() {
 }
 
 pub fn choose(choice: Choice) {
-  if choice != :unplant { progress.stop_telling_of_loss() }
+  if choice != :unplant { clear_messages() }
   match choice {
     :plant(segment) => {
       plant(segment)
@@ -68,6 +69,11 @@ pub fn choose(choice: Choice) {
     :unplant => plant(none)
     :make(move) => make(move)
   }
+}
+
+fn clear_messages() {
+  progress.stop_telling_of_loss()
+  notice.clear()
 }
 
 fn plant(segment: Int?) {
@@ -87,7 +93,7 @@ fn make(move: Move) {
 }
 
 pub fn open(chosen: Level) {
-  progress.stop_telling_of_loss()
+  clear_messages()
   @level = chosen
   @attempt = Attempt(@level.start())
   @history.clear()

@@ -27,7 +27,7 @@ pub fn start_level(number: Int) -> Player { open_level(start().tab, number) }
 
 pub fn open_level(tab: BrowserTab, number: Int) -> Player {
   tab.click("Levels")
-  tab.click(css(".tile", showing: levels[number - 1].name))
+  tab.click(css(".tile", showing: "{number}. {levels[number - 1].name}"))
   Player { tab, level: levels[number - 1] }
 }
 

@@ -69,7 +69,13 @@ pub fn step(way: Way) {
   from = editor.cursor else return editor.aim(editor.layout.pieces.keys()[0])
   box = page.rect("#board") else return
   camera = Camera.fitting(editor.desert.terrain.value, Point { x: box.width, y: box.height })
-  editor.aim(cursor.next_to(editor.layout, from, if camera.is_turned { cursor.on_turned_board(way) } else { way }))
+  editor.aim(
+    cursor.next_to(
+      editor.layout,
+      from,
+      if camera.is_turned { cursor.on_turned_board(way) } else { way },
+    )
+  )
 }
 
 fn pick_aimed() {

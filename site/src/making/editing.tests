@@ -1,7 +1,8 @@
 // Helpers with which page tests use the editor as a person would.
 import test_tabs { BrowserTab, TestColor, css, wait }
 import ../camera { Camera }
-import ../playing
+import ../level { Level }
+import ../playing { Player }
 import ../point { Point, center_of }
 import ./layout { Layout }
 import ./samples { spot_of }
@@ -56,6 +57,35 @@ pub fn Maker.find_par(self) -> Text {
   @tab.click("Find par")
   wait(20ms)
   @verdict()
+}
+
+// Finds the par and saves, which leaves Levels open.
+pub fn Maker.save_as(self, name: Str) {
+  _ = @find_par()
+  @tab.type("Name", name)
+  @tab.click("Save")
+}
+
+// Makes the first level with one more stone, whose par is 5.
+pub fn make_five_mover(tab: BrowserTab, name: Str) {
+  maker = open_on(playing.open_level(tab, 1).tab, samples.of_level(1))
+  maker.put("Stone", 4, 4)
+  maker.save_as(name)
+}
+
+// The name and the score on each tile of Your levels. This closes Levels, if it was open.
+pub fn tiles_in(tab: BrowserTab) -> List<Text> {
+  if tab.count(css("dialog")) == 0 { tab.click("Levels") }
+  lines = tab.texts(css(".made .tile b, .made .tile small"))
+  tab.click("Close")
+  lines
+}
+
+pub fn play(tab: BrowserTab, name: Str, layout: Layout) -> Player {
+  tab.click("Levels")
+  tab.click(css(".made .tile", showing: name))
+  wait(20ms)
+  Player { tab, level: Level.of(samples.solved(layout), name) }
 }
 
 // What the editor says is on the spot.

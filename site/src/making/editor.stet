@@ -1,13 +1,17 @@
 // The level that's being made.
+import unicode
 import extra/undo
 import widgets/dialog
 import ../hex { Hex }
 import ../level { Level }
 import ../levels { levels }
+import ../notice
+import ./design
 import ./draft { Draft }
 import ./layout { Layout, Objection, Piece }
 import ./par { Solved }
 import ./searches
+import ./shelf
 
 var opening = draft.last()
 
@@ -36,7 +40,14 @@ pub var objection: Objection? = none
 
 // What Find par last said about the layout as it stands.
 pub var verdict: Text? = none
-pub var solved: Solved? = none
+var solved: Solved? = none
+
+pub var typed_name = ""
+
+pub live is_name_too_long =
+  design.name_from(@typed_name) is none and not unicode.trim(@typed_name).is_empty()
+
+pub live can_save = @solved is not none and design.name_from(@typed_name) is not none
 
 fn layout_of(level: Level) -> Layout {
   Layout.from_sketch(level.sketch) else panic("a level has no layout")
@@ -47,6 +58,8 @@ pub fn open(level: Level) {
   arrive_at(layout_of(level))
   @history.clear()
   @cursor = none
+  @typed_name = ""
+  notice.clear()
   choose(:put(:stone))
 }
 
@@ -67,14 +80,31 @@ pub fn ask_to_leave() -> Bool {
   true
 }
 
+pub fn type_name(typed: Str) { @typed_name = typed }
+
+// Returns the key of the level that was saved, or none if the editor stays.
+pub fn save() -> Text? {
+  (found, name) = (try @solved, try design.name_from(@typed_name))
+  if not shelf.save(found, name) {
+    notice.show("There's no room to save this level.")
+    return none
+  }
+
+  close()
+  Level.of(found, name).key()
+}
+
 fn close() {
+  notice.clear()
   withdraw_par()
   @original = none
   keep()
 }
 
 fn keep() {
-  draft.keep(if @original is some(before) { Draft { original: before, layout: @layout } } else { none })
+  draft.keep(
+    if @original is some(before) { Draft { original: before, layout: @layout } } else { none }
+  )
 }
 
 // From now on, this tab doesn't follow what others do in their editors.
@@ -96,6 +126,7 @@ pub fn aim(spot: Hex?) {
 }
 
 pub fn pick(spot: Hex) {
+  notice.clear()
   @cursor = spot
   @objection = none
   match @brush {

@@ -90,9 +90,10 @@ test "Find par follows each edit, which withdraws the par before it" {
   set_time_limit(120s)
   maker = editing.start_from(1)
   tab = maker.tab
-  expect maker.find_par() == "Par 1"
+  tab.type("Name", "Mine")
+  expect maker.find_par() == "Par 1" and tab.is_enabled("Save")
   maker.put("Stone", 4, 4)
-  expect maker.verdict() == "No par yet"
+  expect maker.verdict() == "No par yet" and tab.is_disabled("Save")
   expect maker.find_par() == "Par 5"
   for spot in [(4, 4), (6, 5)] { maker.pick(spot.0, spot.1) }
   expect maker.verdict() == "Par 5"
@@ -111,8 +112,9 @@ test "a snake that's walled in has no way to win" {
   maker = editing.start_from(4)
   maker.put("Stone", 2, 1)
   expect maker.find_par() == "Par 4"
+  maker.tab.type("Name", "Mine")
   maker.pick(4, 1)
-  expect maker.find_par() == "There's no way to win."
+  expect maker.find_par() == "There's no way to win." and maker.tab.is_disabled("Save")
 }
 
 test "a search says nothing once it's cancelled, or overtaken by an edit, Undo or leaving" {

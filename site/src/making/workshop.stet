@@ -1,8 +1,10 @@
 // The editor's screen, which takes the game's place.
 import icons
 import widgets/shortcuts
+import ../notice { Notice }
 import ../tool { Tool }
 import ./cursor { Way }
+import ./design { longest_name }
 import ./easel { Easel }
 import ./editor
 import ./layout { longest_snake, shortest_snake }
@@ -24,6 +26,10 @@ pub const commands: List<shortcuts.Command<Command>> = [
 
 fn advice() -> Text {
   if editor.objection is some(objection) { return objection.reason }
+  if editor.is_name_too_long {
+    return "That name is too long. It can have up to {longest_name} characters."
+  }
+
   place = editor.cursor.map(spot => cursor.describe(editor.layout, spot))
   match editor.brush {
     :put(piece) => place else "Pick a spot to put {piece.label} there."
@@ -33,12 +39,15 @@ fn advice() -> Text {
 
 fn about_snake() -> Text {
   count = editor.picked.size
-  if count == 0 { return "Pick {shortest_snake} to {longest_snake} spots, head first." }
+  if count == 0 {
+    return "Pick {shortest_snake} to {longest_snake} spots, head first."
+  }
+
   if editor.can_confirm { return "Confirm these {count} segments." }
   "Pick at least {shortest_snake - count} more."
 }
 
-pub view Workshop(on.help) {
+pub view Workshop(on.help, on.save: Text) {
   live is_searching = editor.find_par.running
 
   <header>
@@ -51,9 +60,15 @@ pub view Workshop(on.help) {
       <Tool label="Leave" icon={icons.x} on.click={_ = await editor.ask_to_leave()}/>
     </div>
   </header>
-  <div class="stage"><Easel/></div>
+  <div class="stage"><Easel/><Notice/></div>
   <footer>
-    <p role="status" class="advice" class.refused={editor.objection is not none}>{advice()}</p>
+    <p
+      role="status"
+      class="advice"
+      class.refused={editor.objection is not none or editor.is_name_too_long}
+    >
+      {advice()}
+    </p>
     <div class="tools brushes" role="group" aria-label="What to put down">
       <Brush label="Sand" icon={icons.grip} brush={:put(:sand)}/>
       <Brush label="Stone" icon={icons.flame} brush={:put(:stone)}/>
@@ -69,7 +84,10 @@ pub view Workshop(on.help) {
           label="Confirm"
           icon={icons.check}
           disabled={not editor.can_confirm}
-          on.click={editor.confirm_snake(); Window.focus("board")}
+          on.click={
+            editor.confirm_snake()
+            Window.focus("board")
+          }
         />
       }
       <Tool
@@ -90,6 +108,18 @@ pub view Workshop(on.help) {
         on.click={if @is_searching { editor.withdraw_par() } else { editor.find_par() }}
       />
     </div>
+    <form on.submit={if editor.save() is some(key) { on.save(key) }}>
+      <input
+        aria-label="Name"
+        placeholder="Name"
+        dir="auto"
+        autocomplete="off"
+        aria-invalid={editor.is_name_too_long}
+        value={editor.typed_name}
+        on.input={editor.type_name(value)}
+      />
+      <button class="primary" disabled={not editor.can_save}>"Save"</button>
+    </form>
   </footer>
 }
 

@@ -1,0 +1,53 @@
+// Your levels. Each is saved under a key of its own, so that neither damage to one nor a save in
+// another tab can cost the rest.
+import storage
+import ../level { Level }
+import ../progress { scores_key }
+import ./design { Design }
+import ./entry { Entry }
+import ./layout { Layout }
+import ./par { Solved }
+
+const prefix = "sidewinder-steps-level/"
+
+var stored = read_all()
+pub live entries = @stored.sorted_by(entry => entry.order).reversed()
+
+live other_tabs = storage.watch(prefix, on.outside_change: @stored = read_all())
+
+fn read_all() -> List<Entry> {
+  Storage.keys(:local).filter_map(key => {
+    Entry.from_text(try key.strip_prefix(prefix), try Storage.get(:local, key))
+  })
+}
+
+fn entry_for(layout: Layout) -> Entry? {
+  @entries.first_where(entry => entry.design.layout == layout)
+}
+
+// A made level may have been renamed since it was opened.
+pub fn name_of(level: Level) -> Text {
+  solved = level.made else return level.name
+  entry_for(solved.layout)?.design.name else level.name
+}
+
+// Adds a tile, or renames the one that has this layout. Returns false if there's no room.
+pub fn save(solved: Solved, name: Str) -> Bool {
+  @stored = read_all()
+  newest = @entries.first()?.order else 0
+  write(solved.layout, Entry {
+    design: Design { name, layout: solved.layout },
+    par: solved.route.size,
+    order: entry_for(solved.layout)?.order else (newest.checked_add(1) else newest),
+  })
+}
+
+pub fn remove(layout: Layout) { _ = write(layout, none) }
+
+pub fn write(layout: Layout, entry: Entry?) -> Bool {
+  claim before Storage.set(_, key, _) { key != scores_key }
+
+  is_written = Storage.set(:local, "{prefix}{layout.code()}", entry?.to_text())
+  @stored = read_all()
+  is_written
+}

@@ -1,0 +1,128 @@
+// Saving a made level, and playing it from its tile.
+import test_tabs { BrowserTab, css, wait }
+import ../playing
+import ../snake { Move }
+import ./editing { make_five_mover, tiles_in }
+import ./samples { detour, five_mover }
+
+with test_tabs
+
+const five_moves: List<Move> = [:swing(3, 1), :swing(4, 1), :flip(0, 5), :swing(2, 2), :swing(1, 5)]
+
+fn start() -> BrowserTab {
+  tab = playing.start().tab
+  tab.set_reduced_motion(true)
+  tab
+}
+
+fn key_of(layout: Layout) -> Text { "{prefix}{layout.code()}" }
+
+fn store(tab: BrowserTab, name: Str, layout: Layout, par: Int, order: Int) {
+  tab.store(:local, key_of(layout), Entry { design: Design { name, layout }, par, order }.to_text())
+}
+
+test "a made level has its own best, which outlasts a new name" {
+  set_time_limit(240s)
+  tab = start()
+  playing.open_level(tab, 1).follow_route()
+  make_five_mover(tab, "First Shade")
+  expect tab.is_focused(css(".made .tile")) and tab.name_of(css(".made .stars")) == "0 of 3 stars"
+  expect tiles_in(tab) == ["First Shade", "Par 5"]
+
+  player = editing.play(tab, "First Shade", five_mover())
+  expect tab.texts(css("h2, #moves, #par")) == ["First Shade", "0", "5"]
+  player.play(five_moves)
+  expect tab.is_visible("Shade in 5 moves") and tab.is_visible("See all levels")
+  tab.reload()
+  (total, lines) = playing.scores_in(tab)
+  expect total == "3 of 54 stars"
+    and lines[0] == "Best 1, par 1"
+    and lines[19..] == ["Best 5, par 5"]
+
+  make_five_mover(tab, "  Горячий <b>&#%  ")
+  expect tab.name_of(css(".made .stars")) == "3 of 3 stars"
+  expect tiles_in(tab) == ["Горячий <b>&#%", "Best 5, par 5"]
+}
+
+test "the newest tile is first, a renamed one keeps its place, and other tabs see both" {
+  set_time_limit(240s)
+  (tab, other) = (start(), start())
+  make_five_mover(tab, "Same")
+  editing.open_on(other, samples.of_level(1)).save_as("Same")
+  expect tiles_in(tab) == ["Same", "Par 1", "Same", "Par 5"]
+  tab.click("Levels")
+  tab.click(css(".made .tile", showing: "Par 5"))
+  editing.open_on(tab, five_mover()).save_as("Renamed")
+  expect tiles_in(tab) == ["Same", "Par 1", "Renamed", "Par 5"] and tiles_in(other) == tiles_in(tab)
+  expect tab.texts(css("h2")) == ["Renamed"]
+}
+
+test "Save needs a name, and the editor stays if there's no room" {
+  set_time_limit(120s)
+  maker = editing.start_from(1)
+  tab = maker.tab
+  expect maker.find_par() == "Par 1"
+  for name in ["", "   ", "я".repeat(31)] {
+    tab.type("Name", name)
+    tab.press("enter")
+    expect tab.is_disabled("Save")
+  }
+
+  expect maker.advice() == "That name is too long. It can have up to 30 characters."
+  tab.type("Name", "я".repeat(30))
+  tab.set_storage_full(true)
+  tab.click("Save")
+  expect tab.is_visible("There's no room to save this level.") and maker.verdict() == "Par 1"
+  tab.set_storage_full(false)
+  tab.click("Save")
+  expect tiles_in(tab) == ["я".repeat(30), "Par 1"] and tab.count(css(".loss")) == 0
+}
+
+test "a damaged saved level is dropped alone" {
+  set_time_limit(120s)
+  tab = start()
+  store(tab, "Detour", detour(), 4, 1)
+  store(tab, "Five", five_mover(), 5, 2)
+  tab.reload()
+  expect tiles_in(tab) == ["Five", "Par 5", "Detour", "Par 4"]
+  good = tab.stored(:local, key_of(five_mover())) else panic("nothing is saved")
+  tab.store(:local, key_of(samples.of_level(1)), good)
+  tab.store(:local, "{prefix}oops", good)
+  for bad in ["", "null", good[..20], good.replace(":5", ":6"), good.replace("Five", " ")] {
+    tab.store(:local, key_of(five_mover()), bad)
+    tab.reload()
+    expect tiles_in(tab) == ["Detour", "Par 4"]
+  }
+}
+
+test "a saved level that's forged with a wrong par can't be played" {
+  set_time_limit(120s)
+  tab = start()
+  store(tab, "Detour", detour(), 4, 1)
+  walled_in = samples.put(detour(), :stone, 4, 1)
+  for (layout, par) in [(five_mover(), 4), (five_mover(), 6), (walled_in, 4)] {
+    store(tab, "Forged", layout, par, 2)
+    tab.reload()
+    tab.click("Levels")
+    tab.click(css(".made .tile", showing: "Forged"))
+    wait(20ms)
+    expect tab.is_visible("That level was damaged, and has been removed.")
+    expect tab.texts(css("h2")) == ["1. First Shade"] and tiles_in(tab) == ["Detour", "Par 4"]
+  }
+}
+
+test "the check before a level can be cancelled, and the game's keys do nothing meanwhile" {
+  set_time_limit(120s)
+  player = playing.start_level(3)
+  tab = player.tab
+  player.move((13, 3), (3, 3))
+  store(tab, "Detour", detour(), 4, 1)
+  tab.click("Levels")
+  tab.click(css(".made .tile"))
+  expect tab.is_visible("Checking the level…")
+  tab.press("z")
+  tab.click("Cancel")
+  wait(1s)
+  expect player.title() == "3. The Whole Length" and player.moves() == "1"
+  expect editing.play(tab, "Detour", detour()).title() == "Detour"
+}

@@ -1,0 +1,25 @@
+// A level's button in Levels.
+import ./desert { Desert }
+import ./game
+import ./level { stars_against }
+import ./progress
+import ./stars { Stars }
+import ./thumbnail { Thumbnail }
+
+pub view Tile(title: Str, start: Desert, best_key: Str, par: Int, has_focus: Bool, on.pick) {
+  live best = progress.best_under(best_key)
+
+  <button
+    class="plain tile"
+    aria-current={best_key == game.level.key()}
+    autofocus={has_focus}
+    on.click={on.pick()}
+  >
+    <Thumbnail desert={start}/>
+    <b><bdi>{title}</bdi></b>
+    <Stars count={@best.map(moves => stars_against(par, moves)) else 0}/>
+    <small>
+      if @best is some(best) { "Best {best}, par {par}" } else { "Par {par}" }
+    </small>
+  </button>
+}
