@@ -504,12 +504,8 @@ canvas:focus-visible {
 
 .making > footer {
   display: grid;
-  grid-template: "advice tools" "brushes form" / minmax(0, 1fr) auto;
+  grid-template: "advice steps" "brushes form" / minmax(0, 1fr) auto;
   gap: 0.3rem 1rem;
-}
-
-.making > footer > .tools:not(.brushes) {
-  grid-area: tools;
 }
 
 #verdict {
@@ -529,44 +525,52 @@ canvas:focus-visible {
   height: 2.6rem;
 }
 
-.making form {
-  display: flex;
-  gap: 0.5rem;
+.making > footer .brushes {
+  display: grid;
+  grid-template-columns: repeat(auto-fit, minmax(2.5rem, 1fr));
+  gap: 2px;
+  max-width: 32rem;
 }
 
-.making form > * {
-  min-height: 2.6rem;
-  margin: 0;
+.making > footer .brushes button {
+  flex-direction: column;
+  gap: 0;
+  min-width: 0;
+  padding: 0;
+  font-size: 0.7rem;
 }
 
-.making form input {
-  flex: 1;
-  width: 0;
-}
-
-.making .brushes button[aria-pressed="true"]:enabled {
+.making .brushes button[aria-pressed="true"]:enabled,
+.making .brushes button[aria-pressed="true"]:enabled:hover {
   background: var(--gold);
   color: var(--night);
 }
 
-.making .brushes button[aria-pressed="true"]:enabled:hover {
-  background: var(--cream);
+.steps {
+  grid-area: steps;
 }
 
-.brushes {
-  gap: 2px;
+.steps button {
+  flex: auto;
 }
 
-.making > footer .brushes button {
-  flex: 0 1 4.2rem;
-  flex-direction: column;
-  gap: 0;
-  min-width: 2.5rem;
-  padding: 0;
-  font-size: 0.72rem;
+.making form {
+  display: grid;
+  grid-template-columns: minmax(0, 1fr) 4.5rem;
+  gap: 0.5rem;
 }
 
-@media (width < 48rem) {
+.making form > * {
+  width: 100%;
+  min-height: 2.6rem;
+  margin: 0;
+}
+
+@media (width < 48rem), (height < 30rem) and (orientation: landscape) {
+  .making > footer {
+    grid-template: "advice" 1fr "brushes" "steps" "form" / minmax(0, 1fr);
+  }
+
   /* Its height is fixed, so that withdrawing a par doesn't move the board under a finger. */
   #verdict {
     order: 1;
@@ -577,11 +581,49 @@ canvas:focus-visible {
     text-align: center;
   }
 
-  .making > footer {
-    grid-template: "advice" "brushes" "tools" "form" / minmax(0, 1fr);
+  .making > footer .brushes {
+    max-width: none;
   }
 
-  .making > footer .brushes button {
+  .steps button {
     flex: 1;
+    flex-direction: column;
+    gap: 0;
+    padding: 0;
+    font-size: 0.75rem;
+  }
+}
+
+/* Beside the board, the editor's tools may be taller than the window. The page then scrolls, and
+   the board stays in view. */
+@media (height < 30rem) and (orientation: landscape) and (width >= calc(300px + 15rem)) {
+  main.making {
+    grid-template-rows: auto 1fr;
+    height: auto;
+    min-height: 100dvh;
+  }
+
+  .making .stage {
+    position: sticky;
+    top: 0;
+    height: max(100dvh, var(--least-board-height));
+  }
+
+  .making > header {
+    padding-bottom: 0;
+    row-gap: 0;
+  }
+
+  .making > header hgroup {
+    flex-basis: 0;
+  }
+
+  .making > header h1,
+  .making > header button span {
+    display: none;
+  }
+
+  main.making > header .tools {
+    width: auto;
   }
 }

@@ -1,6 +1,7 @@
 // The page in windows of several shapes. It scrolls only if the board needs the room.
 import random
 import test_tabs { BoundingBox, BrowserTab, css, wait }
+import ./making/editing
 import ./playing { Player }
 
 with test_tabs
@@ -138,6 +139,30 @@ test "any window that's 320 wide has a board of 300 by 240, and the rest within 
     if screen.width >= 540 and screen.height < 480 {
       expect board.y == 0.0 and board.height == F64(max(screen.height, 240))
     }
+  }
+}
+
+test "the editor's board keeps its least size, and every tool is within reach" {
+  set_time_limit(240s)
+  tab = editing.start_from(18).tab
+  tab.click("Snake")
+  var screens = sideways_phones[..] + other_screens
+  for width in [320, 375, 539, 540, 768] {
+    for height in [200, 479, 667] { screens.push(Screen { width, height }) }
+  }
+
+  for screen in screens {
+    tab.resize(screen.width, screen.height)
+    board = tab.bounding_box(css("#board"))
+    expect board.width >= 300.0 and board.height >= 240.0
+    expect tab.bounding_boxes(css("button")).all(box => min(box.width, box.height) >= 40.0)
+    expect not tab.overflows_horizontally(css("html"))
+
+    tab.scroll_by(css("#board"), 0.0, 999.0)
+    expect screen.shows(tab.bounding_box("Save"))
+    tab.scroll_by(css("#board"), 0.0, -999.0)
+    parts = "#board, hgroup, #verdict, .advice, button, input"
+    expect_laid_out(tab, Screen { ..screen, height: max(screen.height, 568) }, parts, 19)
   }
 }
 
