@@ -8,6 +8,7 @@ import ./level { Level }
 import ./levels { levels }
 import ./notice
 import ./progress
+import ./saved_game
 import ./snake { Move }
 import ./sound
 
@@ -99,6 +100,15 @@ pub fn open(chosen: Level) {
   @history.clear()
   arrive()
   if @level_number is not none { progress.record_visit(@level) }
+}
+
+// A game in a made level comes back a little after the page has opened.
+pub fn resume(game: saved_game.Game) {
+  claim never uses Storage.set
+
+  @level = game.level
+  @attempt = game.attempt
+  @history = history_of(game.earlier)
 }
 
 pub fn step_back() {

@@ -36,13 +36,13 @@ fn last_played() -> Level {
 pub fn last_game() -> Game {
   claim never uses Storage.set
 
-  if unfinished_game() is some(game) { return game }
+  if unfinished_game()?.resume() is some(game) { return game }
   level = last_played()
   Game { level, attempt: Attempt(level.start()) }
 }
 
-fn unfinished_game() -> Game? {
-  (try json.try_decode<SavedGame>(try Storage.get(:local, game_key))).resume()
+pub fn unfinished_game() -> SavedGame? {
+  json.try_decode<SavedGame>(try Storage.get(:local, game_key))
 }
 
 pub fn record_game(level: Level, attempt: Attempt) {

@@ -5,9 +5,11 @@ import ./attempt { Attempt }
 import ./desert { Desert }
 import ./level { Level }
 import ./levels
+import ./making/design { Design }
 import ./snake { Move }
 
-pub data SavedGame { level: Text, moves: List<Move> }
+// `level` is the level's key. A made level also has its link's text, since it may have no tile.
+pub data SavedGame { level: Text, moves: List<Move>, link: Text? = none }
 pub SavedGame is Json { is_saved = true }
 
 // `earlier` has the attempt as it stood before each of its moves.
@@ -17,14 +19,18 @@ pub data Game { level: Level, attempt: Attempt, earlier: List<Attempt> = [] }
 pub fn SavedGame.of(level: Level, attempt: Attempt) -> SavedGame? {
   claim (result is none) == (attempt.tracks.is_empty() or attempt.desert.is_won())
   claim if result is some(saved) {
-    saved.level == level.name and has_moves(attempt, saved.moves)
+    saved.level == level.key() and has_moves(attempt, saved.moves)
   }
 
   if attempt.move_count() == 0 or attempt.desert.is_won() { return none }
-  SavedGame { level: level.name, moves: attempt.tracks.map(track => track.move) }
+  SavedGame {
+    level: level.key(),
+    moves: attempt.tracks.map(track => track.move),
+    link: level.made.map(solved => Design { name: level.name, layout: solved.layout }.to_link()),
+  }
 }
 
-// Returns none if the game is to be dropped.
+// Returns none if the game is to be dropped, or is in a made level, which has to be solved first.
 pub fn SavedGame.resume(self) -> Game? {
   claim (result is not none)
     == (levels.named(@level) is some(level) and is_unfinished(level.start(), @moves))
@@ -38,7 +44,20 @@ pub fn SavedGame.resume(self) -> Game? {
       }
   }
 
-  level = try levels.named(@level)
+  @resume_in(try levels.named(@level))
+}
+
+// Returns none if the game is to be dropped.
+pub fn SavedGame.resume_in(self, level: Level) -> Game? {
+  claim (result is not none) == (level.key() == @level and is_unfinished(level.start(), @moves))
+  claim if result is some(game) {
+    identical(game.level, level)
+      and is_made_by(game.attempt, level.start(), @moves)
+      and game.earlier.size == @moves.size
+      and every count, before in game.earlier { is_made_by(before, level.start(), @moves[..count]) }
+  }
+
+  if level.key() != @level { return none }
   spec start = level.start()
   var attempt = Attempt(level.start()), earlier = List<Attempt>()
   for made, move in @moves {

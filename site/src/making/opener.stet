@@ -2,12 +2,14 @@
 import ../game
 import ../level { Level }
 import ../notice
+import ../progress
+import ../saved_game { SavedGame }
 import ./design { Design }
 import ./entry { Entry }
 import ./searches
 import ./shelf
 
-pub type Source = tile(Entry)
+pub type Source = tile(Entry) | unfinished(SavedGame)
 
 type Check = sound(Level) | unsound | not_run
 
@@ -19,7 +21,12 @@ pub action open(source: Source) {
 
   match source {
     :tile(entry) => await open_tile(entry)
+    :unfinished(saved) => await resume(saved)
   }
+}
+
+task resume_at_start {
+  if progress.unfinished_game() is some(saved) { open(:unfinished(saved)) }
 }
 
 pub fn cancel() { open.stop() }
@@ -46,6 +53,13 @@ fn open_tile(entry: Entry) {
       shelf.remove(entry.design.layout)
       notice.show("That level was damaged, and has been removed.")
     }
+  }
+}
+
+fn resume(saved: SavedGame) {
+  design = Design.from_link(saved.link else return) else return
+  if await check(design) is :sound(level) and saved.resume_in(level) is some(resumed) {
+    game.resume(resumed)
   }
 }
 

@@ -126,3 +126,54 @@ test "the check before a level can be cancelled, and the game's keys do nothing 
   expect player.title() == "3. The Whole Length" and player.moves() == "1"
   expect editing.play(tab, "Detour", detour()).title() == "Detour"
 }
+
+fn reload(tab: BrowserTab) -> List<Text> {
+  tab.reload()
+  wait(20ms)
+  tab.texts(css("header h2, #moves, #par"))
+}
+
+test "an unfinished game in a made level outlasts a reload, a new name and the loss of its tile" {
+  set_time_limit(120s)
+  tab = playing.start_level(2).tab
+  store(tab, "Five", five_mover(), 5, 1)
+  _ = editing.play(tab, "Five", five_mover())
+  expect reload(tab) == ["2. The Flip", "0", "2"]
+
+  tab.set_reduced_motion(true)
+  editing.play(tab, "Five", five_mover()).play(five_moves[..2])
+  expect reload(tab) == ["Five", "2", "5"] and tab.is_disabled("Redo")
+  maker = editing.open_on(tab, five_mover())
+  _ = reload(tab)
+  maker.save_as("Renamed")
+  tab.click(css(".made .tile"))
+  expect reload(tab) == ["Renamed", "2", "5"]
+
+  tab.store(:local, key_of(five_mover()), none)
+  expect reload(tab)[1..] == ["2", "5"]
+  tab.click("Undo")
+  expect reload(tab)[1..] == ["1", "5"]
+  tab.click("Undo")
+  expect reload(tab) == ["2. The Flip", "0", "2"]
+}
+
+test "a saved game whose made level is damaged or forged is dropped silently" {
+  set_time_limit(120s)
+  tab = start()
+  store(tab, "Five", five_mover(), 5, 1)
+  editing.play(tab, "Five", five_mover()).play(five_moves[..1])
+  saved = tab.stored(:local, "sidewinder-steps-game") else panic("no game is saved")
+  link = Design { name: "Five", layout: five_mover() }.to_link()
+  for (good, bad) in [
+    ("par 5", "par 6"),
+    (link[..], link[1..]),
+    (link[..], Design { name: "Five", layout: samples.of_level(1) }.to_link()[..]),
+    ("[3,1]", "[9,1]"),
+  ] {
+    tab.store(:local, "sidewinder-steps-game", saved.replace(good, bad))
+    expect reload(tab) == ["1. First Shade", "0", "1"] and tab.count(css(".loss")) == 0
+  }
+
+  tab.store(:local, "sidewinder-steps-game", saved)
+  expect reload(tab) == ["Five", "1", "5"]
+}
