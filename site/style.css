@@ -492,6 +492,11 @@ canvas:focus-visible {
   grid-template-rows: 1fr auto;
 }
 
+.made .row {
+  --gap: 0.3rem;
+  font-size: 0.9rem;
+}
+
 .checking {
   display: grid;
   grid-area: 1 / 1 / -1 / -1;

@@ -21,7 +21,7 @@ fn store(tab: BrowserTab, name: Str, layout: Layout, par: Int, order: Int) {
   tab.store(:local, key_of(layout), Entry { design: Design { name, layout }, par, order }.to_text())
 }
 
-test "a made level has its own best, which outlasts a new name" {
+test "a made level has its own best, which outlasts a new name and its tile" {
   set_time_limit(240s)
   tab = start()
   playing.open_level(tab, 1).follow_route()
@@ -42,6 +42,13 @@ test "a made level has its own best, which outlasts a new name" {
   make_five_mover(tab, "  Горячий <b>&#%  ")
   expect tab.name_of(css(".made .stars")) == "3 of 3 stars"
   expect tiles_in(tab) == ["Горячий <b>&#%", "Best 5, par 5"]
+
+  _ = playing.open_level(tab, 2)
+  for button in ["Levels", "Remove", "Remove it"] { tab.click(button) }
+  tab.reload()
+  expect tiles_in(tab).is_empty()
+  make_five_mover(tab, "Back")
+  expect tiles_in(tab) == ["Back", "Best 5, par 5"]
 }
 
 test "the newest tile is first, a renamed one keeps its place, and other tabs see both" {
@@ -55,6 +62,20 @@ test "the newest tile is first, a renamed one keeps its place, and other tabs se
   editing.open_on(tab, five_mover()).save_as("Renamed")
   expect tiles_in(tab) == ["Same", "Par 1", "Renamed", "Par 5"] and tiles_in(other) == tiles_in(tab)
   expect tab.texts(css("h2")) == ["Renamed"]
+}
+
+test "Remove asks first, takes just its own tile, and isn't offered for the level being played" {
+  set_time_limit(120s)
+  tab = start()
+  store(tab, "Detour", detour(), 4, 1)
+  store(tab, "Five", five_mover(), 5, 2)
+  editing.play(tab, "Detour", detour()).follow_route()
+  scores = tab.stored(:local, "sidewinder-steps")
+  for button in ["Levels", "Remove", "Keep it"] { tab.click(button) }
+  expect tiles_in(tab) == ["Five", "Par 5", "Detour", "Best 4, par 4"]
+  for button in ["Levels", "Remove", "Remove it"] { tab.click(button) }
+  expect not tab.is_visible("Remove") and tiles_in(tab) == ["Detour", "Best 4, par 4"]
+  expect tab.stored(:local, "sidewinder-steps") == scores
 }
 
 test "Save needs a name, and the editor stays if there's no room" {

@@ -1,11 +1,23 @@
 // The section of Levels that has the made ones.
 import icons { Icon }
+import widgets/dialog
 import ../game
 import ../tile { Tile }
 import ./editor
 import ./entry { Entry }
 import ./opener
 import ./shelf
+
+fn ask_to_remove(entry: Entry) {
+  is_sure = await dialog.confirm(
+    "Remove “{entry.design.name}”?",
+    detail: "Your best is kept, in case you make or open it again.",
+    accept: "Remove it",
+    decline: "Keep it",
+    is_destructive: true,
+  )
+  if is_sure { shelf.remove(entry.design.layout) }
+}
 
 pub view YourLevels(focus_key: Str, on.close) {
   fn make() {
@@ -18,12 +30,12 @@ pub view YourLevels(focus_key: Str, on.close) {
     on.close()
   }
 
-  <section class="yours" aria-labelledby="yours">
+  <section class="yours" aria-labelledby="yours" tabindex="-1">
     <h3 id="yours">"Your levels"</h3>
     <button on.click={make()}><Icon name={icons.plus}/>"Make a level"</button>
     <div class="tiles noon">
       for entry in shelf.entries key entry.key() {
-        <div class="made">
+        <div class="made" role="group" aria-label={entry.design.name}>
           <Tile
             title={entry.design.name}
             start={entry.design.layout.start()}
@@ -32,6 +44,13 @@ pub view YourLevels(focus_key: Str, on.close) {
             has_focus={entry.key() == focus_key}
             on.pick={play(entry)}
           />
+          <div class="row">
+            if entry.key() != game.level.key() {
+              <button class="ghost" on.click={await ask_to_remove(entry)}>
+                <Icon name={icons.trash}/>"Remove"
+              </button>
+            }
+          </div>
         </div>
       }
     </div>
