@@ -489,7 +489,7 @@ canvas:focus-visible {
 
 .made {
   display: grid;
-  grid-template-rows: 1fr auto;
+  align-content: start;
 }
 
 .made .row {

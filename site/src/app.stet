@@ -1,5 +1,6 @@
 // The page: a bar with the score, the board, and a bar with advice and tools.
 import icons { Icon }
+import router
 import widgets/dialog
 import widgets/shortcuts
 import ./advice { Advice }
@@ -35,6 +36,19 @@ type Overlay = levels(just_saved: Text?) | help
 
 var overlay: Overlay? = none
 var listener = shortcuts.Listener()
+
+// This comes first, so that a link finds the page as it would have opened without one.
+task resume_made_level {
+  if progress.unfinished_game() is some(saved) { opener.open(:unfinished(saved)) }
+}
+
+task follow_link {
+  restart on router.fragment()
+
+  if router.fragment().is_empty() { return }
+  @overlay = none
+  opener.open(:link(router.fragment()))
+}
 
 fn press_key(event: KeyEvent) {
   if opener.is_checking {

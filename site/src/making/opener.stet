@@ -1,17 +1,20 @@
 // The ways into a made level. Each finds the level's par again first, which may take a while.
+import router
 import ../game
 import ../level { Level }
 import ../notice
-import ../progress
 import ../saved_game { SavedGame }
 import ./design { Design }
+import ./editor
 import ./entry { Entry }
+import ./layout { Layout }
+import ./par { Solved }
 import ./searches
 import ./shelf
 
-pub type Source = tile(Entry) | unfinished(SavedGame)
+pub type Source = tile(Entry) | unfinished(SavedGame) | link(Text)
 
-type Check = sound(Level) | unsound | not_run
+type Check = sound(Solved) | unsound | not_run
 
 var is_searching = false
 pub live is_checking = open.running and @is_searching
@@ -22,21 +25,27 @@ pub action open(source: Source) {
   match source {
     :tile(entry) => await open_tile(entry)
     :unfinished(saved) => await resume(saved)
+    :link(text) => await open_link(text)
   }
 }
 
-task resume_at_start {
-  if progress.unfinished_game() is some(saved) { open(:unfinished(saved)) }
+pub fn cancel() {
+  open.stop()
+  forget_link()
 }
 
-pub fn cancel() { open.stop() }
+// A link leaves the address once it has been dealt with, so that a reload doesn't open it afresh.
+fn forget_link() {
+  (address, some(_)) = router.url.cut('#') else return
+  if Href.on_this_site(address) is some(plain) { router.replace(plain) }
+}
 
-fn check(design: Design) -> Check {
+fn check(layout: Layout) -> Check {
   @is_searching = true
-  finding = await searches.find(design.layout)
+  finding = await searches.find(layout)
   @is_searching = false
   match finding {
-    some(:par(solved)) => :sound(Level.of(solved, design.name))
+    some(:par(solved)) => :sound(solved)
     some(_) => :unsound
     none => {
       notice.show(searches.failure)
@@ -46,8 +55,9 @@ fn check(design: Design) -> Check {
 }
 
 fn open_tile(entry: Entry) {
-  match await check(entry.design) {
-    :sound(level) if level.par() == entry.par => game.open(level)
+  match await check(entry.design.layout) {
+    :sound(solved) if solved.route.size == entry.par =>
+      game.open(Level.of(solved, entry.design.name))
     :not_run => {}
     else => {
       shelf.remove(entry.design.layout)
@@ -58,9 +68,33 @@ fn open_tile(entry: Entry) {
 
 fn resume(saved: SavedGame) {
   design = Design.from_link(saved.link else return) else return
-  if await check(design) is :sound(level) and saved.resume_in(level) is some(resumed) {
-    game.resume(resumed)
+  :sound(solved) = await check(design.layout) else return
+  if saved.resume_in(Level.of(solved, design.name)) is some(resumed) { game.resume(resumed) }
+}
+
+fn open_link(text: Str) {
+  design = Design.from_link(text) else return refuse_link()
+  match await check(design.layout) {
+    :sound(solved) => await accept_link(solved, design.name)
+    :unsound => refuse_link()
+    :not_run => {}
   }
+}
+
+fn refuse_link() {
+  forget_link()
+  notice.show("That link isn't a level.")
+}
+
+fn accept_link(solved: Solved, sent_name: Str) {
+  forget_link()
+  is_saved = shelf.receive(solved, sent_name)
+  level = Level.of(solved, shelf.name_of(Level.of(solved, sent_name)))
+  if await editor.ask_to_leave() and (level.key() != game.level.key() or game.is_won) {
+    game.open(level)
+  }
+
+  if not is_saved { notice.show("There's no room to save this level.") }
 }
 
 pub view Checking() {

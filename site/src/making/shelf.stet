@@ -11,7 +11,15 @@ import ./par { Solved }
 const prefix = "sidewinder-steps-level/"
 
 var stored = read_all()
-pub live entries = @stored.sorted_by(entry => entry.order).reversed()
+
+// Levels from links that there was no room for, by their codes. They last until a reload.
+var unsaved = Map<Text, Entry>()
+
+pub live entries = (
+  @unsaved.values() + @stored.filter(entry => not @unsaved.has(entry.design.layout.code()))
+)
+  .sorted_by(entry => entry.order)
+  .reversed()
 
 live other_tabs = storage.watch(prefix, on.outside_change: @stored = read_all())
 
@@ -34,12 +42,25 @@ pub fn name_of(level: Level) -> Text {
 // Adds a tile, or renames the one that has this layout. Returns false if there's no room.
 pub fn save(solved: Solved, name: Str) -> Bool {
   @stored = read_all()
+  write(solved.layout, entry_of(solved, name))
+}
+
+// Adds a tile for a level from a link, unless it has one. Returns false if there's no room.
+pub fn receive(solved: Solved, sent_name: Str) -> Bool {
+  @stored = read_all()
+  entry = entry_of(solved, entry_for(solved.layout)?.design.name else sent_name)
+  if @stored.has(entry) or write(solved.layout, entry) { return true }
+  @unsaved[solved.layout.code()] = entry
+  false
+}
+
+fn entry_of(solved: Solved, name: Str) -> Entry {
   newest = @entries.first()?.order else 0
-  write(solved.layout, Entry {
+  Entry {
     design: Design { name, layout: solved.layout },
     par: solved.route.size,
     order: entry_for(solved.layout)?.order else (newest.checked_add(1) else newest),
-  })
+  }
 }
 
 pub fn remove(layout: Layout) { _ = write(layout, none) }
@@ -49,5 +70,6 @@ pub fn write(layout: Layout, entry: Entry?) -> Bool {
 
   is_written = Storage.set(:local, "{prefix}{layout.code()}", entry?.to_text())
   @stored = read_all()
+  if is_written or entry is none { _ = @unsaved.swap_remove(layout.code()) }
   is_written
 }

@@ -1,12 +1,20 @@
 // The section of Levels that has the made ones.
+import browser
 import icons { Icon }
+import router
 import widgets/dialog
 import ../game
 import ../tile { Tile }
+import ./design { Design }
 import ./editor
 import ./entry { Entry }
 import ./opener
 import ./shelf
+
+// The level is after the "#", which a browser doesn't send to any server.
+fn link_to(design: Design) -> Text {
+  "{window.origin}{router.url.cut('#').0.cut('?').0}#{design.to_link()}"
+}
 
 fn ask_to_remove(entry: Entry) {
   is_sure = await dialog.confirm(
@@ -20,6 +28,14 @@ fn ask_to_remove(entry: Entry) {
 }
 
 pub view YourLevels(focus_key: Str, on.close) {
+  // The key of the level whose link was last asked for, and whether the browser copied it.
+  var copying: (Text, Bool)? = none
+
+  fn copy_link(entry: Entry) {
+    is_copied = await Clipboard.write(link_to(entry.design))
+    @copying = (entry.key(), is_copied)
+  }
+
   fn make() {
     editor.open(game.level)
     on.close()
@@ -45,12 +61,24 @@ pub view YourLevels(focus_key: Str, on.close) {
             on.pick={play(entry)}
           />
           <div class="row">
+            <button class="ghost" on.click={await copy_link(entry)}>
+              <Icon name={icons.link}/>"Copy link"
+            </button>
             if entry.key() != game.level.key() {
               <button class="ghost" on.click={await ask_to_remove(entry)}>
                 <Icon name={icons.trash}/>"Remove"
               </button>
             }
+            <small role="status">
+              if @copying == (entry.key(), true) { "Copied." }
+            </small>
           </div>
+          if @copying == (entry.key(), false) {
+            <label>
+              "Copy this link yourself"
+              <input readonly autofocus value={link_to(entry.design)} on.mount={element.select()}/>
+            </label>
+          }
         </div>
       }
     </div>

@@ -1,0 +1,150 @@
+// Sharing a level by its link.
+import test_tabs { BrowserTab, css, open_blank_tab, wait }
+import ../playing { Player }
+import ../words
+import ./editing { tiles_in }
+import ./samples { detour, of_level, put }
+
+with test_tabs
+
+const refusal = "That link isn't a level."
+
+fn link_to(layout: Layout, name: Str = "Detour") -> Text { "/#{Design { name, layout }.to_link()}" }
+
+fn new_tab(browser: Str = "tab") -> BrowserTab {
+  tab = open_blank_tab(browser: browser)
+  tab.resize(800, 560)
+  tab.set_frame_rate(4)
+  tab.set_reduced_motion(true)
+  tab
+}
+
+// Waits for any search, and returns the title, the count and the par.
+fn standing(tab: BrowserTab) -> List<Text> {
+  wait(50ms)
+  tab.texts(css("header h2, #moves, #par"))
+}
+
+fn visit(tab: BrowserTab, address: Str) -> List<Text> {
+  tab.visit(address)
+  standing(tab)
+}
+
+fn reload(tab: BrowserTab) -> List<Text> {
+  tab.reload()
+  standing(tab)
+}
+
+fn in_detour(tab: BrowserTab) -> Player {
+  Player { tab, level: Level.of(samples.solved(detour()), "Detour") }
+}
+
+test "a link plays its level in another browser, and a reload doesn't open it afresh" {
+  set_time_limit(240s)
+  maker = editing.start_from(4)
+  maker.put("Stone", 2, 1)
+  maker.save_as("Detour")
+  maker.tab.click("Copy link")
+  copied = maker.tab.copied() else panic("nothing was copied")
+  expect maker.tab.is_visible("Copied.") and copied.starts_with("http") and copied.size < 500
+  link = "/#{copied.cut('#').1 else ""}"
+  expect copied.ends_with(link)
+
+  tab = new_tab("friend")
+  player = in_detour(tab)
+  expect visit(tab, link) == ["Detour", "0", "4"] and tiles_in(tab) == ["Detour", "Par 4"]
+  player.play([:flip(0, 2)])
+  expect reload(tab) == ["Detour", "1", "4"]
+  var desert = player.level.start().after(:flip(0, 2)) else panic("the flip was refused")
+  for _ in 0..3 {
+    tab.click("Hint")
+    wait(1s)
+    hint = player.advice()
+    move = desert.snake.moves()
+        .first_where(move => hint.starts_with(words.name_of(desert.snake, move)))
+      else panic("the hint names no move")
+    player.hold(desert, move)
+    tab.pointer_up()
+    desert = desert.after(move) else panic("the hint's move was refused")
+  }
+
+  expect tab.is_visible("Shade in 4 moves")
+  _ = playing.open_level(tab, 2)
+  expect reload(tab) == ["2. The Flip", "0", "2"]
+  expect visit(tab, link) == ["Detour", "0", "4"] and tiles_in(tab) == ["Detour", "Best 4, par 4"]
+}
+
+test "a link that's cut short, or that the editor couldn't have made, changes nothing" {
+  set_time_limit(240s)
+  player = playing.start_level(3)
+  tab = player.tab
+  player.move((13, 3), (3, 3))
+  link = link_to(detour())
+  for bad in [
+    link[..link.size - 1],
+    link[..link.size - 10],
+    "/#%E0%A4%A",
+    link_to(detour(), name: " ")[..],
+    link_to(put(detour(), :stone, 4, 1))[..],
+    link_to(put(of_level(1), :sand, 3, 1))[..],
+  ] {
+    other = new_tab()
+    for each_tab in [tab, other] {
+      expect visit(each_tab, bad) == ["3. The Whole Length", "1", "2"]
+      expect each_tab.is_visible(refusal) and tiles_in(each_tab).is_empty()
+    }
+
+    expect reload(other)[1] == "1" and not other.is_visible(refusal)
+    other.close()
+    for key in ["right", "enter", "escape"] { tab.press(key) }
+    expect not tab.is_visible(refusal)
+  }
+}
+
+test "a link keeps my name for its layout and my game in it, and another level's drops that game" {
+  set_time_limit(120s)
+  tab = new_tab()
+  _ = visit(tab, link_to(detour()))
+  in_detour(tab).play([:flip(0, 2)])
+  expect visit(new_tab(), "/#oops") == ["Detour", "1", "4"]
+  expect visit(new_tab(), link_to(detour(), name: "Theirs")) == ["Detour", "1", "4"]
+  expect visit(new_tab(), link_to(of_level(1))) == ["Detour", "0", "1"]
+  expect tiles_in(tab) == ["Detour", "Par 1", "Detour", "Par 4"]
+  expect reload(tab) == ["1. First Shade", "0", "1"]
+}
+
+test "a link plays even if there's no room to save its level" {
+  set_time_limit(120s)
+  tab = new_tab()
+  tab.set_storage_full(true)
+  expect visit(tab, link_to(detour())) == ["Detour", "0", "4"]
+  expect tab.is_visible("There's no room to save this level.")
+  expect tiles_in(tab) == ["Detour", "Par 4"]
+  in_detour(tab).follow_route()
+  expect tab.is_visible("Shade in 4 moves")
+  expect reload(tab) == ["1. First Shade", "0", "1"] and tiles_in(tab).is_empty()
+}
+
+test "a link asks before it leaves unsaved edits, and adds its level either way" {
+  set_time_limit(120s)
+  maker = editing.start_from(1)
+  tab = maker.tab
+  maker.put("Stone", 1, 1)
+  _ = visit(tab, "/#oops")
+  expect tab.is_visible(refusal)
+  _ = visit(tab, link_to(detour()))
+  tab.click("Keep editing")
+  expect maker.content(1, 1) == "a stone."
+  _ = visit(tab, link_to(of_level(2), name: "Second"))
+  tab.click("Lose my edits")
+  expect standing(tab) == ["Second", "0", "2"]
+  expect tiles_in(tab) == ["Second", "Par 2", "Detour", "Par 4"]
+}
+
+test "a link whose check is cancelled adds nothing" {
+  tab = new_tab()
+  tab.visit(link_to(detour()))
+  tab.click("Cancel")
+  expect standing(tab) == ["1. First Shade", "0", "1"] and tiles_in(tab).is_empty()
+  expect tab.address() == "/"
+}
