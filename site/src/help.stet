@@ -66,6 +66,22 @@ pub view Help(on.close) {
       </ul>
     </details>
     <details>
+      <summary>"Your own levels"</summary>
+      <ul>
+        <li>
+          "In Levels, Make a level opens a copy of the one you're on. "
+          "Choose what to put down, and pick spots."
+        </li>
+        <li>"For a new snake, choose Snake, pick 4 to 8 spots from the head on, and confirm."</li>
+        <li>"Find par works out the fewest moves that win. Then name the level, and save it."</li>
+        <li>
+          "It goes in Your levels, with a best of its own, and doesn't count toward the 54 stars. "
+          "Saving the same layout again renames it, and removing it keeps its best."
+        </li>
+        <li>"Copy link gives you a link that adds the level to a friend's, and plays it."</li>
+      </ul>
+    </details>
+    <details>
       <summary>"Keys"</summary>
       <p>"Choose with the arrow keys, and pick with Enter or Space."</p>
       <shortcuts.Sheet commands={commands}/>

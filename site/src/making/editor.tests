@@ -136,3 +136,15 @@ test "a search says nothing once it's cancelled, or overtaken by an edit, Undo o
     expect maker.content(4, 4) == if way == "Leave" { "sand." } else { "a stone." }
   }
 }
+
+test "the help explains making a level, and can be read in the editor" {
+  tab = editing.start_from(1).tab
+  tab.press("?")
+  tab.click("Your own levels")
+  for word in ["Make a level", "Find par", "Copy link"] {
+    expect tab.has_text(css("details[open]"), word)
+  }
+
+  tab.click("Close")
+  expect tab.texts(css("h2")) == ["Make a level"]
+}
