@@ -119,7 +119,7 @@ def try_shortcuts(tab, keys):
     tab.reload()
 
 
-def main():
+def main(play):
     names = [os.environ.get("CHROME"), os.environ.get("CHROME_PATH"), "chromium", "google-chrome"]
     chromium = next((name for name in names if name and shutil.which(name)), None)
     if not chromium:
@@ -144,4 +144,5 @@ def main():
                 browser.terminate()
 
 
-main()
+if __name__ == "__main__":
+    main(play)
