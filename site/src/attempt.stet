@@ -28,3 +28,19 @@ pub fn Attempt.after(self, move: Move) -> Attempt? {
   desert = try @desert.after(move)
   Attempt { desert, tracks: @tracks + [Track { move, snake: desert.snake }] }
 }
+
+// It's none if one of the moves is refused, or follows a win.
+pub spec fn played(start: Desert, moves: [Move]) -> Desert? {
+  if moves.is_empty() { return start }
+  before = try played(start, moves[..moves.size - 1])
+  if before.is_won() { none } else { before.after(moves[moves.size - 1]) }
+}
+
+pub spec fn wins(start: Desert, moves: [Move]) -> Bool {
+  played(start, moves) is some(end) and end.is_won()
+}
+
+pub spec fn is_shortest_win(start: Desert, route: [Move]) -> Bool {
+  wins(start, route)
+    and every other: List<Move> { other.size >= route.size or not wins(start, other) }
+}

@@ -81,7 +81,7 @@ pub fn Desert.after(self, move: Move) -> Desert? {
 
   claim (result is not none) == (@snake.can_try(move) and has_room(self, @snake.shape_after(move)))
   claim if result is some(next) {
-    next.terrain == @terrain
+    identical(next.terrain, @terrain)
       and next.things.size == @things.size
       and next.snake.segments == @snake.shape_after(move)
       and next.snake.segments.size == @snake.segments.size

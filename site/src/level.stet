@@ -1,4 +1,5 @@
 // One puzzle, and how a win in it is scored.
+import ./attempt { is_shortest_win }
 import ./desert { Desert }
 import ./making/par { Solved }
 import ./sketch
@@ -33,6 +34,13 @@ pub fn Level.of(solved: Solved, name: Str) -> Level {
 
 pub fn Level.start(self) -> Desert { sketch.read(@sketch) else panic("a level's sketch is wrong") }
 pub fn Level.par(self) -> Int { @route.size }
+
+// Wherever a made level came from, it can be won in its par and no fewer.
+pub proof fn made_level_has_true_par(level: Level) {
+  claim if level.made is not none {
+    level.par() == level.route.size and is_shortest_win(level.start(), level.route)
+  }
+}
 
 // What a level's best is saved under. A made level is its layout, whatever it's called.
 pub fn Level.key(self) -> Text {

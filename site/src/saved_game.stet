@@ -1,7 +1,7 @@
 // An unfinished game, as the browser keeps it. Only its moves are kept, and they're made again by
 // the rules, so no saved text can set up a position that play couldn't reach.
 import json { Json }
-import ./attempt { Attempt }
+import ./attempt { Attempt, played }
 import ./desert { Desert }
 import ./level { Level }
 import ./levels
@@ -83,13 +83,6 @@ spec fn is_made_by(attempt: Attempt, start: Desert, moves: [Move]) -> Bool {
 
 spec fn is_unfinished(start: Desert, moves: [Move]) -> Bool {
   not moves.is_empty() and played(start, moves) is some(end) and not end.is_won()
-}
-
-// It's none if one of the moves is refused, or follows a win.
-spec fn played(start: Desert, moves: [Move]) -> Desert? {
-  if moves.is_empty() { return start }
-  before = try played(start, moves[..moves.size - 1])
-  if before.is_won() { none } else { before.after(moves[moves.size - 1]) }
 }
 
 // No later move can make up for one that's refused.

@@ -58,7 +58,7 @@ fn outcomes(from: Desert) -> List<Desert> {
   moves.filter_map(move => from.after(move))
 }
 
-fn played(start: Desert, moves: [Move]) -> Desert {
+fn after_moves(start: Desert, moves: [Move]) -> Desert {
   var now = start
   for move in moves { now = now.after(move) else panic("a move was refused") }
   now
@@ -74,9 +74,9 @@ test "a plain search finds no win under par in any level either" {
 test "off the route, the search agrees with a plain one, and its route wins" {
   set_time_limit(120s)
   level = levels[each(0..levels.size)]
-  for astray in outcomes(played(level.start(), level.route[..max(level.par() - 2, 0)])) {
+  for astray in outcomes(after_moves(level.start(), level.route[..max(level.par() - 2, 0)])) {
     found = shortest_win(astray, 3)
     expect found?.size == fewest_moves(astray, 3)
-    if found is some(route) { expect played(astray, route).is_won() }
+    if found is some(route) { expect after_moves(astray, route).is_won() }
   }
 }

@@ -25,9 +25,9 @@ test "there's no way to win only once every position has been tried" {
   expect find(detour()).sentence() == "Par 4"
   walled_in = put(detour(), :stone, 4, 1)
   expect find(walled_in) == :no_way
-  expect find_within(Limits { reached: 49, tried: 49 }, walled_in) == :no_way
-  expect find_within(Limits { reached: 48 }, walled_in) == :too_hard
-  expect find_within(Limits { tried: 48 }, walled_in) == :too_hard
+  expect find(walled_in, limits: Limits { reached: 49, tried: 49 }) == :no_way
+  expect find(walled_in, limits: Limits { reached: 48 }) == :too_hard
+  expect find(walled_in, limits: Limits { tried: 48 }) == :too_hard
 }
 
 test "a beetle that can never leave its corner gets no par" {
