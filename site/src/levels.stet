@@ -15,6 +15,17 @@ pub fn par_of(key: Str) -> Int? {
   levels.first_where(level => level.name == key)?.par()
 }
 
+// A win sets only the best under its level's key, so a made level's win is nobody else's.
+pub proof fn made_level_has_own_key(level: Level, other: Level) {
+  claim if level.made is not none and other.made is not none and other.key() == level.key() {
+    other.sketch == level.sketch
+  }
+
+  claim if level.made is not none {
+    daily.date_of(level.key()) is none and every numbered in levels { numbered.name != level.key() }
+  }
+}
+
 pub const levels: List<Level> = [
   Level {
     name: "First Shade",
