@@ -221,6 +221,11 @@ dialog {
   color: var(--cream);
 }
 
+dialog.confirm {
+  width: min(26rem, 100vw - 1.5rem);
+  overflow-wrap: anywhere;
+}
+
 dialog header {
   display: flex;
   align-items: center;

@@ -183,7 +183,7 @@ pub fn withdraw_par() {
 pub action find_par() {
   skip if running
 
-  @verdict = "Working it out…"
+  @verdict = none
   finding = await searches.find(copy @layout)
   @verdict = finding?.sentence() else searches.failure
   if finding is some(:par(found)) { @solved = found }

@@ -2,6 +2,7 @@
 import test_tabs { BrowserTab, css, wait }
 import ../playing
 import ../snake { Move }
+import ../words
 import ./editing { make_five_mover, tiles_in }
 import ./samples { detour, five_mover }
 
@@ -197,4 +198,41 @@ test "a saved game whose made level is damaged or forged is dropped silently" {
 
   tab.store(:local, "sidewinder-steps-game", saved)
   expect reload(tab) == ["Five", "1", "5"]
+}
+
+test "an Enter that's held on Save doesn't go on to open the level, and so drop the game" {
+  set_time_limit(120s)
+  player = playing.start_level(3)
+  tab = player.tab
+  player.move((13, 3), (3, 3))
+  _ = editing.open_on(tab, samples.of_level(3)).find_par()
+  tab.type("Name", "Mine")
+  tab.key_down("enter")
+  tab.key_repeat("enter")
+  tab.key_up("enter")
+  expect tiles_in(tab) == ["Mine", "Par 2"] and player.moves() == "1"
+}
+
+test "a snake of any length can be played, with its hint and its flights" {
+  set_time_limit(240s)
+  tab = playing.start().tab
+  open = samples.put(samples.of_level(1), :sand, 4, 2)
+  for length in 4..=8 {
+    layout = open.with_snake(List.filled_by(length, i => samples.spot_of(open, i + 1, 5)))
+      else panic("the snake doesn't fit")
+    route = samples.solved(layout).route
+    store(tab, "Length {length}", layout, route.size, length)
+    player = editing.play(tab, "Length {length}", layout)
+    var desert = layout.start()
+    for move in route {
+      tab.click("Hint")
+      expect player.advice().starts_with(words.name_of(desert.snake, move))
+      player.hold(desert, move)
+      tab.pointer_up()
+      wait(1.75s)
+      desert = desert.after(move) else panic("a move was refused")
+    }
+
+    expect tab.is_visible("It can't be done in fewer.")
+  }
 }

@@ -53,7 +53,7 @@ pub view Workshop(on.help, on.save: Text) {
   <header>
     <hgroup><h1>"Sidewinder Steps"</h1><h2>"Make a level"</h2></hgroup>
     <p role="status" id="verdict" class.unknown={editor.verdict is none}>
-      {editor.verdict else "No par yet"}
+      if @is_searching { "Working it out…" } else { {editor.verdict else "No par yet"} }
     </p>
     <div class="tools">
       <Tool label="Help" icon={icons.circle_question_mark} on.click={on.help()}/>
