@@ -1,6 +1,6 @@
 # Sidewinder Steps
 
-A puzzle on a canvas. You're a sidewinder, and you move by lifting part of your body and setting it down to one side. Each landing pushes up a ridge that rolls the beetles and pebbles beside it. Herd every beetle into a burrow and get your head into the shade, in as few moves as you can. There are eighteen levels, and a new one each day.
+A puzzle on a canvas. You're a sidewinder, and you move by lifting part of your body and setting it down to one side. Each landing pushes up a ridge that rolls the beetles and pebbles beside it. Herd every beetle into a burrow and get your head into the shade, in as few moves as you can. There are eighteen levels, a new one each day, and an editor in which to make your own and send them to a friend.
 
 It's written in Stet, whose pages are experimental. It has only been tried in Chromium.
 
@@ -45,7 +45,7 @@ It's written in Stet, whose pages are experimental. It has only been tried in Ch
 - A new snake is 4 to 8 spots, head first. Each is bare sand or under the old snake, touches the one before, and is picked once. The old snake stands until you confirm. Until then Undo takes back the last pick, and Escape or choosing a tool drops them all.
 - In a snake of 5 or 7, neither end is nearer to the middle segment, and it's the head that swings around it.
 - The arrow keys move over the board as it's shown, and Enter picks. Z and Y are Undo and Redo.
-- A reload keeps each tab's editor and its layout, but not its par, its name or its Undo. A new tab gets the editor that changed last, if that was never left, so closing a tab loses nothing. Leaving asks first if the layout isn't the one that the editor opened on.
+- A reload keeps each tab's editor and its layout, but not its par, its name or its Undo. The unsaved edits that changed last also come back in a new tab, in case theirs was closed. Leaving asks first if the layout isn't the one that the editor opened on.
 
 **Par**
 
@@ -72,7 +72,10 @@ It's written in Stet, whose pages are experimental. It has only been tried in Ch
 ## Limits
 
 - If two tabs save within a few milliseconds, one change may be lost.
-- "Find par" gives up once it has come to more than 200,000 positions, or tried every move from 100,000. That's enough for every numbered level but 16.
+- "Find par" gives up once it has come to more than 200,000 positions, or tried every move from 100,000. That's enough for every numbered level but 16. On the desktop computer where it was timed, level 13 takes under 2 seconds, giving up usually takes 4 to 6, and the slowest layout that was found takes 15. It can need 375 MB, and hasn't been tried on a phone.
+- A made level takes as long to check as its par took to find, once in each visit. That includes a reload in the middle of its game.
+- A link is under 500 characters so long as the page's own address is at most 90.
+- With 1,000 made levels, Levels takes over a second to open.
 - A hint's search is bounded, so off the known route it may miss a win and tell you to undo. One move off the route in the last level, that's the answer about half the time.
 - A very long game is slow to come back: 1,000 moves take a fifth of a second, 5,000 take a second, and 10,000 take five seconds and 500 MB.
 
@@ -101,26 +104,39 @@ These hold for every position and every move. No other code can alter a `Snake`,
 - A preview is refused exactly when the move is. Otherwise it has the shape that the snake then takes, just the rolls that then happen, the things that are touched but stay, and whether the head reaches the shade.
 - A move adds exactly one to the count, which starts at 0. There's no move after a win.
 - A level is won exactly when the head is in the shade and every beetle is in a burrow. A count gets the stars that are given above.
-- Only an attempt that's won can set a score. It sets that of the level that it's recorded for, to the lower of its count and the old score, and no other. No change to the record loses a score or makes it worse. The page saves in just five ways: to record a win, a visit to a level, the sound switch or the game, and to mend damaged scores.
-- No best that's under the par found for its name is ever read from what was saved.
+- Only an attempt that's won can set a score. It sets that of the level that it's recorded for, to the lower of its count and the old score, and no other. No change to the record loses a score or makes it worse. The page saves in just seven ways: to record a win, a visit to a level, the sound switch, the game, the editor or a made level's tile, and to mend damaged scores.
+- No best that's under the par found for its level is ever read from what was saved.
+- Any win that a search finds, for a hint or for a par, is as short as any.
 
 **A saved game**
 
-- What's made for saving is the level's name and the attempt's moves, exactly when there's a move and no win.
-- A game that's been read comes back exactly when its level is found, it has a move, the rules allow each one, and none wins. It's then just what those moves make from the start of a level of that name, and so is each step that's handed to Undo.
+- What's made for saving has the level's key, which is its name unless it was made, and the attempt's moves, exactly when there's a move and no win.
+- A game that's been read comes back exactly when its level is found, it has a move, the rules allow each one, and none wins. It's then just what those moves make from the start of a level that has that key, and so is each step that's handed to Undo.
 - Saving a game never writes where the scores are kept, and restoring one writes nothing.
+
+**Made levels**
+
+- A made level can be won in its par and no fewer, by the moves that play allows. Only the search can make one, so that holds whatever link or saved text it came from.
+- "There's no way to win." is found only if no moves at all win. "Add some shade." and "Add a burrow." are found exactly when they apply, in that order.
+- A made level's best is under a key that no numbered level or dune has, and that another made level has only if its sketch is the same. So winning it changes no other level's best. Saving or removing a tile, and keeping the editor, never write where the scores are.
+- A piece is refused exactly when the snake is on its spot. Otherwise it replaces what was there, or sits on the burrow if it's a pebble, and nothing else changes.
+- A pick for a new snake is refused exactly when it's a ninth, a repeat, off bare sand and the old snake, or not touching the one before. Every layout's snake has 4 to 8 segments, and lies on bare sand.
+- A link is read only if it's exactly the text that its name and layout would be given.
 
 ### Where the proofs stop
 
-- **They're about calls that return.** `stet prove` also lists some claims as assuming that the code which they call returns: `Snake.shape_after`, `Snake.moves`, `Desert.refusal_of`, `Desert.after`, and the restoring of a saved game, which assumes that its level's sketch can be read. It's proved that listing the moves can't panic, and that a move always ends and can only panic if a coordinate overflows 64 bits. That's checked at run time, and no level is even twenty spots across. Memory and time are assumed not to run out. That the page records only a won attempt, and that saving a game leaves the scores alone, also rest on Stet's model of a page, which is experimental.
-- **They stop at plain values.** No claim says that the page passes the rules the right position, records every win and for the level that was played, or draws and words their answers faithfully.
-- **They stop at the browser's storage.** That each save changes the latest record, and doesn't replace it, is only tested. So is the text that's written, for the scores and for a game.
+- **They're about calls that return.** `stet prove` also lists some claims as assuming that the code which they call returns: `Snake.shape_after`, `Snake.moves`, `Desert.refusal_of`, `Desert.after`, and the restoring of a saved game and all that rests on a search, which also assume that a level's sketch can be read. It's proved that listing the moves can't panic, and that a move always ends and can only panic if a coordinate overflows 64 bits. That's checked at run time, and no level is even twenty spots across. Memory and time are assumed not to run out. That the page records only a won attempt, and that saving a game leaves the scores alone, also rest on Stet's model of a page, which is experimental.
+- **They stop at plain values.** No claim says that the page passes the rules the right position, records every win and for the level that was played, opens the made level that was asked for, or draws and words their answers faithfully.
+- **They stop at the browser's storage.** That each save changes the latest record, and doesn't replace it, is only tested. So is the text that's written, for the scores, a game, the editor and a tile. The par on a tile is what was saved, under a checksum, and isn't found again until the tile is picked.
 
 ## What's only tested
 
 - That each level can be won in par, and nothing shorter wins. Two separate searches agree on that for the eighteen levels. For the daily dunes, one is run on two years of dates and on random ones.
-- That the search behind a hint finds a shortest win, and how many moves a hint says to undo.
+- That a search finds a win before it gives up, for a hint and for the par of every numbered level but 16, and how many moves a hint says to undo.
 - That a sketch is read as it's drawn, and that the grid's directions run clockwise in the picture.
+- That a layout's sketch and its link say just what the editor shows, and that a link which is cut short or altered, or has a name or an outline that the editor couldn't save, is refused.
+- The editor, by mouse, touch and keys: its Undo, its reloads, that it leaves the game alone, and that an edit withdraws the par. Names, tiles and links, with damage, forgery, two tabs and no room.
+- That the page responds during a real search, and shows a link that it can't copy. That's site/test/making.py, which needs Python too.
 - That the pointer and the arrow keys can reach each allowed move, that Shift and the arrow keys bring up all that the pointer can, and where a refused move is crossed out.
 - That a click or a tap does what pointing there said, and that the press which wins a level doesn't also press a button on its card.
 - That the letter shortcuts work in other keyboard layouts. That's site/test/keyboards.py, which needs Python and `stet test --scripts`.
@@ -135,7 +151,7 @@ No test listens to the sounds. By touch, a visit's first sound comes late, since
 
 ## The code
 
-It's all in site/src, with each file's tests beside it, apart from one script in site/test.
+It's all in site/src, with each file's tests beside it, apart from two scripts in site/test.
 
 | | |
 |-|-|
@@ -144,6 +160,7 @@ It's all in site/src, with each file's tests beside it, apart from one script in
 | Plain functions for the page | attempt, choices, forecast, scores, saved_game, words, point, camera, pose, flight |
 | State | game, hints, progress, sound |
 | Views | app, board, advice, victory, level_list, help, and their small parts |
-| Painting | scene, and paint/ |
+| Painting | stage, scene, and paint/ |
+| Made levels, in making/ | Plain functions: layout, par, design, entry, cursor. State: editor, draft, shelf, searches, opener. Views: workshop, easel, your_levels |
 
-It uses Stet's look, icons, dialog, shortcuts and extra/undo. It leaves out toasts and tooltips, since the line under the board gives advice without covering the sand, and the message about scores has to go at the first pick, which a toast can't be told to. It also leaves out extra/zoomable, since the whole clearing always fits on the board and a drag is a move.
+It uses Stet's look, icons, dialog, shortcuts and extra/undo. It leaves out toasts and tooltips, since the line under the board gives advice without covering the sand, and the messages about scores and links have to go at the first pick, which a toast can't be told to. It also leaves out extra/zoomable, since the whole clearing always fits on the board and a drag is a move.

@@ -1,9 +1,10 @@
 import ../levels { levels }
 import ./samples { detour, five_mover, of_level, put }
 
-test "levels 1 to 15 get the par that they have" {
+test "every numbered level but 16 gets the par that it has" {
   set_time_limit(120s)
-  number = each(1..=15)
+  number = each(1..=18)
+  if number == 16 { return }
   expect find(of_level(number)).sentence() == "Par {levels[number - 1].par()}"
 }
 
