@@ -70,8 +70,9 @@ test "a snake can be laid by touch on a phone" {
 
 test "on a board that's turned, each arrow key still goes the way that it points" {
   maker = editing.start_from(3)
-  maker.tab.resize(375, 667)
+  maker.tab.resize(375, 812)
   middle = maker.pixel(4, 4)
+  expect maker.pixel(5, 4).x == middle.x
   for (key, place, row) in [("down", 5, 4), ("up", 3, 4), ("left", 4, 5), ("right", 4, 3)] {
     maker.point_at(4, 4)
     maker.tab.press(key)
