@@ -41,6 +41,8 @@ It's written in Stet, whose pages are experimental. It has only been tried in Ch
 **Making**
 
 - "Make a level", in Levels, opens an editor on a copy of the current level's start. The clearing's outline is fixed, and the editor never changes the unfinished game.
+- "Make from here", beside it, opens the editor on the game's position as it stands. It's enabled while the game has a move and isn't won, in any kind of level. Beetles that are home are left out, and their burrows stay.
+- Shade or a burrow under the snake, and shade under a beetle or a pebble, then become sand. If any did, the page says "Covered shade and burrows are now sand." until the first pick, a reload or another message.
 - Choose sand, stone, shade, burrow, beetle or pebble, and pick spots. That replaces what was there, except that a pebble sits on a burrow. A spot under the snake is refused. A pick that changes nothing isn't an edit.
 - A new snake is 4 to 8 spots, head first. Each is bare sand or under the old snake, touches the one before, and is picked once. The old snake stands until you confirm. Until then Undo takes back the last pick, and Escape or choosing a tool drops them all.
 - In a snake of 5 or 7, neither end is nearer to the middle segment, and it's the head that swings around it.
@@ -50,12 +52,13 @@ It's written in Stet, whose pages are experimental. It has only been tried in Ch
 **Par**
 
 - "Find par" gives the first that applies: "Add some shade.", "Add a burrow." if there's a beetle and no burrow, "Par N", "There's no way to win." or "Too hard to work out. Try a simpler level."
+- "Make from here" starts Find par by itself. That gives what's left of the level's par if the moves so far were on a shortest way to win, and nothing was covered. Otherwise the position can need more, or have no par, and the editor says what the search found. A par is always the fewest moves that win, so it's never just the level's less the moves made.
 - The search is limited by its work and never by the clock, so one layout gets the same answer on every device. It can be cancelled. Any edit, Undo or Redo cancels it, and withdraws the par.
 
 **Saving and playing**
 
 - Save needs a par, and a name of 1 to 30 characters after trimming. A letter with its accents, or an emoji, is one character. So that its link is short enough, a name also has to fit in 240 bytes, which any 30 code points do.
-- Saving closes the editor and shows the tile in Your levels, newest first. If there's no room, it says so, and the editor stays.
+- Saving closes the editor and shows the tile, with its buttons, in Your levels, newest first. If there's no room, it says so, and the editor stays.
 - A level is its layout. Saving that again renames its tile, which keeps its place. A made level has its own best, even if it has the name or the layout of a numbered level.
 - It plays as a dune does, in the light of noon, and doesn't count toward the 54 stars.
 - No par is taken on trust. Before a level from a link or from what's saved is played, its par is found again, once in each visit. Meanwhile the page says "Checking the level…", which can be cancelled.
