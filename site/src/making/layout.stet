@@ -5,6 +5,8 @@ import ../hex { Hex, are_neighbors }
 import ../levels { levels }
 import ../sketch
 import ../snake { Snake, is_connected, overlaps }
+import ../terrain { Ground }
+import ../things { Kind }
 
 // `mark` is what stands for it in a sketch, and `letter` in a link.
 pub table Piece    | mark: u8 | letter: u8 | label: Str {
@@ -54,6 +56,35 @@ fn from_marks(marks: [(Hex, u8)]) -> Layout? {
 fn piece_marked(mark: u8) -> Piece? { Piece.all.first_where(piece => piece.mark == mark) }
 
 pub fn Layout.from_sketch(drawn: Str) -> Layout? { from_marks(try sketch.marks_of(drawn)) }
+
+// A position in a game, as the start of a level.
+pub fn Layout.of(desert: Desert) -> Layout {
+  require shortest_snake <= desert.snake.segments.size <= longest_snake
+
+  pieces = Map.of(desert.terrain.spots.keys(), spot => (spot, piece_at(desert, spot)))
+  Layout { pieces, snake: desert.snake }
+}
+
+fn piece_at(desert: Desert, spot: Hex) -> Piece {
+  if desert.snake.segments.has(spot) { return :sand }
+  piece_for(desert.things.first_where(thing => thing.is_at(spot))?.kind, desert.terrain.at(spot))
+}
+
+table piece_for(thing: Kind?, ground: Ground) -> Piece {
+  some(:beetle) | _                  => :beetle
+  some(:pebble) | :burrow            => :pebble_on_burrow
+  some(:pebble) | _                  => :pebble
+  none          | :sand              => :sand
+  none          | :shade             => :shade
+  none          | :burrow            => :burrow
+  none          | :stone or :outside => :stone
+}
+
+// Whether any shade or burrow is under something that it can't share a layout's spot with.
+pub fn has_covered_ground(desert: Desert) -> Bool {
+  desert.snake.segments.any(segment => desert.terrain.at(segment) != :sand)
+    or desert.things.any(thing => desert.terrain.at(thing.spot) == :shade)
+}
 
 pub fn Layout.sketch(self) -> Text {
   sketch.write(Map.of(@pieces.keys(), spot => (spot, @digit_at(spot) else @pieces[spot].mark)))

@@ -1,4 +1,5 @@
 import time { Date }
+import ../things { Thing }
 import ./samples { of_level, put, spot_of }
 
 test "any level or dune is copied exactly, and its code reads back" (date: Date) {
@@ -85,4 +86,50 @@ test "a code that the editor couldn't have made isn't read" {
   }
 
   expect Layout.from_code("") is none
+}
+
+test "a position leaves out the beetles that are home, and keeps their burrows" {
+  desert = levels[2].start().after(:flip(0, 7)) else panic("the flip was refused")
+  expect desert.beetles_home() == 3 and not has_covered_ground(desert)
+  expect Layout.of(desert).code()
+    == "sssssss-ssssssss-sssssssss-s8sxxs1s-os7sss2so-ss6543sh-ssssssshh-sosssssh"
+}
+
+test "covered shade and burrows become sand, apart from a burrow under a pebble" {
+  (mark, ground) = (each('1', '4', 'b', 'p'), each(Ground.shade, Ground.burrow))
+  bare = sketch.read("1 2 3 4 b p ~ O") else panic("the sketch is wrong")
+  var terrain = copy bare.terrain.value
+  terrain.spots[Hex { q: "1234bp".find(u8(mark)) else panic("there's no such mark") }] = ground
+  goes_home = mark == 'b' and ground == :burrow
+  things = bare.things.map(was => Thing { ..was, is_home: goes_home and was.kind == :beetle })
+  desert = Desert.of(terrain, bare.snake, things) else panic("that isn't a position")
+  (drawn, is_covered) = match (mark, ground) {
+    ('b', :burrow) => ("1 2 3 4 O p ~ O", false)
+    ('p', :burrow) => ("1 2 3 4 b P ~ O", false)
+    else => ("1 2 3 4 b p ~ O", true)
+  }
+
+  expect Layout.of(desert).sketch() == drawn and has_covered_ground(desert) == is_covered
+}
+
+test "any position in a level or a dune makes a layout that can be played and shared" (
+  date: Date,
+  number: u8,
+  choices: List<u8>,
+) {
+  level = levels.get(Int(number) % 19) else daily.level_for(date)
+  var desert = level.start()
+  expect Layout.of(desert) == Layout.from_sketch(level.sketch)
+  for choice in choices {
+    allowed = desert.snake.moves().filter_map(move => desert.after(move))
+    if allowed.is_empty() { break }
+    desert = allowed[Int(choice) % allowed.size]
+
+    layout = Layout.of(desert)
+    (start, out) = (layout.start(), desert.things.filter(thing => not thing.is_home))
+    expect start.snake == desert.snake
+    expect start.things == out.sorted_by(thing => (thing.spot.r, thing.spot.q))
+    expect has_covered_ground(desert) == (start.terrain != desert.terrain)
+    expect Layout.from_code(layout.code()) == layout
+  }
 }
