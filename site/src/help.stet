@@ -72,6 +72,10 @@ pub view Help(on.close) {
           "In Levels, Make a level opens a copy of the one you're on. "
           "Choose what to put down, and pick spots."
         </li>
+        <li>
+          "Part of the way through a level, Make from here opens the position as it stands, "
+          "and finds its par. Your game stays as you left it."
+        </li>
         <li>"For a new snake, choose Snake, pick 4 to 8 spots from the head on, and confirm."</li>
         <li>"Find par works out the fewest moves that win. Then name the level, and save it."</li>
         <li>

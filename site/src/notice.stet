@@ -1,4 +1,4 @@
-// A line over the board about something that couldn't be done. It goes at the next pick.
+// A line over the board about something that couldn't be done or kept. It goes at the next pick.
 var sentence: Text? = none
 
 pub fn show(text: Str) { @sentence = text }

@@ -10,6 +10,7 @@ import ./level { Level }
 import ./levels { levels }
 import ./point { Point, center_of }
 import ./snake { Move }
+import ./words
 
 pub data Player { tab: BrowserTab, level: Level }
 
@@ -108,6 +109,19 @@ pub fn Player.play(self, moves: [Move]) {
     @tab.pointer_up()
     desert = desert.after(move) else panic("a move was refused")
   }
+}
+
+// Asks for a hint, makes the move that it names, and returns the position after that.
+pub fn Player.follow_hint(self, desert: Desert) -> Desert {
+  @tab.click("Hint")
+  wait(1s)
+  hint = @advice()
+  move = desert.snake.moves()
+      .first_where(move => hint.starts_with(words.name_of(desert.snake, move)))
+    else panic("the hint names no move")
+  @hold(desert, move)
+  @tab.pointer_up()
+  desert.after(move) else panic("the hint's move was refused")
 }
 
 pub fn Player.touch(self, column: Int, row: Int, finger: Int = 1) {

@@ -2,13 +2,14 @@
 import unicode
 import extra/undo
 import widgets/dialog
+import ../desert { Desert }
 import ../hex { Hex }
 import ../level { Level }
 import ../levels { levels }
 import ../notice
 import ./design
 import ./draft { Draft }
-import ./layout { Layout, Objection, Piece }
+import ./layout { Layout, Objection, Piece, has_covered_ground }
 import ./par { Solved }
 import ./searches
 import ./shelf
@@ -53,9 +54,19 @@ fn layout_of(level: Level) -> Layout {
   Layout.from_sketch(level.sketch) else panic("a level has no layout")
 }
 
-pub fn open(level: Level) {
-  @original = layout_of(level)
-  arrive_at(layout_of(level))
+pub fn open(level: Level) { open_on(layout_of(level)) }
+
+// The par has to be searched for. What's left of the level's can be too few moves to win in, if one
+// was wasted or some ground is covered.
+pub fn open_at(position: Desert) {
+  open_on(Layout.of(position))
+  if has_covered_ground(position) { notice.show("Covered shade and burrows are now sand.") }
+  find_par()
+}
+
+fn open_on(start: Layout) {
+  @original = start
+  arrive_at(start)
   @history.clear()
   @cursor = none
   @typed_name = ""

@@ -141,7 +141,7 @@ test "the help explains making a level, and can be read in the editor" {
   tab = editing.start_from(1).tab
   tab.press("?")
   tab.click("Your own levels")
-  for word in ["Make a level", "Find par", "Copy link"] {
+  for word in ["Make a level", "Make from here", "Find par", "Copy link"] {
     expect tab.has_text(css("details[open]"), word)
   }
 

@@ -1,7 +1,6 @@
 // Sharing a level by its link.
 import test_tabs { BrowserTab, css, open_blank_tab, wait }
 import ../playing { Player }
-import ../words
 import ./editing { tiles_in }
 import ./samples { detour, of_level, put }
 
@@ -56,18 +55,7 @@ test "a link plays its level in another browser, and a reload doesn't open it af
   player.play([:flip(0, 2)])
   expect reload(tab) == ["Detour", "1", "4"]
   var desert = player.level.start().after(:flip(0, 2)) else panic("the flip was refused")
-  for _ in 0..3 {
-    tab.click("Hint")
-    wait(1s)
-    hint = player.advice()
-    move = desert.snake.moves()
-        .first_where(move => hint.starts_with(words.name_of(desert.snake, move)))
-      else panic("the hint names no move")
-    player.hold(desert, move)
-    tab.pointer_up()
-    desert = desert.after(move) else panic("the hint's move was refused")
-  }
-
+  for _ in 0..3 { desert = player.follow_hint(desert) }
   expect tab.is_visible("Shade in 4 moves")
   _ = playing.open_level(tab, 2)
   expect reload(tab) == ["2. The Flip", "0", "2"]

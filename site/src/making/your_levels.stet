@@ -41,6 +41,11 @@ pub view YourLevels(focus_key: Str, on.close) {
     on.close()
   }
 
+  fn make_from_here() {
+    editor.open_at(game.desert)
+    on.close()
+  }
+
   fn play(entry: Entry) {
     if entry.key() != game.level.key() { opener.open(:tile(entry)) }
     on.close()
@@ -54,7 +59,12 @@ pub view YourLevels(focus_key: Str, on.close) {
     on.keydown={if event.repeat and event.key == "Enter" { event.prevent_default() }}
   >
     <h3 id="yours">"Your levels"</h3>
-    <button on.click={make()}><Icon name={icons.plus}/>"Make a level"</button>
+    <div class="row">
+      <button on.click={make()}><Icon name={icons.plus}/>"Make a level"</button>
+      <button disabled={game.attempt.move_count() == 0 or game.is_won} on.click={make_from_here()}>
+        <Icon name={icons.map_pin}/>"Make from here"
+      </button>
+    </div>
     <div class="tiles noon">
       for entry in shelf.entries key entry.key() {
         <div class="made" role="group" aria-label={entry.design.name}>
