@@ -497,6 +497,11 @@ canvas:focus-visible {
   align-content: start;
 }
 
+/* Levels scrolls to the tile that has the focus, and this brings its buttons along. */
+.made .tile {
+  scroll-margin-bottom: 4rem;
+}
+
 .made .row {
   --gap: 0.3rem;
   font-size: 0.9rem;

@@ -2,6 +2,7 @@
 import random
 import test_tabs { BoundingBox, BrowserTab, css, wait }
 import ./making/editing
+import ./making/samples
 import ./playing { Player }
 
 with test_tabs
@@ -181,6 +182,48 @@ test "in the smallest windows, the card and the dialogs fit too" {
     expect not tab.overflows_horizontally(css("dialog, .tiles, .lessons"))
     tab.click("Close")
   }
+}
+
+// Expects the tile that has the focus, and the buttons under it, to be wholly inside Levels.
+fn expect_tile_in_sight(tab: BrowserTab, screen: Screen) {
+  expect_laid_out(tab, screen, ".made:focus-within button", 3)
+  (frame, made) = (tab.bounding_box(css("dialog")), tab.bounding_box(css(".made:focus-within")))
+  expect frame.y <= made.y and made.y + made.height <= frame.y + frame.height
+}
+
+test "after Save, the new tile and its buttons are in sight" {
+  set_time_limit(120s)
+  screen = each(
+    Screen { width: 1280, height: 800 },
+    Screen { width: 375, height: 667 },
+    // In this one, the tile would just fit without any scrolling, but its buttons wouldn't.
+    Screen { width: 1280, height: 850 },
+    Screen { width: 320, height: 568 },
+    Screen { width: 844, height: 290 },
+  )
+  tab = playing.start().tab
+  tab.set_reduced_motion(true)
+  tab.resize(screen.width, screen.height)
+  editing.make_five_mover(tab, "Mine")
+  expect_tile_in_sight(tab, screen)
+  tab.click("Close")
+
+  // The second save renames a tile that's no longer first.
+  editing.open_on(tab, samples.of_level(1)).save_as("Newer")
+  tab.click("Close")
+  editing.make_five_mover(tab, "W".repeat(30))
+  expect tab.has_text(css(".made:focus-within"), "WWW")
+  expect_tile_in_sight(tab, screen)
+}
+
+test "both ways to make a level fit within the width of Levels" {
+  tab = playing.start().tab
+  tab.resize(320, 568)
+  tab.click("Levels")
+  frame = tab.bounding_box(css("dialog"))
+  boxes = ["Make a level", "Make from here"].map(label => tab.bounding_box(label))
+  expect boxes.all(box => frame.x <= box.x and box.x + box.width <= frame.x + frame.width)
+  expect not boxes[0].overlaps(boxes[1]) and not tab.overflows_horizontally(css("dialog"))
 }
 
 // Slides a finger from one of the first level's spots to another, and returns how far that
