@@ -6,7 +6,7 @@ import ../levels { levels }
 import ../sketch
 import ../snake { Snake, is_connected, overlaps }
 import ../terrain { Ground }
-import ../things { Kind }
+import ../things { Kind, Thing }
 
 // `mark` is what stands for it in a sketch, and `letter` in a link.
 pub table Piece    | mark: u8 | letter: u8 | label: Str {
@@ -60,6 +60,19 @@ pub fn Layout.from_sketch(drawn: Str) -> Layout? { from_marks(try sketch.marks_o
 // A position in a game, as the start of a level.
 pub fn Layout.of(desert: Desert) -> Layout {
   require shortest_snake <= desert.snake.segments.size <= longest_snake
+  claim result.snake == desert.snake
+  claim every spot: Hex { result.pieces.has(spot) == desert.terrain.spots.has(spot) }
+  claim every spot, piece in result.pieces {
+    ground = desert.terrain.at(spot)
+    has_snake = desert.snake.segments.has(spot)
+    has_beetle = desert.things.has(Thing { kind: :beetle, spot, is_home: false })
+    has_pebble = desert.things.has(Thing { kind: :pebble, spot })
+    (piece == :beetle) == has_beetle
+      and (piece is :pebble | :pebble_on_burrow) == has_pebble
+      and (piece == :stone) == (ground is :stone | :outside)
+      and (piece is :burrow | :pebble_on_burrow) == (ground == :burrow and not has_snake)
+      and (piece == :shade) == (ground == :shade and not (has_snake or has_beetle or has_pebble))
+  }
 
   pieces = Map.of(desert.terrain.spots.keys(), spot => (spot, piece_at(desert, spot)))
   Layout { pieces, snake: desert.snake }
@@ -82,6 +95,13 @@ table piece_for(thing: Kind?, ground: Ground) -> Piece {
 
 // Whether any shade or burrow is under something that it can't share a layout's spot with.
 pub fn has_covered_ground(desert: Desert) -> Bool {
+  // No shade or burrow is lost without the player being told.
+  claim result == any spot, ground in desert.terrain.spots {
+    piece = piece_at(desert, spot)
+    (ground == :shade and piece != :shade)
+      or (ground == :burrow and piece is not :burrow | :pebble_on_burrow)
+  }
+
   desert.snake.segments.any(segment => desert.terrain.at(segment) != :sand)
     or desert.things.any(thing => desert.terrain.at(thing.spot) == :shade)
 }
