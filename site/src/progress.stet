@@ -10,7 +10,7 @@ import ./scores { Progress }
 pub const scores_key = "sidewinder-steps"
 
 // The game has a key of its own, so that nothing which befalls it can touch the scores.
-const game_key = "sidewinder-steps-game"
+pub const game_key = "sidewinder-steps-game"
 
 live saved =
   storage.slot(scores_key, Progress(), from_text: Progress.from_text, to_text: Progress.to_text)

@@ -1,7 +1,7 @@
 // What's kept of the editor. Each tab has its own for a reload, and the unsaved edits that changed
 // last are also kept for a new tab, in case theirs was closed.
 import page
-import ../progress { scores_key }
+import ../progress { game_key, scores_key }
 import ./layout { Layout }
 
 const draft_key = "sidewinder-steps-editor"
@@ -18,7 +18,7 @@ pub fn last() -> Draft? {
 }
 
 pub fn keep(draft: Draft?) {
-  claim before Storage.set(_, key, _) { key != scores_key }
+  claim before Storage.set(_, key, _) { key != scores_key and key != game_key }
 
   text = draft.map(kept => "{kept.original.code()} {kept.layout.code()}") else ""
   if Storage.get(:session, draft_key) == text { return }

@@ -59,6 +59,8 @@ pub fn open(level: Level) { open_on(layout_of(level)) }
 // The par has to be searched for. What's left of the level's can be too few moves to win in, if one
 // was wasted or some ground is covered.
 pub fn open_at(position: Desert) {
+  claim never uses Storage.set except [draft.keep]
+
   open_on(Layout.of(position))
   if has_covered_ground(position) { notice.show("Covered shade and burrows are now sand.") }
   find_par()
@@ -76,6 +78,8 @@ fn open_on(start: Layout) {
 
 // Returns false if the player would rather stay.
 pub fn ask_to_leave() -> Bool {
+  claim never uses Storage.set except [draft.keep]
+
   if @original is some(before) and before != @layout {
     is_sure = await dialog.confirm(
       "Leave without saving?",
@@ -95,6 +99,8 @@ pub fn type_name(typed: Str) { @typed_name = typed }
 
 // Returns the key of the level that was saved, or none if the editor stays.
 pub fn save() -> Text? {
+  claim never uses Storage.set except [draft.keep, shelf.write]
+
   (found, name) = (try @solved, try design.name_from(@typed_name))
   if not shelf.save(found, name) {
     notice.show("There's no room to save this level.")

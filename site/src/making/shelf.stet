@@ -2,7 +2,7 @@
 // another tab can cost the rest.
 import storage
 import ../level { Level }
-import ../progress { scores_key }
+import ../progress { game_key, scores_key }
 import ./design { Design }
 import ./entry { Entry }
 import ./layout { Layout }
@@ -66,7 +66,7 @@ fn entry_of(solved: Solved, name: Str) -> Entry {
 pub fn remove(layout: Layout) { _ = write(layout, none) }
 
 pub fn write(layout: Layout, entry: Entry?) -> Bool {
-  claim before Storage.set(_, key, _) { key != scores_key }
+  claim before Storage.set(_, key, _) { key != scores_key and key != game_key }
 
   is_written = Storage.set(:local, "{prefix}{layout.code()}", entry?.to_text())
   @stored = read_all()
