@@ -58,6 +58,23 @@ def give_up_on_a_hard_level(tab):
         click(tab, label)
 
 
+def make_from_the_hardest_level(tab):
+    game = json.dumps({"level": "Four to Bed", "moves": [{"flip": [5, 7]}]})
+    tab.run(f"localStorage['sidewinder-steps-game'] = {json.dumps(game)}")
+    tab.call("Page.reload")
+    tab.wait_for("#moves", "1")
+
+    began = time.monotonic()
+    for label in ["Levels", "Make from here"]:
+        click(tab, label)
+    while text_of(tab, "#verdict") == "Working it out…":
+        time.sleep(0.05)
+    assert text_of(tab, "#verdict") == "Par 5"
+    print(f"found the par after {time.monotonic() - began:.1f} s")
+    click(tab, "Leave")
+    assert text_of(tab, "#moves") == "1"
+
+
 def open_links(tab, address):
     # This level can be won, but is too hard for the editor to have saved.
     tab.call("Page.navigate", url=address + link_to(LEVEL_16, "Too hard"))
@@ -80,6 +97,7 @@ def play(tab, address):
     tab.call("Page.navigate", url=address)
     tab.wait_for("header h2", "1. First Shade")
     give_up_on_a_hard_level(tab)
+    make_from_the_hardest_level(tab)
     open_links(tab, address)
 
 

@@ -8,6 +8,17 @@ test "every numbered level but 16 gets the par that it has" {
   expect find(of_level(number)).sentence() == "Par {levels[number - 1].par()}"
 }
 
+test "along each level's route, the par is what's left, or no less if ground is covered" {
+  set_time_limit(120s)
+  level = levels[each(0..18)]
+  var desert = level.start()
+  for made in 1..level.par() {
+    desert = desert.after(level.route[made - 1]) else panic("a move was refused")
+    (par, left) = (samples.solved(Layout.of(desert)).route.size, level.par() - made)
+    expect par == left or (par > left and layout.has_covered_ground(desert))
+  }
+}
+
 test "what's missing is asked for, shade first, and a shut burrow is still a burrow" {
   expect find(five_mover()).sentence() == "Par 5"
   expect find(put(of_level(1), :pebble, 3, 1)).sentence() == "Par 5"
