@@ -76,6 +76,7 @@ It's written in Stet, whose pages are experimental. It has only been tried in Ch
 
 - If two tabs save within a few milliseconds, one change may be lost.
 - "Find par" gives up once it has come to more than 200,000 positions, or tried every move from 100,000. That's enough for every numbered level but 16. On the desktop computer where it was timed, level 13 takes under 2 seconds, giving up usually takes 4 to 6, and the slowest layout that was found takes 15. It can need 375 MB, and hasn't been tried on a phone.
+- "Make from here" has the same limit. It finds the par all along the route that hints give in every numbered level, but gives up after most other first moves in level 16.
 - A made level takes as long to check as its par took to find, once in each visit. That includes a reload in the middle of its game.
 - A link is under 500 characters so long as the page's own address is at most 90.
 - With 1,000 made levels, Levels takes over a second to open.
@@ -121,7 +122,8 @@ These hold for every position and every move. No other code can alter a `Snake`,
 
 - A made level can be won in its par and no fewer, by the moves that play allows. Only the search can make one, so that holds whatever link or saved text it came from.
 - "There's no way to win." is found only if no moves at all win. "Add some shade." and "Add a burrow." are found exactly when they apply, in that order.
-- A made level's best is under a key that no numbered level or dune has, and that another made level has only if its sketch is the same. So winning it changes no other level's best. Saving or removing a tile, and keeping the editor, never write where the scores are.
+- A made level's best is under a key that no numbered level or dune has, and that another made level has only if its sketch is the same. So winning it changes no other level's best. Saving or removing a tile, and keeping the editor, never write where the scores or the unfinished game are. Opening the editor on a position, saving its level and leaving it write nothing else.
+- A position's layout has the same spots, stones and snake, and just the pebbles and the beetles that are out. It has each burrow that isn't under the snake, and each spot of shade that has nothing on it. Ground is found to be covered exactly when that loses some shade or a burrow.
 - A piece is refused exactly when the snake is on its spot. Otherwise it replaces what was there, or sits on the burrow if it's a pebble, and nothing else changes.
 - A pick for a new snake is refused exactly when it's a ninth, a repeat, off bare sand and the old snake, or not touching the one before. Every layout's snake has 4 to 8 segments, and lies on bare sand.
 - A link is read only if it's exactly the text that its name and layout would be given.
@@ -135,10 +137,11 @@ These hold for every position and every move. No other code can alter a `Snake`,
 ## What's only tested
 
 - That each level can be won in par, and nothing shorter wins. Two separate searches agree on that for the eighteen levels. For the daily dunes, one is run on two years of dates and on random ones.
-- That a search finds a win before it gives up, for a hint and for the par of every numbered level but 16, and how many moves a hint says to undo.
+- That a search finds a win before it gives up, for a hint, for the par of every numbered level but 16 and for that of each later position on their routes, and how many moves a hint says to undo.
 - That a sketch is read as it's drawn, and that the grid's directions run clockwise in the picture.
 - That a layout's sketch and its link say just what the editor shows, and that a link which is cut short or altered, or has a name or an outline that the editor couldn't save, is refused.
 - The editor, by mouse, touch and keys: its Undo, its reloads, that it leaves the game alone, and that an edit withdraws the par. Names, tiles and links, with damage, forgery, two tabs and no room.
+- "Make from here": when it's enabled, that it opens on the game's position and starts the search, when its message shows, and that the game in play keeps its position, count, Undo and Redo.
 - That the page responds during a real search, and shows a link that it can't copy. That's site/test/making.py, which needs Python too.
 - That the pointer and the arrow keys can reach each allowed move, that Shift and the arrow keys bring up all that the pointer can, and where a refused move is crossed out.
 - That a click or a tap does what pointing there said, and that the press which wins a level doesn't also press a button on its card.
@@ -148,7 +151,7 @@ These hold for every position and every move. No other code can alter a `Snake`,
 - The page: the pointer, touch and keys, hints, scores and saving. The count, the preview's words, Undo, Redo, Restart and reloads are compared with a plain model. Tests read the canvas back at chosen spots, and play all eighteen levels with the mouse.
 - That every good part of the saved scores is read and outlasts their mending, that a level's par is found by its name, and when the page says that some couldn't be read.
 - That every change to a game is saved, in one tab or two, and that a level is found by its name.
-- That the board and every button fit in eight sizes of window, four of them phones that are held sideways. In some forty more, that the board has its least size, and the rest can be scrolled to.
+- That the board and every button fit in eight sizes of window, four of them phones that are held sideways. In some forty more, that the board has its least size, and the rest can be scrolled to. In five, that Levels shows a saved level's tile with its buttons.
 
 No test listens to the sounds. By touch, a visit's first sound comes late, since a browser plays nothing until a finger has been lifted.
 
