@@ -52,7 +52,7 @@ It's written in Stet, whose pages are experimental. It has only been tried in Ch
 **Par**
 
 - "Find par" gives the first that applies: "Add some shade.", "Add a burrow." if there's a beetle and no burrow, "Par N", "There's no way to win." or "Too hard to work out. Try a simpler level."
-- "Make from here" starts Find par by itself. That gives what's left of the level's par if the moves so far were on a shortest way to win, and nothing was covered. Otherwise the position can need more, or have no par, and the editor says what the search found. A par is always the fewest moves that win, so it's never just the level's less the moves made.
+- "Make from here" starts Find par by itself. That gives what's left of the level's par if the moves so far were on a shortest way to win, and nothing was covered. Otherwise the position can need more, or have no par, and the editor says what the search found. That's because a made level has to be winnable in its par.
 - The search is limited by its work and never by the clock, so one layout gets the same answer on every device. It can be cancelled. Any edit, Undo or Redo cancels it, and withdraws the par.
 
 **Saving and playing**
