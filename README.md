@@ -85,7 +85,7 @@ It's written in Stet, whose pages are experimental. It has only been tried in Ch
 
 ## What's proved
 
-These hold for every position and every move. No other code can alter a `Snake`, a `Desert` or an `Attempt`. It can set up a new one, if that keeps the same rules, and `Desert.after` makes every move.
+These hold for every position and every move. No part of the page can make a position that breaks them. What the proofs leave out is at the end of this section.
 
 **The snake**
 
@@ -108,31 +108,33 @@ These hold for every position and every move. No other code can alter a `Snake`,
 - A preview is refused exactly when the move is. Otherwise it has the shape that the snake then takes, just the rolls that then happen, the things that are touched but stay, and whether the head reaches the shade.
 - A move adds exactly one to the count, which starts at 0. There's no move after a win.
 - A level is won exactly when the head is in the shade and every beetle is in a burrow. A count gets the stars that are given above.
-- Only an attempt that's won can set a score. It sets that of the level that it's recorded for, to the lower of its count and the old score, and no other. No change to the record loses a score or makes it worse. The page saves in just seven ways: to record a win, a visit to a level, the sound switch, the game, the editor or a made level's tile, and to mend damaged scores.
-- No best that's under the par found for its level is ever read from what was saved.
-- Any win that a search finds, for a hint or for a par, is as short as any.
+- Only a win can be recorded as a best. Its level's best becomes the lower of its count and the old best, and no other level's changes. Recording a win, a visit or the sound switch never loses a best or makes it worse.
+- The page saves in just seven ways: to record a win, a visit to a level, the sound switch, the game, the editor or a made level's tile, and to mend damaged scores.
+- A saved best that's under its level's par is never read. That all the good ones are read is only tested.
+- When a search finds a win, there's no shorter one. The pars of the numbered levels and the dunes, and the hints along their known routes, are only tested.
 
 **A saved game**
 
-- What's made for saving has the level's key, which is its name unless it was made, and the attempt's moves, exactly when there's a move and no win.
-- A game that's been read comes back exactly when its level is found, it has a move, the rules allow each one, and none wins. It's then just what those moves make from the start of a level that has that key, and so is each step that's handed to Undo.
-- Saving a game never writes where the scores are kept, and restoring one writes nothing.
+- There's a game to save exactly when it has a move and isn't won. It holds which level it's in, and every move.
+- Once a saved game has been read and its level found, it's accepted exactly when it has a move, the rules allow each one, and none wins. Its position, and each one for Undo, is then just what those moves make from the level's start.
+- Saving a game never changes the scores. Bringing one back in a numbered level or a dune changes nothing that's saved. For a made level, that's proved only of the last step, after the level's check.
 
 **Made levels**
 
 - A made level can be won in its par and no fewer, by the moves that play allows. Only the search can make one, so that holds whatever link or saved text it came from.
-- "There's no way to win." is found only if no moves at all win. "Add some shade." and "Add a burrow." are found exactly when they apply, in that order.
-- A made level's best is under a key that no numbered level or dune has, and that another made level has only if its sketch is the same. So winning it changes no other level's best. Saving or removing a tile, and keeping the editor, never write where the scores or the unfinished game are. Opening the editor on a position, saving its level and leaving it write nothing else.
-- A position's layout has the same spots, stones and snake, and just the pebbles and the beetles that are out. It has each burrow that isn't under the snake, and each spot of shade that has nothing on it. Ground is found to be covered exactly when that loses some shade or a burrow.
+- "There's no way to win." is found only if no moves at all win. "Add some shade." and "Add a burrow." are found exactly when they apply, in that order. It isn't proved that Find par gets an answer before it gives up.
+- Winning a made level changes no other level's best, even if the two have the same name.
+- Opening the editor on a position, saving its level and leaving it never change the saved scores or the saved game. Nor does editing, or removing a tile, but there it's proved only of the step that writes the layout or erases the tile.
+- The layout that "Make from here" makes of a position has the same spots, stones, snake and pebbles, and just the beetles that are out. It has each burrow that isn't under the snake, and each spot of shade that has nothing on it. Ground counts as covered exactly when some shade or a burrow is lost.
 - A piece is refused exactly when the snake is on its spot. Otherwise it replaces what was there, or sits on the burrow if it's a pebble, and nothing else changes.
 - A pick for a new snake is refused exactly when it's a ninth, a repeat, off bare sand and the old snake, or not touching the one before. Every layout's snake has 4 to 8 segments, and lies on bare sand.
-- A link is read only if it's exactly the text that its name and layout would be given.
+- A link is read only if it's exactly the one that its name and layout would be given. That's checked each time one is opened. That every good link is read is only tested.
 
 ### Where the proofs stop
 
-- **They're about calls that return.** `stet prove` also lists some claims as assuming that the code which they call returns: `Snake.shape_after`, `Snake.moves`, `Desert.refusal_of`, `Desert.after`, and the restoring of a saved game and all that rests on a search, which also assume that a level's sketch can be read. It's proved that listing the moves can't panic, and that a move always ends and can only panic if a coordinate overflows 64 bits. That's checked at run time, and no level is even twenty spots across. Memory and time are assumed not to run out. That the page records only a won attempt, and that saving a game leaves the scores alone, also rest on Stet's model of a page, which is experimental.
-- **They stop at plain values.** No claim says that the page passes the rules the right position, records every win and for the level that was played, opens the made level that was asked for, or draws and words their answers faithfully.
-- **They stop at the browser's storage.** That each save changes the latest record, and doesn't replace it, is only tested. So is the text that's written, for the scores, a game, the editor and a tile. The par on a tile is what was saved, under a checksum, and isn't found again until the tile is picked.
+- **They're about code that finishes.** A rule says nothing of a step that panics or never ends, and those on saved games and pars assume that the level's sketch can be read. `stet prove` lists these assumptions. It's proved that listing the moves can't panic, and that a move always ends and can only panic if a coordinate overflows 64 bits. That's checked at run time, and no level is even twenty spots across. Memory and time are assumed not to run out. The rules on what the page records and saves also rest on Stet's model of a page, which is experimental.
+- **They stop at plain values.** No claim says that the page passes the rules the right position, records every win and for the level that was played, opens the made level that was asked for, or draws and words their answers faithfully. None says that the game in play keeps its position while you edit.
+- **They stop at the browser's storage.** That each save changes the latest record, and doesn't replace it, is only tested. So is the text that's written, for the scores, a game, the editor and a tile. No claim says that a saved game is kept until you come back to it, and REVIEWS.md has a way to lose one in a made level. The par on a tile is what was saved, under a checksum, and isn't found again until the tile is picked.
 
 ## What's only tested
 
