@@ -100,3 +100,15 @@ test "if the storage is full, a move that was undone doesn't come back" {
   player.tab.reload()
   expect player.moves() == "0"
 }
+
+test "a tile goes on with the game that another tab began after this one was opened" {
+  set_time_limit(120s)
+  tab = playing.start_level(2).tab
+  other = playing.start_level(7)
+  other.play([:flip(0, 5)])
+  other.tab.close()
+  player = playing.open_level(tab, 7)
+  expect player.moves() == "1"
+  tab.reload()
+  expect player.title() == "7. Room for Two" and player.moves() == "1"
+}

@@ -1,5 +1,6 @@
 // Sharing a level by its link.
 import test_tabs { BrowserTab, css, open_blank_tab, wait }
+import ../levels { levels }
 import ../playing { Player }
 import ./editing { tiles_in }
 import ./samples { detour, of_level, put }
@@ -135,4 +136,57 @@ test "a link whose check is cancelled adds nothing" {
   tab.click("Cancel")
   expect standing(tab) == ["1. First Shade", "0", "1"] and tiles_in(tab).is_empty()
   expect tab.address() == "/"
+}
+
+// Saves level 13 as "Long", which leaves Levels open, and returns its link.
+fn make_long(tab: BrowserTab) -> Text {
+  editing.open_on(playing.open_level(tab, 13).tab, of_level(13)).save_as("Long")
+  tab.click("Copy link")
+  tab.click("Close")
+  "/#{tab.copied()?.cut('#').1 else panic("no link was copied")}"
+}
+
+fn pick_long(tab: BrowserTab) -> List<Text> {
+  tab.click("Levels")
+  tab.click(css(".made .tile", showing: "Long"))
+  standing(tab)
+}
+
+fn flip_in_long(tab: BrowserTab) { Player { tab, level: levels[12] }.play([:flip(0, 2)]) }
+
+fn reload_and_cancel(tab: BrowserTab) {
+  tab.reload()
+  tab.click("Cancel")
+}
+
+test "a game whose check was cancelled goes on by its link or its tile, until another level is opened" {
+  set_time_limit(480s)
+  tab = new_tab()
+  tab.visit("/")
+  link = make_long(tab)
+  expect pick_long(tab) == ["Long", "0", "5"]
+  flip_in_long(tab)
+  reload_and_cancel(tab)
+  expect visit(tab, link) == ["Long", "1", "5"]
+  reload_and_cancel(tab)
+  expect pick_long(tab) == ["Long", "1", "5"]
+  tab.click("Undo")
+  expect standing(tab) == ["Long", "0", "5"]
+
+  flip_in_long(tab)
+  reload_and_cancel(tab)
+  _ = playing.open_level(tab, 2)
+  expect pick_long(tab) == ["Long", "0", "5"]
+}
+
+test "a link goes on with the game that another tab began after this one was opened" {
+  set_time_limit(240s)
+  (first, second) = (new_tab(), new_tab())
+  first.visit("/")
+  link = make_long(first)
+  expect visit(second, "/")[0] == "13. {levels[12].name}"
+  _ = pick_long(first)
+  flip_in_long(first)
+  first.close()
+  expect visit(second, link) == ["Long", "1", "5"]
 }
