@@ -1,9 +1,13 @@
 // Plays the page beside a plain model, and compares them after every step.
 import random
-import test_tabs { BrowserTab, css }
+import test_tabs { BrowserTab, css, wait }
 import ./desert { Desert }
 import ./level { Level }
 import ./levels { levels }
+import ./making/design { Design }
+import ./making/editing
+import ./making/entry { Entry }
+import ./making/samples { five_mover }
 import ./playing { Player }
 import ./point { center_of }
 import ./saved_game { SavedGame }
@@ -12,6 +16,7 @@ import ./words
 with test_tabs
 
 // A number picks one of the moves of its kind. `win` starts over and plays the level's route.
+// `open_tile` and `open_link` are the two ways into one made level.
 type Step =
   | allowed(Int)
   | refused(Int)
@@ -21,7 +26,10 @@ type Step =
   | win
   | open(number: Int)
   | open_dune
+  | open_tile
+  | open_link
   | reload
+  | reload_and_cancel
   | switch_tab
 
 // A game is its level, and each position that it has been in, from the start.
@@ -30,6 +38,7 @@ data Game { level: Level, positions: List<Desert> }
 fn new_game(level: Level) -> Game { Game { level, positions: [level.start()] } }
 fn Game.count(self) -> Int { @positions.size - 1 }
 fn Game.position(self) -> Desert { @positions[@count()] }
+fn Game.is_unfinished(self) -> Bool { @count() > 0 and not @position().is_won() }
 
 // A tab, with every game that Undo and Redo can reach in it.
 data Model { tab: BrowserTab, games: List<Game>, at: Int = 0 }
@@ -62,6 +71,15 @@ fn Model.begin(edit self, game: Game) {
   })
 
   @at = game.count()
+}
+
+// A tab keeps its board if that's in the level. Otherwise the kept game goes on, if it is.
+fn Model.enter(edit self, level: Level, kept: Game) {
+  if level != @game().level { @begin_in(level, kept) }
+}
+
+fn Model.begin_in(edit self, level: Level, kept: Game) {
+  @begin(if kept.is_unfinished() and kept.level == level { kept } else { new_game(level) })
 }
 
 // The moves that have a place on the board, whether or not they're allowed.
@@ -111,6 +129,11 @@ fn expect_as_modeled(steps: [Step], tab_count: Int = 1) {
     models.push(Model { tab, games: [changed_last] })
   }
 
+  design = Design { name: "Five", layout: five_mover() }
+  made = Level.of(samples.solved(design.layout), design.name)
+  tile = Entry { design, par: 5, order: 1 }.to_text()
+  models[0].tab.store(:local, "sidewinder-steps-level/{design.layout.code()}", tile)
+
   for step in steps {
     edit model = models[current]
     (tab, before) = (copy model.tab, model.game())
@@ -134,26 +157,37 @@ fn expect_as_modeled(steps: [Step], tab_count: Int = 1) {
       }
       :open(number) => {
         chosen = playing.open_level(tab, number).level
-        if chosen != before.level {
-          model.begin(new_game(chosen))
-          last_numbered = chosen
-        }
+        if chosen != before.level { last_numbered = chosen }
+        model.enter(chosen, changed_last)
       }
-      :open_dune => {
-        chosen = playing.open_dune(tab, "2027-03-01").level
-        if chosen != before.level { model.begin(new_game(chosen)) }
+      :open_dune => model.enter(playing.open_dune(tab, "2027-03-01").level, changed_last)
+      :open_tile => model.enter(editing.play(tab, design.name, design.layout).level, changed_last)
+      :open_link => {
+        tab.visit("/#{design.to_link()}")
+        wait(50ms)
+        if before.position().is_won() { model.begin_in(made, changed_last) }
+        model.enter(made, changed_last)
       }
-      :reload => {
+      :reload | :reload_and_cancel => {
         tab.reload()
-        is_unfinished = changed_last.count() > 0 and not changed_last.position().is_won()
-        model.begin(if is_unfinished { copy changed_last } else { new_game(last_numbered) })
+        var comes_back = changed_last.is_unfinished()
+        if comes_back and changed_last.level == made and step == :reload_and_cancel {
+          tab.click("Cancel")
+          comes_back = false
+        }
+
+        wait(50ms)
+        model.begin(if comes_back { copy changed_last } else { new_game(last_numbered) })
         model.expect_shown()
         model.expect_snake_in_place()
       }
       :switch_tab => current = (current + 1) % tab_count
     }
 
-    if step != :reload and model.game() != before { changed_last = model.game() }
+    if step is not :reload | :reload_and_cancel and model.game() != before {
+      changed_last = model.game()
+    }
+
     for other in models { other.expect_shown() }
   }
 }
@@ -212,6 +246,37 @@ test "whatever two tabs do, each keeps its board, and a reload gets the game tha
 
   rng.shuffle(edit steps)
   expect_as_modeled(steps, tab_count: 2)
+}
+
+test "a tab that's in the kept game's level keeps its own board, unless a link finds that won" {
+  set_time_limit(240s)
+  expect_as_modeled(
+    [
+      :open(3), :allowed(7), :switch_tab, :open(3), :reload, :open_link, :switch_tab, :open_tile,
+      :allowed(0), :switch_tab, :open_tile, :open_link, :win, :switch_tab, :allowed(0), :switch_tab,
+      :open_tile, :open_link,
+    ],
+    tab_count: 2,
+  )
+}
+
+// Each round makes a move, leaves that game off the screen, and opens a level: mostly the same one.
+test "however a game was left, every way into its level goes on with it, and any other drops it" {
+  set_time_limit(480s)
+  var rng = random.new(each(1, 2))
+  var ways: List<List<Step>> = [[:open(5)], [:open_dune], [:open_tile], [:open_link]]
+  ways.extend([[:open_tile, :open_link], [:open_tile, :open_link]])
+  rng.shuffle(edit ways)
+  var steps = List<Step>()
+  for round, same in ways {
+    steps.extend([same[rng.below(same.size)], :allowed(rng.below(99))])
+    steps.push(if same.size == 2 { :reload_and_cancel } else { :switch_tab })
+    back = if rng.chance(0.8) { same } else { ways[(round + 1) % ways.size] }
+    steps.push(back[rng.below(back.size)])
+    if rng.chance(0.5) { steps.push(:undo) }
+  }
+
+  expect_as_modeled(steps + [:reload], tab_count: 2)
 }
 
 // A thousand presses of Undo would take minutes in Chromium.
