@@ -33,7 +33,8 @@ It's written in Stet, whose pages are experimental. It has only been tried in Ch
 - If what's saved is damaged, every good part is kept. A best is good if it's a whole number that fits in 64 bits, and no less than its level's par. A bad best counts as none, and a bad switch or last level gets its default. Bests for unknown levels are left alone, whatever they hold.
 - If a best was lost, or the whole text was unreadable, the page says "Some saved scores couldn't be read." until the first pick of a segment or change of level. It saves the good parts at once, so a reload doesn't say it again, unless there was no room to. The damaged text is put aside as `sidewinder-steps.unread`.
 - The browser also keeps one unfinished game, which a reload brings back with its level, position and count, even if that's an earlier day's dune. Undo takes its moves back one by one, and Redo starts empty. With no move made, or after a win, a reload opens the last numbered level at its start.
-- Opening another level drops the game. Among tabs, the one that changed last is kept, and no tab's play changes another's board.
+- Opening that game's own level, by a tile, a link or Next level, goes on with the game and its Undo, in any kind of level. A tab that's already playing that level keeps its own board.
+- Opening another level drops the game without asking, by a link too. Among tabs, the one that changed last is kept, and no tab's play changes another's board.
 - A saved game is dropped whole, silently, if it can't be read, names no level, has a move that the rules refuse, or is already won. So is one that the browser has no room for.
 
 ## Your own levels
@@ -61,7 +62,7 @@ It's written in Stet, whose pages are experimental. It has only been tried in Ch
 - Saving closes the editor and shows the tile, with its buttons, in Your levels, newest first. If there's no room, it says so, and the editor stays.
 - A level is its layout. Saving that again renames its tile, which keeps its place. A made level has its own best, even if it has the name or the layout of a numbered level.
 - It plays as a dune does, in the light of noon, and doesn't count toward the 54 stars.
-- No par is taken on trust. Before a level from a link or from what's saved is played, its par is found again, once in each visit. Meanwhile the page says "Checking the level…", which can be cancelled.
+- No par is taken on trust. Before a level from a link or from what's saved is played, its par is found again, once in each visit. Meanwhile the page says "Checking the level…", which can be cancelled. If a reload's check is cancelled or can't start, the page is on the last numbered level, and the game stays saved until you make a move or open another level.
 - "Remove" asks first, and keeps the best. It isn't offered for the level being played. If another tab removes that level, its game goes on, and outlasts a reload.
 - A damaged saved level is dropped alone. One that was forged with a wrong par is dropped when it's picked, and the page says so.
 
@@ -69,7 +70,7 @@ It's written in Stet, whose pages are experimental. It has only been tried in Ch
 
 - "Copy link" copies a link that holds the layout and the name. If the browser refuses, the link is shown.
 - Opening a link adds the level to Your levels, unless its layout is already there, and plays it. If there's no room, the page says so, and the tile lasts until a reload. The link then leaves the address.
-- If the unfinished game is in that very level, it goes on. If the editor has unsaved edits, the page asks before it leaves them.
+- A link to a level that this tab has just won opens it again. If the editor has unsaved edits, the page asks before it leaves them.
 - Anything after the address's "#" counts as a link. If it's cut short or unreadable, or the editor couldn't have saved its level, the page says "That link isn't a level." until the first pick or change of level, and opens as it would have.
 
 ## Limits
@@ -117,7 +118,8 @@ These hold for every position and every move. No part of the page can make a pos
 
 - There's a game to save exactly when it has a move and isn't won. It holds which level it's in, and every move.
 - Once a saved game has been read and its level found, it's accepted exactly when it has a move, the rules allow each one, and none wins. Its position, and each one for Undo, is then just what those moves make from the level's start.
-- Saving a game never changes the scores. Bringing one back in a numbered level or a dune changes nothing that's saved. For a made level, that's proved only of the last step, after the level's check.
+- Saving a game never changes the scores. Bringing one back at a reload, in a numbered level or a dune, changes nothing that's saved. For a made level, that's proved only of the last step, after the level's check.
+- The step that turns to a level writes nothing if the saved game can go on in that level. That tiles and links take that step, and that the game then shows, is only tested.
 
 **Made levels**
 
@@ -134,7 +136,7 @@ These hold for every position and every move. No part of the page can make a pos
 
 - **They're about code that finishes.** A rule says nothing of a step that panics or never ends, and those on saved games and pars assume that the level's sketch can be read. `stet prove` lists these assumptions. It's proved that listing the moves can't panic, and that a move always ends and can only panic if a coordinate overflows 64 bits. That's checked at run time, and no level is even twenty spots across. Memory and time are assumed not to run out. The rules on what the page records and saves also rest on Stet's model of a page, which is experimental.
 - **They stop at plain values.** No claim says that the page passes the rules the right position, records every win and for the level that was played, opens the made level that was asked for, or draws and words their answers faithfully. None says that the game in play keeps its position while you edit.
-- **They stop at the browser's storage.** That each save changes the latest record, and doesn't replace it, is only tested. So is the text that's written, for the scores, a game, the editor and a tile. No claim says that a saved game is kept until you come back to it, and REVIEWS.md has a way to lose one in a made level. The par on a tile is what was saved, under a checksum, and isn't found again until the tile is picked.
+- **They stop at the browser's storage.** That each save changes the latest record, and doesn't replace it, is only tested. So is the text that's written, for the scores, a game, the editor and a tile. No claim says that a saved game is kept until you come back to it. The par on a tile is what was saved, under a checksum, and isn't found again until the tile is picked.
 
 ## What's only tested
 
@@ -150,7 +152,7 @@ These hold for every position and every move. No part of the page can make a pos
 - That the letter shortcuts work in other keyboard layouts. That's site/test/keyboards.py, which needs Python and `stet test --scripts`.
 - That just the segments which the advice names show their numbers, the right way up.
 - That the picture follows the device's setting for reduced motion, even if that changes.
-- The page: the pointer, touch and keys, hints, scores and saving. The count, the preview's words, Undo, Redo, Restart and reloads are compared with a plain model. Tests read the canvas back at chosen spots, and play all eighteen levels with the mouse.
+- The page: the pointer, touch and keys, hints, scores and saving. The count, the preview's words, Undo, Redo, Restart, reloads and each way back into a saved game's level are compared with a plain model. Tests read the canvas back at chosen spots, and play all eighteen levels with the mouse.
 - That every good part of the saved scores is read and outlasts their mending, that a level's par is found by its name, and when the page says that some couldn't be read.
 - That every change to a game is saved, in one tab or two, and that a level is found by its name.
 - That the board and every button fit in eight sizes of window, four of them phones that are held sideways. In some forty more, that the board has its least size, and the rest can be scrolled to. In five, that Levels shows a saved level's tile with its buttons.

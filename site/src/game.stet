@@ -95,20 +95,18 @@ fn make(move: Move) {
 
 pub fn open(chosen: Level) {
   clear_messages()
-  @level = chosen
-  @attempt = Attempt(@level.start())
-  @history.clear()
-  arrive()
+  resume(progress.turn_to(chosen))
   if @level_number is not none { progress.record_visit(@level) }
 }
 
-// A game in a made level comes back a little after the page has opened.
+// Puts a game on the board. One in a made level comes back a little after the page has opened.
 pub fn resume(game: saved_game.Game) {
   claim never uses Storage.set
 
   @level = game.level
   @attempt = game.attempt
   @history = history_of(game.earlier)
+  settle()
 }
 
 pub fn step_back() {
@@ -127,7 +125,7 @@ pub fn start_over() {
   arrive()
 }
 
-// Follows any change to the game that isn't a move.
+// Follows any change to this game that isn't a move.
 fn arrive() {
   settle()
   progress.record_game(@level, @attempt)

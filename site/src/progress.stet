@@ -41,6 +41,20 @@ pub fn last_game() -> Game {
   Game { level, attempt: Attempt(level.start()) }
 }
 
+// The unfinished game if it's in this level, or else a new one, which drops it. It's read afresh,
+// since another tab may have played, or its check may have been cancelled.
+pub fn turn_to(level: Level) -> Game {
+  // Going to a level never saves over a game that could go on in it.
+  claim before Storage.set(_, _, _) {
+    last unfinished_game() returned kept and kept?.resume_in(level) is none
+  }
+
+  if unfinished_game()?.resume_in(level) is some(game) { return game }
+  attempt = Attempt(level.start())
+  record_game(level, attempt)
+  Game { level, attempt }
+}
+
 pub fn unfinished_game() -> SavedGame? {
   json.try_decode<SavedGame>(try Storage.get(:local, game_key))
 }
