@@ -30,6 +30,20 @@ LATIN = [
 ]
 
 
+class Files(http.server.SimpleHTTPRequestHandler):
+    can_load_search = True
+
+    def do_GET(self):
+        if "worker" in self.path and not Files.can_load_search:
+            return self.send_error(503)
+        super().do_GET()
+
+    def end_headers(self):
+        # A script that the browser had kept would load whatever the connection.
+        self.send_header("Cache-Control", "no-store")
+        super().end_headers()
+
+
 class Tab:
     def __init__(self, browser):
         self.browser, self.unread, self.calls, self.session = browser, b"", 0, {}
@@ -129,7 +143,7 @@ def main(play):
 
     signal.signal(signal.SIGALRM, lambda *_: sys.exit("the page took too long"))
     signal.alarm(300)
-    files = functools.partial(http.server.SimpleHTTPRequestHandler, directory=os.environ["SITE"])
+    files = functools.partial(Files, directory=os.environ["SITE"])
     server = http.server.ThreadingHTTPServer(("127.0.0.1", 0), files)
     threading.Thread(target=server.serve_forever, daemon=True).start()
     with tempfile.TemporaryDirectory(ignore_cleanup_errors=True) as profile:

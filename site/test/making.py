@@ -101,4 +101,5 @@ def play(tab, address):
     open_links(tab, address)
 
 
-main(play)
+if __name__ == "__main__":
+    main(play)
