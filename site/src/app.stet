@@ -32,6 +32,9 @@ claim never uses Storage.set except [
   shelf.write,
 ]
 
+// A link that stayed in the address would open again at a reload, and drop whatever game came later.
+tested claim router.fragment().is_empty() or opener.is_checking
+
 type Overlay = levels(just_saved: Text?) | help
 
 var overlay: Overlay? = none

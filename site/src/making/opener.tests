@@ -138,6 +138,40 @@ test "a link whose check is cancelled adds nothing" {
   expect tab.address() == "/"
 }
 
+test "however its opening ends, a link leaves the address, and can be opened again" {
+  set_time_limit(240s)
+  page = each("/", "/?from=a+friend", `/?from=a\friend`)
+  tab = new_tab()
+  tab.visit(page)
+  good = "{page}{link_to(detour())[1..]}"
+  for bad in ["/#oops", link_to(put(detour(), :stone, 4, 1))[..]] {
+    _ = visit(tab, "{page}{bad[1..]}")
+    expect tab.is_visible(refusal) and tab.address() == page
+  }
+
+  tab.visit(good)
+  tab.click("Cancel")
+  expect tab.address() == page
+
+  editing.open_on(tab, of_level(1)).put("Stone", 1, 1)
+  for (answer, title) in [("Keep editing", "Make a level"), ("Lose my edits", "Detour")] {
+    _ = visit(tab, good)
+    expect tab.address() == page
+    tab.click(answer)
+    expect standing(tab)[0] == title
+  }
+}
+
+test "a link that comes during another's check is opened too, and a reload during one goes on with it" {
+  set_time_limit(120s)
+  tab = new_tab()
+  tab.visit(link_to(of_level(2), name: "Second"))
+  expect tab.is_visible("Checking the level…") and reload(tab) == ["Second", "0", "2"]
+  tab.visit(link_to(of_level(1), name: "First"))
+  expect visit(tab, link_to(detour())) == ["Detour", "0", "4"] and tab.address() == "/"
+  expect tiles_in(tab) == ["Detour", "Par 4", "First", "Par 1", "Second", "Par 2"]
+}
+
 // Saves level 13 as "Long", which leaves Levels open, and returns its link.
 fn make_long(tab: BrowserTab) -> Text {
   editing.open_on(playing.open_level(tab, 13).tab, of_level(13)).save_as("Long")
