@@ -69,7 +69,8 @@ It's written in Stet, whose pages are experimental. It has only been tried in Ch
 **Sharing**
 
 - "Copy link" copies a link that holds the layout and the name. If the browser refuses, the link is shown.
-- Opening a link adds the level to Your levels, unless its layout is already there, and plays it. If there's no room, the page says so, and the tile lasts until a reload. The link then leaves the address.
+- Opening a link adds the level to Your levels, unless its layout is already there, and plays it. If there's no room, the page says so, and the tile lasts until a reload.
+- A link is in the address only while it's being checked, however that ends. Opening it again is a fresh try.
 - A link to a level that this tab has just won opens it again. If the editor has unsaved edits, the page asks before it leaves them.
 - Anything after the address's "#" counts as a link. If it's cut short or unreadable, or the editor couldn't have saved its level, the page says "That link isn't a level." until the first pick or change of level, and opens as it would have.
 
@@ -147,6 +148,7 @@ These hold for every position and every move. No part of the page can make a pos
 - The editor, by mouse, touch and keys: its Undo, its reloads, that it leaves the game alone, and that an edit withdraws the par. Names, tiles and links, with damage, forgery, two tabs and no room.
 - "Make from here": when it's enabled, that it opens on the game's position and starts the search, when its message shows, and that the game in play keeps its position, count, Undo and Redo.
 - That the page responds during a real search, and shows a link that it can't copy. That's site/test/making.py, which needs Python too.
+- That a link leaves the address, which every page test checks after each event. For a doubled slash, and a search that can't be started, that's site/test/links.py.
 - That the pointer and the arrow keys can reach each allowed move, that Shift and the arrow keys bring up all that the pointer can, and where a refused move is crossed out.
 - That a click or a tap does what pointing there said, and that the press which wins a level doesn't also press a button on its card.
 - That the letter shortcuts work in other keyboard layouts. That's site/test/keyboards.py, which needs Python and `stet test --scripts`.
@@ -161,7 +163,7 @@ No test listens to the sounds. By touch, a visit's first sound comes late, since
 
 ## The code
 
-It's all in site/src, with each file's tests beside it, apart from two scripts in site/test.
+It's all in site/src, with each file's tests beside it, apart from three scripts in site/test.
 
 | | |
 |-|-|

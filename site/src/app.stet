@@ -53,6 +53,16 @@ task follow_link {
   opener.open(:link(router.fragment()))
 }
 
+// This comes after follow_link, which has by then begun any check.
+task forget_link {
+  run while not router.fragment().is_empty() and not opener.is_checking
+
+  // An Href can't begin with two slashes or hold a backslash, though the page's address can.
+  var address: Str = router.url.cut('#').0
+  while address.starts_with("//") { address = address[1..] }
+  router.replace(Href.on_this_site(address.replace(`\`, "%5C")) else panic("it's on another site"))
+}
+
 fn press_key(event: KeyEvent) {
   if opener.is_checking {
     if event.key == "Escape" { opener.cancel() }

@@ -1,5 +1,4 @@
 // The ways into a made level. Each finds the level's par again first, which may take a while.
-import router
 import ../game
 import ../level { Level }
 import ../notice
@@ -29,16 +28,7 @@ pub action open(source: Source) {
   }
 }
 
-pub fn cancel() {
-  open.stop()
-  forget_link()
-}
-
-// A link leaves the address once it has been dealt with, so that a reload doesn't open it afresh.
-fn forget_link() {
-  (address, some(_)) = router.url.cut('#') else return
-  if Href.on_this_site(address) is some(plain) { router.replace(plain) }
-}
+pub fn cancel() { open.stop() }
 
 fn check(layout: Layout) -> Check {
   @is_searching = true
@@ -81,13 +71,9 @@ fn open_link(text: Str) {
   }
 }
 
-fn refuse_link() {
-  forget_link()
-  notice.show("That link isn't a level.")
-}
+fn refuse_link() { notice.show("That link isn't a level.") }
 
 fn accept_link(solved: Solved, sent_name: Str) {
-  forget_link()
   is_saved = shelf.receive(solved, sent_name)
   level = Level.of(solved, shelf.name_of(Level.of(solved, sent_name)))
   if await editor.ask_to_leave() and (level.key() != game.level.key() or game.is_won) {

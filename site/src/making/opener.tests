@@ -140,23 +140,22 @@ test "a link whose check is cancelled adds nothing" {
 
 test "however its opening ends, a link leaves the address, and can be opened again" {
   set_time_limit(240s)
-  page = each("/", "/?from=a+friend", `/?from=a\friend`)
+  (page, plain) = each(("/", "/"), ("/?a=b+c", "/?a=b+c"), (`/?a=b\c`, "/?a=b%5Cc"))
   tab = new_tab()
-  tab.visit(page)
   good = "{page}{link_to(detour())[1..]}"
   for bad in ["/#oops", link_to(put(detour(), :stone, 4, 1))[..]] {
     _ = visit(tab, "{page}{bad[1..]}")
-    expect tab.is_visible(refusal) and tab.address() == page
+    expect tab.is_visible(refusal) and tab.address() == plain
   }
 
   tab.visit(good)
   tab.click("Cancel")
-  expect tab.address() == page
+  expect tab.address() == plain
 
   editing.open_on(tab, of_level(1)).put("Stone", 1, 1)
   for (answer, title) in [("Keep editing", "Make a level"), ("Lose my edits", "Detour")] {
     _ = visit(tab, good)
-    expect tab.address() == page
+    expect tab.address() == plain
     tab.click(answer)
     expect standing(tab)[0] == title
   }
