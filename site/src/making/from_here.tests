@@ -205,3 +205,25 @@ test "a move that's still in the air counts as made" {
   maker = make_from_here(player)
   expect maker.verdict() == "Par 1" and count_of(maker, 'b') == 0
 }
+
+test "an Enter within half a second of the one that saved opens nothing, and a later one the tile" {
+  set_time_limit(120s)
+  player = play(7, [:flip(0, 5)])
+  tab = player.tab
+  expect make_from_here(player).verdict() == "Par 3"
+  tab.type("Name", "Halfway")
+  pause = each(100ms, 490ms, 1s)
+  tab.press("enter")
+  wait(pause)
+  tab.press("enter")
+  wait(50ms)
+  if pause == 1s {
+    expect tab.texts(css("h2, #moves, #par")) == ["Halfway", "0", "3"]
+    return
+  }
+
+  expect tab.texts(css("dialog h2")) == ["Levels"] and tiles_in(tab) == ["Halfway", "Par 3"]
+  expect player.title() == "7. Room for Two" and player.moves() == "1"
+  tab.reload()
+  expect player.title() == "7. Room for Two" and player.moves() == "1"
+}
