@@ -32,7 +32,8 @@ claim never uses Storage.set except [
   shelf.write,
 ]
 
-// A link that stayed in the address would open again at a reload, and drop whatever game came later.
+// A link that stayed in the address would open again at a reload, and drop whatever game came
+// later.
 tested claim router.fragment().is_empty() or opener.is_checking
 
 type Overlay = levels(just_saved: Text?) | help
