@@ -16,6 +16,7 @@ It's written in Stet, whose pages are experimental. It has only been tried in Ch
 - Two clicks, two taps or one drag make a move. A click or a tap picks what it came down on, even if the hand slips a little. Point at a move, or hold a finger on it, to see what it would do.
 - Whenever the advice under the board names a segment, that segment shows its number. The head is 1.
 - The arrow keys choose, and Enter picks. They skip the moves that are refused, so hold Shift with Left or Right to see why those are. Z is Undo, H gives a hint, and ? lists the rest. A key that types a letter which isn't Latin goes by its place on a US keyboard.
+- If Enter or Space presses a button that then goes or is disabled, another within half a second does nothing, and nor does holding it. Tab, or an arrow key outside a dialog, ends that wait. Undo and Redo repeat.
 - In any window that's at least 320 pixels wide, the board is at least 300 by 240. If it and the rest don't then fit, the page scrolls up and down, and a finger on bare sand scrolls it.
 - On a phone that's held sideways, the score and the buttons are beside the board, if that leaves it wide enough.
 
@@ -59,7 +60,7 @@ It's written in Stet, whose pages are experimental. It has only been tried in Ch
 **Saving and playing**
 
 - Save needs a par, and a name of 1 to 30 characters after trimming. A letter with its accents, or an emoji, is one character. So that its link is short enough, a name also has to fit in 240 bytes, which any 30 code points do.
-- Saving closes the editor and shows the tile, with its buttons, in Your levels, newest first. If there's no room, it says so, and the editor stays.
+- Saving closes the editor and shows the tile, with its buttons, in Your levels, newest first. Enter opens that tile, but not within half a second of the Enter that saved. If there's no room, it says so, and the editor stays.
 - A level is its layout. Saving that again renames its tile, which keeps its place. A made level has its own best, even if it has the name or the layout of a numbered level.
 - It plays as a dune does, in the light of noon, and doesn't count toward the 54 stars.
 - No par is taken on trust. Before a level from a link or from what's saved is played, its par is found again, once in each visit. Meanwhile the page says "Checking the level…", which can be cancelled. If a reload's check is cancelled or can't start, the page is on the last numbered level, and the game stays saved until you make a move or open another level.
@@ -151,6 +152,7 @@ These hold for every position and every move. No part of the page can make a pos
 - That a link leaves the address, which every page test checks after each event. For a doubled slash, and a search that can't be started, that's site/test/links.py.
 - That the pointer and the arrow keys can reach each allowed move, that Shift and the arrow keys bring up all that the pointer can, and where a refused move is crossed out.
 - That a click or a tap does what pointing there said, and that the press which wins a level doesn't also press a button on its card.
+- That pressing a button twice in a hurry changes the game and the layout no more than once does. That's tried on twenty buttons, by Enter and by Space.
 - That the letter shortcuts work in other keyboard layouts. That's site/test/keyboards.py, which needs Python and `stet test --scripts`.
 - That just the segments which the advice names show their numbers, the right way up.
 - That the picture follows the device's setting for reduced motion, even if that changes.
@@ -170,7 +172,7 @@ It's all in site/src, with each file's tests beside it, apart from three scripts
 | The rules | hex, snake, terrain, ridge, things, desert |
 | Levels | sketch, level, levels, daily, solver, route |
 | Plain functions for the page | attempt, choices, forecast, scores, saved_game, words, point, camera, pose, flight |
-| State | game, hints, progress, sound |
+| State | game, hints, progress, sound, double_press |
 | Views | app, board, advice, victory, level_list, help, and their small parts |
 | Painting | stage, scene, and paint/ |
 | Made levels, in making/ | Plain functions: layout, par, design, entry, cursor. State: editor, draft, shelf, searches, opener. Views: workshop, easel, your_levels |

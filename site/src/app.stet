@@ -6,6 +6,7 @@ import widgets/shortcuts
 import ./advice { Advice }
 import ./board { Board }
 import ./commands { Command, as_latin, commands, habits }
+import ./double_press
 import ./game
 import ./help { Help }
 import ./hints
@@ -65,6 +66,8 @@ task forget_link {
 }
 
 fn press_key(event: KeyEvent) {
+  double_press.hear_key(event)
+  if event.key.starts_with("Arrow") { double_press.forget_key() }
   if opener.is_checking {
     if event.key == "Escape" { opener.cancel() }
   } else if editor.is_open {
@@ -108,7 +111,7 @@ fn aim_along(is_forward: Bool, with_refused: Bool = false) {
 }
 
 view Page() {
-  <main class="dark" class.making={editor.is_open} on.keydown={press_key(event)}>
+  <main class="dark" class.making={editor.is_open} on.keydown={press_key(event)} on.mount={double_press.watch_clicks()}>
     if opener.is_checking {
       <Checking/>
     } else if editor.is_open {

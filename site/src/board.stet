@@ -1,6 +1,7 @@
 // The game's canvas, and the pointer's gestures on it.
 import browser
 import ./choices { Choice }
+import ./double_press
 import ./game
 import ./point { Point }
 import ./scene
@@ -64,6 +65,10 @@ fn cancel_press(event: PointerEvent) {
   game.aim(none)
 }
 
+fn pick_aimed(event: KeyEvent) {
+  if not double_press.is_second_key(event) { game.choose_aimed() }
+}
+
 fn scenery() -> Scenery { Scenery { sketch: game.level.sketch, hour: game.level.hour } }
 
 pub view Board() {
@@ -72,8 +77,8 @@ pub view Board() {
     role="application"
     aria-label="The desert. The arrow keys choose, and Enter picks."
     tabindex="0"
-    on.keydown.enter.prevent={game.choose_aimed()}
-    on.keydown.space.prevent={game.choose_aimed()}
+    on.keydown.enter.prevent={pick_aimed(event)}
+    on.keydown.space.prevent={pick_aimed(event)}
     class.pointing={game.aimed is not none}
     on.mount={
       @press = none

@@ -2,6 +2,7 @@
 import browser
 import page
 import ../camera { Camera }
+import ../double_press
 import ../game
 import ../paint/brush { Pen }
 import ../paint/figures
@@ -78,7 +79,8 @@ pub fn step(way: Way) {
   )
 }
 
-fn pick_aimed() {
+fn pick_aimed(event: KeyEvent) {
+  if double_press.is_second_key(event) { return }
   if editor.cursor is some(spot) { editor.pick(spot) }
 }
 
@@ -89,8 +91,8 @@ pub view Easel() {
     aria-label="Your level. The arrow keys choose a spot, and Enter picks it."
     tabindex="0"
     autofocus
-    on.keydown.enter.prevent={pick_aimed()}
-    on.keydown.space.prevent={pick_aimed()}
+    on.keydown.enter.prevent={pick_aimed(event)}
+    on.keydown.space.prevent={pick_aimed(event)}
     class.pointing={editor.cursor is not none}
     on.mount={
       @press = none

@@ -208,6 +208,7 @@ test "an Enter that's held on Save doesn't go on to open the level, and so drop 
   _ = editing.open_on(tab, samples.of_level(3)).find_par()
   tab.type("Name", "Mine")
   tab.key_down("enter")
+  wait(each(30ms, 1s))
   tab.key_repeat("enter")
   tab.key_up("enter")
   expect tiles_in(tab) == ["Mine", "Par 2"] and player.moves() == "1"

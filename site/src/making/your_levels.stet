@@ -51,13 +51,7 @@ pub view YourLevels(focus_key: Str, on.close) {
     on.close()
   }
 
-  // The Enter that saved a level may still be down when its tile takes the focus.
-  <section
-    class="yours"
-    aria-labelledby="yours"
-    tabindex="-1"
-    on.keydown={if event.repeat and event.key == "Enter" { event.prevent_default() }}
-  >
+  <section class="yours" aria-labelledby="yours" tabindex="-1">
     <h3 id="yours">"Your levels"</h3>
     <div class="row">
       <button on.click={make()}><Icon name={icons.plus}/>"Make a level"</button>
