@@ -2,9 +2,11 @@
 import test_tabs { BrowserTab, css, open_blank_tab, wait }
 import ./levels { levels }
 import ./making/design { Design }
+import ./making/editing { Maker }
 import ./making/entry { Entry }
 import ./making/samples { five_mover }
 import ./playing { Player }
+import ./point { Point }
 
 with test_tabs
 
@@ -114,4 +116,66 @@ test "a button that's pressed twice by a key changes no more than it does once" 
   tab.press(key)
   wait(500ms)
   expect standing(tab) == once
+}
+
+// The place is in the window's own pixels.
+fn press_at(tab: BrowserTab, at: Point, is_touch: Bool) {
+  front = css(if tab.count(css("dialog")) > 0 { "dialog" } else { "main" })
+  box = tab.bounding_box(front)
+  if is_touch {
+    tab.finger_down(front, at.x - box.x, at.y - box.y)
+    tab.finger_up()
+  } else {
+    tab.point_at(front, at.x - box.x, at.y - box.y)
+    tab.pointer_down()
+    tab.pointer_up()
+  }
+}
+
+// Presses the middle of the button twice, and returns that place.
+fn press_twice(tab: BrowserTab, button: Str, is_touch: Bool) -> Point {
+  tab.hover(button)
+  box = tab.bounding_box(button)
+  at = Point { x: box.x + box.width / 2.0, y: box.y + box.height / 2.0 }
+  press_at(tab, at, is_touch)
+  wait(150ms)
+  press_at(tab, at, is_touch)
+  at
+}
+
+fn start_sized(number: Int, width: Int, height: Int) -> Player {
+  player = playing.start_level(number)
+  player.tab.set_reduced_motion(true)
+  player.tab.resize(width, height)
+  player
+}
+
+test "a double click or tap on a button that opens the editor puts nothing down" {
+  set_time_limit(240s)
+  is_touch = each(false, true)
+  player = start_sized(7, 1920, 1080)
+  tab = player.tab
+  maker = Maker { tab, layout: samples.of_level(7) }
+  player.play([:flip(0, 5)])
+  tab.click("Levels")
+  _ = press_twice(tab, "Make from here", is_touch)
+  expect maker.verdict() == "Par 3" and maker.content(2, 7) == "sand." and tab.is_disabled("Undo")
+  tab.click("Leave")
+  expect player.moves() == "1"
+  tab.click("Levels")
+  _ = press_twice(tab, "Make a level", is_touch)
+  expect maker.content(1, 7) == "sand." and tab.is_disabled("Undo")
+}
+
+test "a double click on Keep editing keeps the layout and its par, and a later click there picks" {
+  set_time_limit(240s)
+  maker = editing.open_on(start_sized(1, 1280, 800).tab, samples.of_level(1))
+  maker.put("Stone", 1, 1)
+  expect maker.find_par() == "Par 1"
+  maker.tab.click("Leave")
+  at = press_twice(maker.tab, "Keep editing", false)
+  expect maker.verdict() == "Par 1" and maker.content(4, 4) == "sand."
+  wait(1s)
+  press_at(maker.tab, at, false)
+  expect maker.content(4, 4) == "a stone." and maker.find_par() == "Par 5"
 }
