@@ -1,12 +1,15 @@
 // Presses buttons twice in a hurry, with something to lose behind each.
+import math { tau }
+import random
 import test_tabs { BrowserTab, css, open_blank_tab, wait }
+import ./camera { Camera }
 import ./levels { levels }
 import ./making/design { Design }
 import ./making/editing { Maker }
 import ./making/entry { Entry }
 import ./making/samples { five_mover }
 import ./playing { Player }
-import ./point { Point }
+import ./point { Point, center_of, polar }
 
 with test_tabs
 
@@ -118,25 +121,110 @@ test "a button that's pressed twice by a key changes no more than it does once" 
   expect standing(tab) == once
 }
 
-// The place is in the window's own pixels.
-fn press_at(tab: BrowserTab, at: Point, is_touch: Bool) {
+// A place in the window, as the dialog or the page that's in front has it.
+fn in_front(tab: BrowserTab, at: Point) -> (Text, Point) {
   front = css(if tab.count(css("dialog")) > 0 { "dialog" } else { "main" })
   box = tab.bounding_box(front)
+  (front, Point { x: at.x - box.x, y: at.y - box.y })
+}
+
+fn move_to(tab: BrowserTab, at: Point) {
+  (front, place) = in_front(tab, at)
+  tab.point_at(front, place.x, place.y)
+}
+
+fn press_at(tab: BrowserTab, at: Point, is_touch: Bool) {
   if is_touch {
-    tab.finger_down(front, at.x - box.x, at.y - box.y)
+    (front, place) = in_front(tab, at)
+    tab.finger_down(front, place.x, place.y)
     tab.finger_up()
   } else {
-    tab.point_at(front, at.x - box.x, at.y - box.y)
+    move_to(tab, at)
     tab.pointer_down()
     tab.pointer_up()
   }
 }
 
-// Presses the middle of the button twice, and returns that place.
-fn press_twice(tab: BrowserTab, button: Str, is_touch: Bool) -> Point {
+// Scrolls to the button, and returns a place in it. Its corners are 0, 0 and 1, 1.
+fn place_in(tab: BrowserTab, button: Str, across: F64, down: F64) -> Point {
   tab.hover(button)
   box = tab.bounding_box(button)
-  at = Point { x: box.x + box.width / 2.0, y: box.y + box.height / 2.0 }
+  Point { x: box.x + box.width * across, y: box.y + box.height * down }
+}
+
+test "a button that's clicked or tapped twice changes no more than it does once" {
+  set_time_limit(120s)
+  (index, is_touch) = (each(0..buttons.size), each(false, true))
+  (scene, button) = buttons[index]
+  tab = if is_touch { start_in(scene, width: 375, height: 667) } else { start_in(scene) }
+  var rng = random.new(index)
+  first = place_in(tab, button, 0.2 + rng.float() * 0.6, 0.2 + rng.float() * 0.6)
+  second = first + polar(if is_touch { 12.0 } else { 3.0 }, rng.float() * tau)
+  press_at(tab, first, is_touch)
+  wait(Duration.from_ms(50 + rng.below(450)))
+  if not is_touch { move_to(tab, second) }
+  once = standing(tab)
+  press_at(tab, second, is_touch)
+  wait(500ms)
+  expect standing(tab) == once
+}
+
+// Opens Levels, and finds a tile that hides a segment of its own level. Returns where that segment
+// will be, and where they all will.
+fn find_hiding_tile(tab: BrowserTab) -> (Point, List<Point>) {
+  board = tab.bounding_box(css("#board"))
+  tab.click("Levels")
+  for index, tile in tab.bounding_boxes(css(".tile"))[..levels.size] {
+    start = levels[index].start()
+    camera = Camera.fitting(start.terrain.value, Point { x: board.width, y: board.height })
+    places = start.snake.segments.map(spot => {
+      camera.to_screen(center_of(spot)) + Point { x: board.x, y: board.y }
+    })
+
+    hidden = places.first_where(at => {
+      5.0 < at.x - tile.x < tile.width - 5.0 and 5.0 < at.y - tile.y < tile.height - 5.0
+    })
+
+    if index > 0 and hidden is some(at) { return (at, places) }
+  }
+
+  panic("no tile hides a segment")
+}
+
+test "a tile's second and third click plant nothing, but one elsewhere or half a second later does" {
+  set_time_limit(120s)
+  (is_touch, is_elsewhere) = (each(false, true), each(false, true))
+  player = start_sized(1, 800, 700)
+  tab = player.tab
+  (hidden, segments) = find_hiding_tile(tab)
+  press_at(tab, hidden, is_touch)
+  for pause in [150ms, 349ms] {
+    wait(pause)
+    press_at(tab, hidden, is_touch)
+    expect not player.advice().contains("is planted")
+  }
+
+  nearest = segments.filter(at => at != hidden).min_by(at => at.distance_to(hidden))
+  if not is_elsewhere { wait(1ms) }
+  press_at(tab, if is_elsewhere and nearest is some(at) { at } else { hidden }, is_touch)
+  expect player.advice().contains("is planted")
+}
+
+test "a double click outside a dialog closes it, and picks nothing" {
+  set_time_limit(120s)
+  tab = start_in(:help_in_play, width: 1100, height: 560)
+  (outside, is_touch) = (Point { x: 40.0, y: 280.0 }, each(false, true))
+  press_at(tab, outside, is_touch)
+  wait(150ms)
+  press_at(tab, outside, is_touch)
+  move_to(tab, outside)
+  expect tab.count(css("dialog")) == 0
+  expect tab.has_text(css(".advice"), "Segment 1 is planted.")
+}
+
+// Presses the middle of the button twice, and returns that place.
+fn press_twice(tab: BrowserTab, button: Str, is_touch: Bool) -> Point {
+  at = place_in(tab, button, 0.5, 0.5)
   press_at(tab, at, is_touch)
   wait(150ms)
   press_at(tab, at, is_touch)
