@@ -67,7 +67,7 @@ task forget_link {
 
 fn press_key(event: KeyEvent) {
   double_press.hear_key(event)
-  if event.key.starts_with("Arrow") { double_press.forget_key() }
+  if event.key.starts_with("Arrow") { double_press.forget() }
   if opener.is_checking {
     if event.key == "Escape" { opener.cancel() }
   } else if editor.is_open {
@@ -183,7 +183,7 @@ view Menu() {
 }
 
 view Tools() {
-  <div class="tools">
+  <div class="tools" data-guarded="">
     <Tool label="Hint" icon={icons.lightbulb} on.click={run(:hint)} disabled={game.is_won}/>
     <Tool label="Undo" icon={icons.undo_2} on.click={run(:undo)} disabled={not game.can_undo}/>
     <Tool label="Redo" icon={icons.redo_2} on.click={run(:redo)} disabled={not game.can_redo}/>

@@ -31,7 +31,8 @@ fn is_extra_finger(event: PointerEvent) -> Bool {
 
 // A segment is planted as soon as it's pressed, so that one drag can make a whole move.
 fn begin_press(event: PointerEvent) {
-  if event.button != 0 or is_extra_finger(event) { return }
+  if event.button != 0 or is_extra_finger(event) or double_press.is_second_click(event) { return }
+  double_press.forget()
   place = place_of(event)
   choice = choices.choice_at(game.targets, place)
   @press = Press { pointer: event.id, place, began_on: choice }

@@ -1,7 +1,7 @@
 // Presses buttons twice in a hurry, with something to lose behind each.
 import math { tau }
 import random
-import test_tabs { BrowserTab, css, open_blank_tab, wait }
+import test_tabs { BoundingBox, BrowserTab, css, open_blank_tab, wait }
 import ./camera { Camera }
 import ./levels { levels }
 import ./making/design { Design }
@@ -102,10 +102,12 @@ fn go_to_editor(tab: BrowserTab, scene: Scene) {
   }
 }
 
-// The game and the layout, and what the page shows of any pick in either.
+// The game and the layout, and what the page shows of any pick in either. The tool isn't part of
+// that.
 fn standing(tab: BrowserTab) -> List<Text> {
   [tab.stored(:local, game_key) else "", tab.stored(:session, "sidewinder-steps-editor") else ""]
     + tab.texts(css("main > header h2, #moves, #verdict, .advice"))
+      .filter(line => not line.starts_with("Pick a spot to put"))
 }
 
 test "a button that's pressed twice by a key changes no more than it does once" {
@@ -208,6 +210,36 @@ test "a tile's second and third click plant nothing, but one elsewhere or half a
   if not is_elsewhere { wait(1ms) }
   press_at(tab, if is_elsewhere and nearest is some(at) { at } else { hidden }, is_touch)
   expect player.advice().contains("is planted")
+}
+
+// A browser counts these as two clicks, as it does if the hand slips.
+test "a second click doesn't press Restart, when a tile has just uncovered it" {
+  set_time_limit(120s)
+  tab = start_in(:in_play, width: 375, height: 667)
+  at = place_in(tab, "Restart", 0.3, 0.2)
+  tab.click("Levels")
+  tile = css(".tile[aria-current=true]")
+  tab.scroll_by(css("dialog"), 0.0, place_in(tab, tile, 0.5, 0.5).y - at.y)
+  expect tab.bounding_box(tile).overlaps(BoundingBox { x: at.x, y: at.y, width: 1.0, height: 1.0 })
+  for (pause, count) in [(0ms, "1"), (150ms, "1"), (350ms, "0")] {
+    wait(pause)
+    press_at(tab, at, false)
+    expect tab.count(css("dialog")) == 0 and tab.texts(css("#moves")) == [count]
+  }
+}
+
+test "a second click doesn't open a level whose tile has just come over Levels" {
+  set_time_limit(120s)
+  player = start_sized(18, 800, 560)
+  tab = player.tab
+  player.play(player.level.route[..1])
+  at = place_in(tab, "Levels", 0.5, 0.9)
+  press_at(tab, at, false)
+  spot = BoundingBox { x: at.x, y: at.y, width: 1.0, height: 1.0 }
+  expect tab.bounding_boxes(css(".tile")).any(tile => tile.overlaps(spot))
+  wait(150ms)
+  press_at(tab, at, false)
+  expect tab.texts(css("dialog h2")) == ["Levels"] and player.moves() == "1"
 }
 
 test "a double click outside a dialog closes it, and picks nothing" {

@@ -11,6 +11,7 @@ pub view Tile(title: Str, start: Desert, best_key: Str, par: Int, has_focus: Boo
 
   <button
     class="plain tile"
+    data-guarded=""
     aria-current={best_key == game.level.key()}
     autofocus={has_focus}
     on.click={on.pick()}

@@ -25,7 +25,7 @@ pub view Victory(on.browse) {
         }
       </p>
     </div>
-    <div class="row">
+    <div class="row" data-guarded="">
       <button on.click={game.start_over()}>"Play again"</button>
       if game.next_level is some(next) {
         <button class="primary" autofocus on.click={game.open(next)}>"Next level"</button>

@@ -43,7 +43,8 @@ fn is_extra_finger(event: PointerEvent) -> Bool {
 }
 
 fn begin_press(event: PointerEvent) {
-  if event.button != 0 or is_extra_finger(event) { return }
+  if event.button != 0 or is_extra_finger(event) or double_press.is_second_click(event) { return }
+  double_press.forget()
   @press = Press { pointer: event.id, place: place_of(event) }
   follow(event)
 }

@@ -78,7 +78,7 @@ pub view Workshop(on.help, on.save: Text) {
       <Brush label="Pebble" icon={icons.egg} brush={:put(:pebble)}/>
       <Brush label="Snake" icon={icons.worm} brush={:snake}/>
     </div>
-    <div class="tools steps">
+    <div class="tools steps" data-guarded="">
       if editor.brush == :snake {
         <Tool
           label="Confirm"
