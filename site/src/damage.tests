@@ -1,7 +1,7 @@
 // What the page makes of saved scores that are damaged.
 import json
 import random { Rng }
-import test_tabs { open_blank_tab }
+import test_tabs { open_blank_tab, wait }
 import ./levels { levels }
 import ./playing { Player }
 
@@ -10,12 +10,14 @@ with test_tabs
 const scores_key = "sidewinder-steps"
 const message = "Some saved scores couldn't be read."
 
-fn start_with(saved: Str) -> Player {
+const gift = "/#ssosss-sssbhhs-sssshhss-65ssxss-ss4321ss-ssssssx.R2lmdA.2ac471c8"
+
+fn start_with(saved: Str, address: Str = "/") -> Player {
   tab = open_blank_tab()
   tab.resize(800, 560)
   tab.set_frame_rate(4)
   tab.store(:local, scores_key, saved)
-  tab.visit("/")
+  tab.visit(address)
   Player { tab, level: levels[0] }
 }
 
@@ -171,5 +173,22 @@ test "damage that there's no room to mend is told of just once in a visit" {
   expect tab.is_visible(message)
   player.pick(6, 4)
   tab.click("Sound")
+  expect not tab.is_visible(message)
+}
+
+test "a visit that begins at a link tells of lost scores with the link's level, until the first pick" {
+  set_time_limit(120s)
+  (saved, total) = each(
+    (`{"fewest_moves":{"First Shade":1,"The Flip":"2"}}`, "3 of 54 stars"),
+    (`{"fewest_moves":{"First Shade":1,"The Flip":2`, "0 of 54 stars"),
+  )
+  player = start_with(saved, address: gift)
+  tab = player.tab
+  wait(50ms)
+  expect player.title() == "Gift" and tab.is_visible(message)
+  expect playing.scores_in(tab).0 == total and tab.is_visible(message)
+  player.pick(6, 4)
+  expect player.advice().contains("is planted") and not tab.is_visible(message)
+  tab.reload()
   expect not tab.is_visible(message)
 }
