@@ -1,8 +1,11 @@
 // What the page makes of saved scores that are damaged.
 import json
 import random { Rng }
-import test_tabs { open_blank_tab, wait }
+import test_tabs { css, open_blank_tab, wait }
 import ./levels { levels }
+import ./making/design { Design }
+import ./making/editing
+import ./making/samples { five_mover }
 import ./playing { Player }
 
 with test_tabs
@@ -190,5 +193,52 @@ test "a visit that begins at a link tells of lost scores with the link's level, 
   player.pick(6, 4)
   expect player.advice().contains("is planted") and not tab.is_visible(message)
   tab.reload()
+  expect not tab.is_visible(message)
+}
+
+// What the last visit left open, and what the player does first in this one.
+type Left = nothing | numbered_game | made_game | editor
+type Opening = plain | link | cancelled_link | bad_link | save_and_play
+
+fn link_to_five() -> Text {
+  "/#{Design { name: "Five", layout: five_mover() }.to_link()}"
+}
+
+fn leave(left: Left) {
+  player = playing.start()
+  if left == :made_game { player.tab.visit(link_to_five()) }
+  wait(50ms)
+  if left is :numbered_game | :made_game { player.play([:swing(3, 1)]) }
+  if left == :editor { editing.open_on(player.tab, five_mover()).put("Stone", 1, 1) }
+  player.tab.close()
+}
+
+test "however a visit begins, a loss is told of with the first board, until the next change of level" {
+  set_time_limit(120s)
+  (left, opening) = (Left.all[each(0..4)], Opening.all[each(0..5)])
+  if opening == :save_and_play and left != :editor { return }
+  leave(left)
+  address = match opening {
+    :link | :cancelled_link => gift
+    :bad_link => "/#oops"
+    else => "/"
+  }
+
+  player = start_with("[oops", address: address)
+  tab = player.tab
+  if opening == :cancelled_link { tab.click("Cancel") }
+  wait(50ms)
+  if opening == :save_and_play {
+    editing.Maker { tab, layout: five_mover() }.save_as("Mine")
+    tab.click(css(".made .tile"))
+  } else if left == :editor {
+    if opening != :link { tab.click("Leave") }
+    tab.click("Lose my edits")
+  }
+
+  wait(500ms)
+  expect tab.is_visible(message) and (player.title() == "Gift") == (opening == :link)
+  if opening == :link { tab.visit(link_to_five()) } else { _ = playing.open_level(tab, 2) }
+  wait(50ms)
   expect not tab.is_visible(message)
 }
