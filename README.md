@@ -33,7 +33,7 @@ It's written in Stet, whose pages are experimental. It has only been tried in Ch
 - Par is the fewest moves possible, and gets three stars. Up to three more get two, and any other win gets one. Hints and Undo cost nothing, and no level is locked.
 - The browser keeps your best scores, the numbered level that you last opened, and the sound switch.
 - If what's saved is damaged, every good part is kept. A best is good if it's a whole number that fits in 64 bits, and no less than its level's par. A bad best counts as none, and a bad switch or last level gets its default. Bests for unknown levels are left alone, whatever they hold.
-- If a best was lost, or the whole text was unreadable, the page says "Some saved scores couldn't be read." until the first pick of a segment or change of level. It saves the good parts at once, so a reload doesn't say it again, unless there was no room to. The damaged text is put aside as `sidewinder-steps.unread`.
+- If a best was lost, or the whole text was unreadable, the page says "Some saved scores couldn't be read." until the first pick of a segment or change of level. If the visit begins at a link or in the editor, it's said with the first level that's shown, until the change after that. It saves the good parts at once, so a reload doesn't say it again, unless there was no room to. The damaged text is put aside as `sidewinder-steps.unread`.
 - The browser also keeps one unfinished game, which a reload brings back with its level, position and count, even if that's an earlier day's dune. Undo takes its moves back one by one, and Redo starts empty. With no move made, or after a win, a reload opens the last numbered level at its start.
 - Opening that game's own level, by a tile, a link or Next level, goes on with the game and its Undo, in any kind of level. A tab that's already playing that level keeps its own board.
 - Opening another level drops the game without asking, by a link too. Among tabs, the one that changed last is kept, and no tab's play changes another's board.

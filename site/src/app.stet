@@ -128,6 +128,12 @@ view Page() {
 }
 
 view Game() {
+  task show_loss {
+    run while progress.telling_of_loss == :unseen and @overlay is none
+
+    progress.note_loss_seen()
+  }
+
   <header>
     <Title/>
     <Tally/>
@@ -135,7 +141,7 @@ view Game() {
   </header>
   <div class="stage">
     <Board/>
-    if progress.is_telling_of_loss {
+    if progress.telling_of_loss != :silent {
       <p role="alert" class="loss">"Some saved scores couldn't be read."</p>
     }
     <Notice/>
