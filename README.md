@@ -34,10 +34,11 @@ It's written in Stet, whose pages are experimental. It has only been tried in Ch
 - The browser keeps your best scores, the numbered level that you last opened, and the sound switch.
 - If what's saved is damaged, every good part is kept. A best is good if it's a whole number that fits in 64 bits, and no less than its level's par. A bad best counts as none, and a bad switch or last level gets its default. Bests for unknown levels are left alone, whatever they hold.
 - If a best was lost, or the whole text was unreadable, the page says "Some saved scores couldn't be read." until the first pick of a segment or change of level. If the visit begins at a link or in the editor, it's said with the first level that's shown, until the change after that. It saves the good parts at once, so a reload doesn't say it again, unless there was no room to. The damaged text is put aside as `sidewinder-steps.unread`.
-- The browser also keeps one unfinished game, which a reload brings back with its level, position and count, even if that's an earlier day's dune. Undo takes its moves back one by one, and Redo starts empty. With no move made, or after a win, a reload opens the last numbered level at its start.
+- Short of damage or no room, an unfinished game is kept until you win it, undo or restart it, play in another tab, or choose or play another level.
+- The browser keeps just one unfinished game, which a reload brings back with its level, position and count, even if that's an earlier day's dune. Undo takes its moves back one by one, and Redo starts empty. With no move made, or after a win, a reload opens the last numbered level at its start.
 - Opening that game's own level, by a tile, a link or Next level, goes on with the game and its Undo, in any kind of level. A tab that's already playing that level keeps its own board.
 - Opening another level drops the game without asking, by a link too. Among tabs, the one that changed last is kept, and no tab's play changes another's board.
-- A saved game is dropped whole, silently, if it can't be read, names no level, has a move that the rules refuse, or is already won. So is one that the browser has no room for.
+- A saved game is dropped whole, silently, if it can't be read, names no level, has a move that the rules refuse, or is already won. One that the browser has no room for is dropped silently too.
 
 ## Your own levels
 
@@ -50,12 +51,12 @@ It's written in Stet, whose pages are experimental. It has only been tried in Ch
 - A new snake is 4 to 8 spots, head first. Each is bare sand or under the old snake, touches the one before, and is picked once. The old snake stands until you confirm. Until then Undo takes back the last pick, and Escape or choosing a tool drops them all.
 - In a snake of 5 or 7, neither end is nearer to the middle segment, and it's the head that swings around it.
 - The arrow keys move over the board as it's shown, and Enter picks. Z and Y are Undo and Redo.
-- A reload keeps each tab's editor and its layout, but not its par, its name or its Undo. The unsaved edits that changed last also come back in a new tab, in case theirs was closed. Leaving asks first if the layout isn't the one that the editor opened on.
+- A reload keeps each tab's editor and its layout, but not its par, its name or its Undo. Only the unsaved edits that changed last come back in a new tab, in case theirs was closed. That's so even if they were then undone, and then none do. Leaving asks first if the layout isn't the one that the editor opened on.
 
 **Par**
 
 - "Find par" gives the first that applies: "Add some shade.", "Add a burrow." if there's a beetle and no burrow, "Par N", "There's no way to win." or "Too hard to work out. Try a simpler level."
-- "Make from here" starts Find par by itself. That gives what's left of the level's par if the moves so far were on a shortest way to win, and nothing was covered. Otherwise the position can need more, or have no par, and the editor says what the search found. That's because a made level has to be winnable in its par.
+- "Make from here" starts Find par by itself. That gives what's left of the level's par if the moves so far were on a shortest way to win, and nothing was covered. Otherwise the position can need more, or have no par. The editor shows what the search found, even where that isn't what's left of the level's. That's because a made level has to be winnable in its par.
 - The search is limited by its work and never by the clock, so one layout gets the same answer on every device. It can be cancelled. Any edit, Undo or Redo cancels it, and withdraws the par.
 
 **Saving and playing**
@@ -80,10 +81,11 @@ It's written in Stet, whose pages are experimental. It has only been tried in Ch
 
 - If two tabs save within a few milliseconds, one change may be lost.
 - "Find par" gives up once it has come to more than 200,000 positions, or tried every move from 100,000. That's enough for every numbered level but 16. On the desktop computer where it was timed, level 13 takes under 2 seconds, giving up usually takes 4 to 6, and the slowest layout that was found takes 15. It can need 375 MB, and hasn't been tried on a phone.
-- "Make from here" has the same limit. It finds the par all along the route that hints give in every numbered level, but gives up after most other first moves in level 16.
+- "Make from here" has the same limit. It finds the par all along the route that hints give in every numbered level, but gives up after most other first moves in level 16. It can also give up in level 13.
 - A made level takes as long to check as its par took to find, once in each visit. That includes a reload in the middle of its game.
 - A link is under 500 characters so long as the page's own address is at most 90.
 - With 1,000 made levels, Levels takes over a second to open.
+- With very large text in a narrow window, Levels may scroll sideways.
 - A hint's search is bounded, so off the known route it may miss a win and tell you to undo. One move off the route in the last level, that's the answer about half the time.
 - A very long game is slow to come back: 1,000 moves take a fifth of a second, 5,000 take a second, and 10,000 take five seconds and 500 MB.
 
