@@ -16,8 +16,9 @@ It's written in Stet, whose pages are experimental. It has only been tried in Ch
 - Two clicks, two taps or one drag make a move. A click or a tap picks what it came down on, even if the hand slips a little. Point at a move, or hold a finger on it, to see what it would do.
 - Whenever the advice under the board names a segment, that segment shows its number. The head is 1.
 - The arrow keys choose, and Enter picks. They skip the moves that are refused, so hold Shift with Left or Right to see why those are. Z is Undo, H gives a hint, and ? lists the rest. A key that types a letter which isn't Latin goes by its place on a US keyboard.
-- The second half of a double click or tap, on a button or outside a dialog, picks nothing on a board that the first half uncovered. Nor does it press a tile, Undo, Restart or the like that has just come there. That's any press within half a second and 16 pixels of the first, or 32 for a finger on a board.
-- If Enter or Space presses a button that then goes or is disabled, another within half a second does nothing, and nor does holding it. Tab, or an arrow key outside a dialog, ends that wait. Undo and Redo repeat.
+- Pressing a button twice in a hurry changes the game and the layout no more than once would, unless it's meant to repeat, as Undo and Redo are.
+- The second half of a double click or tap, on a button or outside a dialog, picks nothing on a board that the first half uncovered. Nor does it press a tile, Undo, Restart or the like that has just come there. A second half is any press within half a second and 16 pixels of the first, or 32 pixels for a finger on a board.
+- If Enter or Space presses a button that then goes or is disabled, another within half a second does nothing, and nor does holding it. Tab, or an arrow key outside a dialog, ends that wait.
 - In any window that's at least 320 pixels wide, the board is at least 300 by 240. If it and the rest don't then fit, the page scrolls up and down, and a finger on bare sand scrolls it.
 - On a phone that's held sideways, the score and the buttons are beside the board, if that leaves it wide enough.
 

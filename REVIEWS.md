@@ -1,5 +1,7 @@
 # Reviews
 
+The four bugs below have been fixed, and so has the second Enter at Save. The owner left the other questions as they are, and README.md says so.
+
 ## 2027-01-09, of commit 87a67b6
 
 I drove the built page in Chromium by mouse, touch and keys, in windows from 320 by 568 up.

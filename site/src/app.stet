@@ -33,8 +33,7 @@ claim never uses Storage.set except [
   shelf.write,
 ]
 
-// A link that stayed in the address would open again at a reload, and drop whatever game came
-// later.
+// A link that stayed in the address would open again at a reload, and drop any later game.
 tested claim router.fragment().is_empty() or opener.is_checking
 
 type Overlay = levels(just_saved: Text?) | help
@@ -111,7 +110,12 @@ fn aim_along(is_forward: Bool, with_refused: Bool = false) {
 }
 
 view Page() {
-  <main class="dark" class.making={editor.is_open} on.keydown={press_key(event)} on.mount={double_press.watch_clicks()}>
+  <main
+    class="dark"
+    class.making={editor.is_open}
+    on.keydown={press_key(event)}
+    on.mount={double_press.watch_clicks()}
+  >
     if opener.is_checking {
       <Checking/>
     } else if editor.is_open {
