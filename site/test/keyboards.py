@@ -40,7 +40,8 @@ class Files(http.server.SimpleHTTPRequestHandler):
 
     def end_headers(self):
         # A script that the browser had kept would load whatever the connection.
-        self.send_header("Cache-Control", "no-store")
+        if "worker" in self.path:
+            self.send_header("Cache-Control", "no-store")
         super().end_headers()
 
 
