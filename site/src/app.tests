@@ -1,4 +1,5 @@
 import test_tabs { css, wait }
+import ./browsing { press_each }
 import ./playing
 
 with test_tabs
@@ -128,8 +129,7 @@ test "a level can be played with the keyboard alone" {
 }
 
 test "the key that wins a level doesn't also press Next level, even if the card comes at once" {
-  tab = playing.start().tab
-  tab.set_reduced_motion(true)
+  tab = playing.start(is_still: true).tab
   pick = each("enter", "space")
   for key in ["right", "right", "right", pick, "left", "left", "left", pick] { tab.press(key) }
   expect tab.texts(css("h2")) == ["1. First Shade", "Shade in 1 move"]
@@ -138,7 +138,7 @@ test "the key that wins a level doesn't also press Next level, even if the card 
 
 test "a Space that's still held when the card comes doesn't press Next level" {
   tab = playing.start().tab
-  for key in ["right", "right", "right", "space", "left", "left", "left"] { tab.press(key) }
+  press_each(tab, "right right right space left left left")
   tab.key_down("space")
   wait(2s)
   tab.key_repeat("space")
@@ -147,8 +147,7 @@ test "a Space that's still held when the card comes doesn't press Next level" {
 }
 
 test "the tap that wins a level doesn't also press Play again, which appears under the finger" {
-  player = playing.start_level(3)
-  player.tab.set_reduced_motion(true)
+  player = playing.start_level(3, is_still: true)
   player.tab.resize(375, 667)
   for (column, row) in [(13, 3), (3, 3), (11, 5), (15, 5)] {
     player.touch(column, row)
@@ -170,7 +169,7 @@ test "a move onto a stone is refused, and the reason stays on show after a tap" 
 
 test "the keyboard can find out that a move would land on a stone" {
   player = playing.start()
-  for key in ["right", "right", "enter"] { player.tab.press(key) }
+  press_each(player.tab, "right right enter")
   var heard = List<Text>()
   for _ in 0..10 {
     player.tab.press("shift+right")

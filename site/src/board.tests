@@ -25,8 +25,7 @@ fn shaky_pick(player: Player, at: Point, slip: Point, is_touch: Bool) {
 test "a click or a tap does just what pointing there said that it would" {
   set_time_limit(240s)
   (number, is_touch, count) = each((3, false, 40), (9, true, 15))
-  player = playing.start_level(number)
-  player.tab.set_reduced_motion(true)
+  player = playing.start_level(number, is_still: true)
   (camera, segments) = (player.camera(), player.level.start().snake.segments)
   var rng = random.new(number), plants = 0, moves = 0
   for _ in 0..count {

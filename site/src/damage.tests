@@ -1,31 +1,26 @@
 // What the page makes of saved scores that are damaged.
 import json
 import random { Rng }
-import test_tabs { css, open_blank_tab, wait }
+import test_tabs { css, wait }
+import ./browsing { gift_link, link_to, press_each, scores_key, wait_for_search }
 import ./levels { levels }
-import ./making/design { Design }
 import ./making/editing
 import ./making/samples { five_mover }
 import ./playing { Player }
 
 with test_tabs
 
-const scores_key = "sidewinder-steps"
 const message = "Some saved scores couldn't be read."
 
-const gift = "/#ssosss-sssbhhs-sssshhss-65ssxss-ss4321ss-ssssssx.R2lmdA.2ac471c8"
-
-fn start_with(saved: Str, address: Str = "/") -> Player {
-  tab = open_blank_tab()
-  tab.resize(800, 560)
-  tab.set_frame_rate(4)
+fn start_with_scores(saved: Str, address: Str = "/") -> Player {
+  tab = browsing.new_tab()
   tab.store(:local, scores_key, saved)
   tab.visit(address)
   Player { tab, level: levels[0] }
 }
 
 test "a bad sound switch costs no scores" {
-  player = start_with(
+  player = start_with_scores(
     `{"fewest_moves":{"First Shade":1,"The Flip":2},"last_played":"The Flip","is_muted":"no"}`
   )
   tab = player.tab
@@ -37,7 +32,9 @@ test "a bad sound switch costs no scores" {
 test "a bad best counts as none, the page says so, and a real win replaces it" {
   set_time_limit(120s)
   bad = each("-5", "1", `"two"`)
-  tab = start_with(`{"fewest_moves":{"First Shade":1,"The Flip":BAD}}`.replace("BAD", bad)).tab
+  tab = start_with_scores(
+    `{"fewest_moves":{"First Shade":1,"The Flip":BAD}}`.replace("BAD", bad)
+  ).tab
   (total, tiles) = playing.scores_in(tab)
   expect total == "3 of 54 stars" and tiles[1] == "Par 2"
   expect tab.is_visible(message)
@@ -134,17 +131,17 @@ test "text with no scores to be found in it is told of just once, and put aside"
 
 test "the message stays until the first pick or change of level, and the board doesn't move" {
   set_time_limit(120s)
-  player = start_with(`{"fewest_moves":{"The Flip":1}}`)
+  player = start_with_scores(`{"fewest_moves":{"The Flip":1}}`)
   tab = player.tab
   place = player.pixel(6, 4)
   player.point_at(6, 4)
-  for key in ["right", "escape", "h", "r", "m"] { tab.press(key) }
+  press_each(tab, "right escape h r m")
   _ = playing.open_level(tab, 1)
   expect tab.is_visible(message)
 
   match each(0, 1, 2) {
     0 => player.pick(6, 4)
-    1 => for key in ["right", "enter"] { tab.press(key) }
+    1 => press_each(tab, "right enter")
     else => _ = playing.open_dune(tab, "2027-03-01")
   }
 
@@ -185,9 +182,9 @@ test "a visit that begins at a link tells of lost scores with the link's level, 
     (`{"fewest_moves":{"First Shade":1,"The Flip":"2"}}`, "3 of 54 stars"),
     (`{"fewest_moves":{"First Shade":1,"The Flip":2`, "0 of 54 stars"),
   )
-  player = start_with(saved, address: gift)
+  player = start_with_scores(saved, address: gift_link)
   tab = player.tab
-  wait(50ms)
+  wait_for_search()
   expect player.title() == "Gift" and tab.is_visible(message)
   expect playing.scores_in(tab).0 == total and tab.is_visible(message)
   player.pick(6, 4)
@@ -200,14 +197,10 @@ test "a visit that begins at a link tells of lost scores with the link's level, 
 type Left = nothing | numbered_game | made_game | editor
 type Opening = plain | link | cancelled_link | bad_link | save_and_play
 
-fn link_to_five() -> Text {
-  "/#{Design { name: "Five", layout: five_mover() }.to_link()}"
-}
-
 fn leave(left: Left) {
   player = playing.start()
-  if left == :made_game { player.tab.visit(link_to_five()) }
-  wait(50ms)
+  if left == :made_game { player.tab.visit(link_to("Five", five_mover())) }
+  wait_for_search()
   if left is :numbered_game | :made_game { player.play([:swing(3, 1)]) }
   if left == :editor { editing.open_on(player.tab, five_mover()).put("Stone", 1, 1) }
   player.tab.close()
@@ -219,15 +212,15 @@ test "however a visit begins, a loss is told of with the first board, until the 
   if opening == :save_and_play and left != :editor { return }
   leave(left)
   address = match opening {
-    :link | :cancelled_link => gift
+    :link | :cancelled_link => gift_link
     :bad_link => "/#oops"
     else => "/"
   }
 
-  player = start_with("[oops", address: address)
+  player = start_with_scores("[oops", address: address)
   tab = player.tab
   if opening == :cancelled_link { tab.click("Cancel") }
-  wait(50ms)
+  wait_for_search()
   if opening == :save_and_play {
     editing.Maker { tab, layout: five_mover() }.save_as("Mine")
     tab.click(css(".made .tile"))
@@ -238,7 +231,12 @@ test "however a visit begins, a loss is told of with the first board, until the 
 
   wait(500ms)
   expect tab.is_visible(message) and (player.title() == "Gift") == (opening == :link)
-  if opening == :link { tab.visit(link_to_five()) } else { _ = playing.open_level(tab, 2) }
-  wait(50ms)
+  if opening == :link {
+    tab.visit(link_to("Five", five_mover()))
+  } else {
+    _ = playing.open_level(tab, 2)
+  }
+
+  wait_for_search()
   expect not tab.is_visible(message)
 }

@@ -1,12 +1,11 @@
 // Presses buttons twice in a hurry, with something to lose behind each.
 import math { tau }
 import random
-import test_tabs { BoundingBox, BrowserTab, css, open_blank_tab, wait }
+import test_tabs { BoundingBox, BrowserTab, css, wait }
+import ./browsing { draft_key, game_key, press_each }
 import ./camera { Camera }
 import ./levels { levels }
-import ./making/design { Design }
 import ./making/editing { Maker }
-import ./making/entry { Entry }
 import ./making/samples { five_mover }
 import ./playing { Player }
 import ./point { Point, center_of, polar }
@@ -49,24 +48,13 @@ const buttons: List<(Scene, Text)> = [
   (:asked_by_link, "Lose my edits"),
 ]
 
-const game_key = "sidewinder-steps-game"
-
-fn made() -> Design { Design { name: "Five", layout: five_mover() } }
-
-fn press_each(tab: BrowserTab, keys: Str) {
-  for key in keys.words() { tab.press(key) }
-}
-
 // Each scene has a move made in level 7. Wherever there's a board, it has had the focus, and the
 // keyboard is on a move or on bare sand, so that one more Enter there would change something.
 fn start_in(scene: Scene, width: Int = 800, height: Int = 560) -> BrowserTab {
-  tab = open_blank_tab()
+  tab = browsing.new_tab(is_still: true)
   tab.resize(width, height)
-  tab.set_frame_rate(4)
-  tab.set_reduced_motion(true)
   tab.store(:local, game_key, `{"level":"Room for Two","moves":[{"flip":[0,5]}]}`)
-  tile = Entry { design: made(), par: 5, order: 1 }.to_text()
-  tab.store(:local, "sidewinder-steps-level/{made().layout.code()}", tile)
+  browsing.store_tile(tab, "Five", five_mover(), 5)
   tab.visit("/")
   press_each(tab, "right enter left")
   match scene {
@@ -98,14 +86,14 @@ fn go_to_editor(tab: BrowserTab, scene: Scene) {
     }
     :help_in_editor => tab.press("?")
     :asked_by_leave => tab.click("Leave")
-    else => tab.visit("/#{made().to_link()}")
+    else => tab.visit(browsing.link_to("Five", five_mover()))
   }
 }
 
-// The game and the layout, and what the page shows of any pick in either. The tool isn't part of
-// that.
-fn standing(tab: BrowserTab) -> List<Text> {
-  [tab.stored(:local, game_key) else "", tab.stored(:session, "sidewinder-steps-editor") else ""]
+// What a stray press could change: the game, the layout, and what the page shows of any pick in
+// either. The tool isn't part of that.
+fn at_stake(tab: BrowserTab) -> List<Text> {
+  [tab.stored(:local, game_key) else "", tab.stored(:session, draft_key) else ""]
     + tab.texts(css("main > header h2, #moves, #verdict, .advice"))
       .filter(line => not line.starts_with("Pick a spot to put"))
 }
@@ -117,10 +105,10 @@ test "a button that's pressed twice by a key changes no more than it does once" 
   tab = start_in(scene)
   tab.press_in(button, key)
   wait(100ms)
-  once = standing(tab)
+  once = at_stake(tab)
   tab.press(key)
   wait(500ms)
-  expect standing(tab) == once
+  expect at_stake(tab) == once
 }
 
 // A place in the window, as the dialog or the page that's in front has it.
@@ -165,10 +153,10 @@ test "a button that's clicked or tapped twice changes no more than it does once"
   press_at(tab, first, is_touch)
   wait(Duration.from_ms(50 + rng.below(450)))
   if not is_touch { move_to(tab, second) }
-  once = standing(tab)
+  once = at_stake(tab)
   press_at(tab, second, is_touch)
   wait(500ms)
-  expect standing(tab) == once
+  expect at_stake(tab) == once
 }
 
 // Opens Levels, and finds a tile that hides a segment of its own level. Returns where that segment
@@ -264,8 +252,7 @@ fn press_twice(tab: BrowserTab, button: Str, is_touch: Bool) -> Point {
 }
 
 fn start_sized(number: Int, width: Int, height: Int) -> Player {
-  player = playing.start_level(number)
-  player.tab.set_reduced_motion(true)
+  player = playing.start_level(number, is_still: true)
   player.tab.resize(width, height)
   player
 }

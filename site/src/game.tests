@@ -1,12 +1,11 @@
 // Plays the page beside a plain model, and compares them after every step.
 import random
-import test_tabs { BrowserTab, css, wait }
+import test_tabs { BrowserTab, css }
+import ./browsing { wait_for_search }
 import ./desert { Desert }
 import ./level { Level }
 import ./levels { levels }
-import ./making/design { Design }
 import ./making/editing
-import ./making/entry { Entry }
 import ./making/samples { five_mover }
 import ./playing { Player }
 import ./point { center_of }
@@ -124,15 +123,12 @@ fn expect_as_modeled(steps: [Step], tab_count: Int = 1) {
   var last_numbered = levels[2], changed_last = new_game(levels[2])
   var models = List<Model>(), current = 0
   for _ in 0..tab_count {
-    tab = playing.start_level(3).tab
-    tab.set_reduced_motion(true)
+    tab = playing.start_level(3, is_still: true).tab
     models.push(Model { tab, games: [changed_last] })
   }
 
-  design = Design { name: "Five", layout: five_mover() }
-  made = Level.of(samples.solved(design.layout), design.name)
-  tile = Entry { design, par: 5, order: 1 }.to_text()
-  models[0].tab.store(:local, "sidewinder-steps-level/{design.layout.code()}", tile)
+  made = Level.of(samples.solved(five_mover()), "Five")
+  browsing.store_tile(models[0].tab, "Five", five_mover(), 5)
 
   for step in steps {
     edit model = models[current]
@@ -161,10 +157,10 @@ fn expect_as_modeled(steps: [Step], tab_count: Int = 1) {
         model.enter(chosen, changed_last)
       }
       :open_dune => model.enter(playing.open_dune(tab, "2027-03-01").level, changed_last)
-      :open_tile => model.enter(editing.play(tab, design.name, design.layout).level, changed_last)
+      :open_tile => model.enter(editing.play(tab, "Five", five_mover()).level, changed_last)
       :open_link => {
-        tab.visit("/#{design.to_link()}")
-        wait(50ms)
+        tab.visit(browsing.link_to("Five", five_mover()))
+        wait_for_search()
         if before.position().is_won() { model.begin_in(made, changed_last) }
         model.enter(made, changed_last)
       }
@@ -176,7 +172,7 @@ fn expect_as_modeled(steps: [Step], tab_count: Int = 1) {
           comes_back = false
         }
 
-        wait(50ms)
+        wait_for_search()
         model.begin(if comes_back { copy changed_last } else { new_game(last_numbered) })
         model.expect_shown()
         model.expect_snake_in_place()

@@ -201,8 +201,7 @@ test "after Save, the new tile and its buttons are in sight" {
     Screen { width: 320, height: 568 },
     Screen { width: 844, height: 290 },
   )
-  tab = playing.start().tab
-  tab.set_reduced_motion(true)
+  tab = playing.start(is_still: true).tab
   tab.resize(screen.width, screen.height)
   editing.make_five_mover(tab, "Mine")
   expect_tile_in_sight(tab, screen)

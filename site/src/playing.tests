@@ -1,6 +1,7 @@
 // Helpers with which page tests play the game as a person would.
-import test_tabs { BrowserTab, TestColor, css, open_tab, wait }
+import test_tabs { BrowserTab, TestColor, css, wait }
 import time { Date }
+import ./browsing
 import ./camera { Camera }
 import ./choices
 import ./daily
@@ -14,17 +15,16 @@ import ./words
 
 pub data Player { tab: BrowserTab, level: Level }
 
-pub fn start() -> Player {
-  tab = open_tab("/")
-
-  // Every frame is really painted, so a small window and few frames keep the tests quick.
-  tab.resize(800, 560)
-  tab.set_frame_rate(4)
+pub fn start(is_still: Bool = false) -> Player {
+  tab = browsing.new_tab(is_still: is_still)
+  tab.visit("/")
   Player { tab, level: levels[0] }
 }
 
 // Opens the page, and goes to the level with this number.
-pub fn start_level(number: Int) -> Player { open_level(start().tab, number) }
+pub fn start_level(number: Int, is_still: Bool = false) -> Player {
+  open_level(start(is_still: is_still).tab, number)
+}
 
 pub fn open_level(tab: BrowserTab, number: Int) -> Player {
   tab.click("Levels")

@@ -1,4 +1,5 @@
-import test_tabs { BrowserTab, css, open_blank_tab, role, wait }
+import test_tabs { BrowserTab, css, wait }
+import ./browsing
 import ./levels { levels }
 import ./playing { Player }
 
@@ -78,17 +79,16 @@ test "the beetles that are home are counted as they arrive, and Undo brings them
 }
 
 test "saved text that can't be read is no obstacle" {
-  tab = open_blank_tab()
-  tab.store(:local, "sidewinder-steps", "[oops")
+  tab = browsing.new_tab()
+  tab.store(:local, browsing.scores_key, "[oops")
   tab.visit("/")
   expect tab.texts(css("h2")) == ["1. First Shade"]
 }
 
 test "scores that were saved before are read, and outlast every other kind of save" {
-  tab = open_blank_tab()
+  tab = browsing.new_tab()
   scores = `"fewest_moves":{"First Shade":4,"The Flip":2}`
-  tab.store(:local, "sidewinder-steps", "\{{scores},\"last_played\":\"The Flip\"}")
-  tab.set_frame_rate(4)
+  tab.store(:local, browsing.scores_key, "\{{scores},\"last_played\":\"The Flip\"}")
   tab.visit("/")
   expect tab.texts(css("h2")) == ["2. The Flip"]
   tab.click("Sound")
@@ -104,7 +104,7 @@ test "a worse win doesn't replace a score from another tab that this one hasn't 
   player = playing.start()
   player.tab.store(
     :local,
-    "sidewinder-steps",
+    browsing.scores_key,
     `{"fewest_moves":{"First Shade":1}}`,
     is_heard: false,
   )
@@ -134,7 +134,7 @@ test "today's dune doesn't take the player's place in the levels" {
 
 test "today's dune goes by the player's own date" {
   // It's just after nine in the morning in Greenwich, and so still the day before in Hawaii.
-  tab = open_blank_tab()
+  tab = browsing.new_tab()
   tab.set_time_zone("Pacific/Honolulu")
   tab.visit("/")
   tab.click("Levels")
@@ -144,8 +144,7 @@ test "today's dune goes by the player's own date" {
 
 test "a dune's win shows on its own tile, and on no other day's" {
   set_time_limit(120s)
-  tab = playing.start().tab
-  tab.set_reduced_motion(true)
+  tab = playing.start(is_still: true).tab
   playing.open_dune(tab, "2027-03-01").follow_route()
   tab.reload()
   (total, tiles) = playing.scores_in(tab)
@@ -158,8 +157,7 @@ test "a dune's win shows on its own tile, and on no other day's" {
 
 test "each win is saved under the title that it was played under, whatever the day" {
   set_time_limit(240s)
-  tab = playing.start().tab
-  tab.set_reduced_motion(true)
+  tab = playing.start(is_still: true).tab
   var wins = Map<Text, Int>()
   for today in ["2027-03-01", "2027-03-02", "2027-03-03"] {
     // The last move is made on the next day, in the game that comes back.
@@ -173,7 +171,7 @@ test "each win is saved under the title that it was played under, whatever the d
     tab.pointer_up()
     wins[title] = 4
 
-    kept = json.parse(tab.stored(:local, scores_key) else panic("nothing is saved"))
+    kept = json.parse(tab.stored(:local, browsing.scores_key) else panic("nothing is saved"))
     expect kept.at("fewest_moves").json() == json.encode(wins)
   }
 }
@@ -198,8 +196,7 @@ test "two tabs keep each other's wins" {
 
 test "every level can be won in par with the mouse, one after another" {
   set_time_limit(360s)
-  tab = playing.start().tab
-  tab.set_reduced_motion(true)
+  tab = playing.start(is_still: true).tab
   for index, level in levels {
     Player { tab, level }.follow_route()
     tab.click(if index < levels.size - 1 { "Next level" } else { "See all levels" })

@@ -1,10 +1,9 @@
 // What a reload brings back.
 import test_tabs { css }
+import ./browsing { game_key, scores_key }
 import ./playing { Player }
 
 with test_tabs
-
-const game_key = "sidewinder-steps-game"
 
 // Opens level 3, and flips between segments 1 and 8.
 fn start_with_flip() -> Player {
@@ -13,18 +12,19 @@ fn start_with_flip() -> Player {
   player
 }
 
-fn standing(player: Player) -> List<Text> { player.tab.texts(css("header h2, #moves, #beetles")) }
+// The title, the count and the beetles that are home.
+fn tally(player: Player) -> List<Text> { player.tab.texts(css("header h2, #moves, #beetles")) }
 
 test "an unfinished game comes back and can be won, and a won one doesn't come back" {
   set_time_limit(120s)
   player = start_with_flip()
   tab = player.tab
   tab.reload()
-  expect standing(player) == ["3. The Whole Length", "1", "3 of 3"] and tab.is_disabled("Redo")
+  expect tally(player) == ["3. The Whole Length", "1", "3 of 3"] and tab.is_disabled("Redo")
   player.move((11, 5), (15, 5))
   expect tab.is_visible("Shade in 2 moves")
   tab.reload()
-  expect standing(player) == ["3. The Whole Length", "0", "0 of 3"]
+  expect tally(player) == ["3. The Whole Length", "0", "0 of 3"]
   expect playing.scores_in(tab).1[2] == "Best 2, par 2"
 }
 
@@ -34,14 +34,14 @@ test "a move that came back can be undone for good, and opening another level dr
   tab = player.tab
   tab.reload()
   tab.click("Undo")
-  expect standing(player) == ["3. The Whole Length", "0", "0 of 3"] and tab.is_disabled("Undo")
+  expect tally(player) == ["3. The Whole Length", "0", "0 of 3"] and tab.is_disabled("Undo")
   tab.reload()
   expect player.moves() == "0"
 
   player.move((13, 3), (3, 3))
   _ = playing.open_level(tab, 4)
   tab.reload()
-  expect standing(player) == ["4. Sidewinding", "0"]
+  expect tally(player) == ["4. Sidewinding", "0"]
 }
 
 test "a dune with a move in it comes back on a later day, until it's restarted" {
@@ -65,7 +65,7 @@ test "a damaged game is dropped whole and silently, and the scores stay as they 
   player.move((13, 3), (3, 3))
   saved = tab.stored(:local, game_key) else panic("no game was saved")
   expect saved == `{"level":"The Whole Length","moves":[{"flip":[0,7]}]}`
-  scores = tab.stored(:local, "sidewinder-steps")
+  scores = tab.stored(:local, scores_key)
   tab.click("Restart")
   fresh = tab.screen().replace("[Undo]", "[Undo, disabled]")
 
@@ -84,7 +84,7 @@ test "a damaged game is dropped whole and silently, and the scores stay as they 
     tab.store(:local, game_key, saved.replace(good, bad))
     tab.reload()
     expect tab.screen() == fresh
-    expect tab.stored(:local, "sidewinder-steps") == scores
+    expect tab.stored(:local, scores_key) == scores
   }
 
   expect playing.scores_in(tab).1[..3] == ["Best 1, par 1", "Par 2", "Par 2"]

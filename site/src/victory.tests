@@ -50,9 +50,8 @@ fn win(player: Player, is_touch: Bool) -> Point {
 test "a tap or a click that wins doesn't press whichever button appears under it" {
   set_time_limit(120s)
   (number, button) = each((3, "Play again"), (14, "Next level"))
-  player = playing.start_level(number)
+  player = playing.start_level(number, is_still: true)
   tab = player.tab
-  tab.set_reduced_motion(true)
   tab.resize(320, 568)
   at = win(player, each(true, false))
   wait(flight_time)

@@ -1,4 +1,5 @@
 import test_tabs { css }
+import ../browsing
 import ../playing
 import ./editing { Maker }
 import ./samples
@@ -45,8 +46,8 @@ test "each tab's editor outlasts what other tabs do, and a closed tab's edits co
 
 test "a damaged draft is dropped" {
   maker = editing.start_from(1)
-  text = maker.tab.stored(:session, draft_key) else panic("no draft is kept")
-  maker.tab.store(:session, draft_key, text[..text.size - 1])
+  text = maker.tab.stored(:session, browsing.draft_key) else panic("no draft is kept")
+  maker.tab.store(:session, browsing.draft_key, text[..text.size - 1])
   maker.tab.reload()
   expect maker.tab.texts(css("h2")) == ["1. First Shade"]
 }

@@ -1,5 +1,6 @@
 // Helpers with which page tests use the editor as a person would.
-import test_tabs { BrowserTab, TestColor, css, wait }
+import test_tabs { BrowserTab, TestColor, css }
+import ../browsing { wait_for_search }
 import ../camera { Camera }
 import ../level { Level }
 import ../playing { Player }
@@ -52,10 +53,9 @@ pub fn Maker.advice(self) -> Text { @tab.texts(css(".advice")).join("") }
 
 pub fn Maker.verdict(self) -> Text { @tab.texts(css("#verdict")).join("") }
 
-// In a test, a search takes 10 ms of the page's time.
 pub fn Maker.find_par(self) -> Text {
   @tab.click("Find par")
-  wait(20ms)
+  wait_for_search()
   @verdict()
 }
 
@@ -84,7 +84,7 @@ pub fn tiles_in(tab: BrowserTab) -> List<Text> {
 pub fn play(tab: BrowserTab, name: Str, layout: Layout) -> Player {
   tab.click("Levels")
   tab.click(css(".made .tile", showing: name))
-  wait(20ms)
+  wait_for_search()
   Player { tab, level: Level.of(samples.solved(layout), name) }
 }
 

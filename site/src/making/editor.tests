@@ -1,4 +1,5 @@
 import test_tabs { TestColor, css, wait }
+import ../browsing { game_key, press_each }
 import ../playing
 import ./editing { Maker }
 import ./samples
@@ -73,9 +74,9 @@ test "leaving with an edit asks first, and nothing in the editor changes the gam
   player = playing.start_level(3)
   tab = player.tab
   player.move((13, 3), (3, 3))
-  game = tab.stored(:local, "sidewinder-steps-game")
+  game = tab.stored(:local, game_key)
   maker = editing.open_on(tab, samples.of_level(3))
-  for key in ["z", "r", "h", "l"] { tab.press(key) }
+  press_each(tab, "z r h l")
   maker.put("Stone", 1, 1)
   tab.click("Leave")
   tab.click("Keep editing")
@@ -83,7 +84,7 @@ test "leaving with an edit asks first, and nothing in the editor changes the gam
   tab.click("Leave")
   tab.click("Lose my edits")
   expect player.title() == "3. The Whole Length" and player.moves() == "1"
-  expect tab.stored(:local, "sidewinder-steps-game") == game
+  expect tab.stored(:local, game_key) == game
 }
 
 test "Find par follows each edit, which withdraws the par before it" {

@@ -1,5 +1,6 @@
 // Making a level from the position in a game.
-import test_tabs { BrowserTab, css, open_blank_tab, wait }
+import test_tabs { BrowserTab, css, wait }
+import ../browsing { draft_key, game_key, press_each, wait_for_search }
 import ../level { Level }
 import ../playing { Player }
 import ../snake { Move }
@@ -12,8 +13,7 @@ with test_tabs
 const covered = "Covered shade and burrows are now sand."
 
 fn play(number: Int, moves: [Move]) -> Player {
-  player = playing.start_level(number)
-  player.tab.set_reduced_motion(true)
+  player = playing.start_level(number, is_still: true)
   player.play(moves)
   player
 }
@@ -34,13 +34,13 @@ fn open_editor(player: Player) -> Maker {
 
 fn make_from_here(player: Player) -> Maker {
   maker = open_editor(player)
-  wait(20ms)
+  wait_for_search()
   maker
 }
 
 // How many spots the editor has this piece on, going by the letters of the layout that it keeps.
 fn count_of(maker: Maker, letter: u8) -> Int {
-  kept = maker.tab.stored(:session, "sidewinder-steps-editor") else panic("no draft is kept")
+  kept = maker.tab.stored(:session, draft_key) else panic("no draft is kept")
   (kept.cut(' ').1 else panic("the draft has no layout")).bytes.count(other => other == letter)
 }
 
@@ -65,13 +65,8 @@ test "one move into a par 4 makes a par 3, which a friend can play and make a le
 
   halfway = Layout.from_code(link.cut('.').0) else panic("the link has no layout")
   expect halfway.snake.segments.last() == samples.spot_of(halfway, 2, 4)
-  other = open_blank_tab(browser: "friend")
-  other.resize(800, 560)
-  other.set_frame_rate(4)
-  other.set_reduced_motion(true)
-  other.visit("/#{link}")
-  wait(50ms)
-  expect other.texts(css("header h2, #moves, #par")) == ["Halfway", "0", "3"]
+  other = browsing.new_tab(is_still: true, browser: "friend")
+  expect browsing.heading_at(other, "/#{link}") == ["Halfway", "0", "3"]
   friend = Player { tab: other, level: Level.of(samples.solved(halfway), "Halfway") }
   friend.play([:swing(3, 2)])
   expect make_from_here(friend).verdict() == "Par 2"
@@ -139,7 +134,7 @@ test "the par is the fewest moves that win, after a wasted move or with the shad
     maker.tab.type("Name", "Mine")
     maker.tab.click("Save")
     maker.tab.click(css(".made .tile", showing: par))
-    wait(20ms)
+    wait_for_search()
     expect maker.tab.texts(css("header h2, #par")) == ["Mine", par[4..]]
   }
 }
@@ -179,12 +174,12 @@ test "a dune's game keeps its position, its count, its Undo and its Redo" {
   tab.set_reduced_motion(true)
   player.play(player.level.route[..3])
   tab.click("Undo")
-  game = tab.stored(:local, "sidewinder-steps-game")
+  game = tab.stored(:local, game_key)
   _ = make_from_here(player)
-  for key in ["z", "z", "y", "r"] { tab.press(key) }
+  press_each(tab, "z z y r")
   tab.type("Name", "Mine")
   tab.click("Save")
-  expect tiles_in(tab)[0] == "Mine" and tab.stored(:local, "sidewinder-steps-game") == game
+  expect tiles_in(tab)[0] == "Mine" and tab.stored(:local, game_key) == game
   for (button, count) in [
     ("Undo", "1"), ("Undo", "0"), ("Redo", "1"), ("Redo", "2"), ("Redo", "3"),
   ] {
@@ -216,7 +211,7 @@ test "an Enter within half a second of the one that saved opens nothing, and a l
   tab.press("enter")
   wait(pause)
   tab.press("enter")
-  wait(50ms)
+  wait_for_search()
   if pause == 1s {
     expect tab.texts(css("h2, #moves, #par")) == ["Halfway", "0", "3"]
     return

@@ -1,5 +1,6 @@
 // Laying a new snake, with each kind of input.
 import test_tabs { BrowserTab, css, wait }
+import ../browsing { press_each, wait_for_search }
 import ../playing
 import ./editing { Maker }
 import ./samples
@@ -16,10 +17,6 @@ fn tab_to(tab: BrowserTab, target: Str) {
   }
 
   panic("Tab never reaches {target}")
-}
-
-fn press_each(tab: BrowserTab, keys: Str) {
-  for key in keys.words() { tab.press(key) }
 }
 
 test "a snake can be laid with the keyboard alone" {
@@ -42,7 +39,7 @@ test "a snake can be laid with the keyboard alone" {
   press_each(tab, "left enter")
   tab_to(tab, "Confirm")
   tab_to(tab, "Find par")
-  wait(20ms)
+  wait_for_search()
   expect maker.verdict() == "Par 4"
 }
 
@@ -64,7 +61,7 @@ test "a snake can be laid by touch on a phone" {
   expect tab.is_disabled("Confirm")
   maker.tap(1, 4)
   for button in ["Confirm", "Find par"] { tab.tap(button) }
-  wait(20ms)
+  wait_for_search()
   expect maker.verdict() == "Par 4"
 }
 

@@ -1,5 +1,6 @@
 // Sharing a level by its link.
-import test_tabs { BrowserTab, css, open_blank_tab, wait }
+import test_tabs { BrowserTab, css }
+import ../browsing { heading, heading_after_reload, heading_at, link_to, new_tab, press_each }
 import ../levels { levels }
 import ../playing { Player }
 import ./editing { tiles_in }
@@ -8,32 +9,6 @@ import ./samples { detour, of_level, put }
 with test_tabs
 
 const refusal = "That link isn't a level."
-
-fn link_to(layout: Layout, name: Str = "Detour") -> Text { "/#{Design { name, layout }.to_link()}" }
-
-fn new_tab(browser: Str = "tab") -> BrowserTab {
-  tab = open_blank_tab(browser: browser)
-  tab.resize(800, 560)
-  tab.set_frame_rate(4)
-  tab.set_reduced_motion(true)
-  tab
-}
-
-// Waits for any search, and returns the title, the count and the par.
-fn standing(tab: BrowserTab) -> List<Text> {
-  wait(50ms)
-  tab.texts(css("header h2, #moves, #par"))
-}
-
-fn visit(tab: BrowserTab, address: Str) -> List<Text> {
-  tab.visit(address)
-  standing(tab)
-}
-
-fn reload(tab: BrowserTab) -> List<Text> {
-  tab.reload()
-  standing(tab)
-}
 
 fn in_detour(tab: BrowserTab) -> Player {
   Player { tab, level: Level.of(samples.solved(detour()), "Detour") }
@@ -50,17 +25,18 @@ test "a link plays its level in another browser, and a reload doesn't open it af
   link = "/#{copied.cut('#').1 else ""}"
   expect copied.ends_with(link)
 
-  tab = new_tab("friend")
+  tab = new_tab(is_still: true, browser: "friend")
   player = in_detour(tab)
-  expect visit(tab, link) == ["Detour", "0", "4"] and tiles_in(tab) == ["Detour", "Par 4"]
+  expect heading_at(tab, link) == ["Detour", "0", "4"] and tiles_in(tab) == ["Detour", "Par 4"]
   player.play([:flip(0, 2)])
-  expect reload(tab) == ["Detour", "1", "4"]
+  expect heading_after_reload(tab) == ["Detour", "1", "4"]
   var desert = player.level.start().after(:flip(0, 2)) else panic("the flip was refused")
   for _ in 0..3 { desert = player.follow_hint(desert) }
   expect tab.is_visible("Shade in 4 moves")
   _ = playing.open_level(tab, 2)
-  expect reload(tab) == ["2. The Flip", "0", "2"]
-  expect visit(tab, link) == ["Detour", "0", "4"] and tiles_in(tab) == ["Detour", "Best 4, par 4"]
+  expect heading_after_reload(tab) == ["2. The Flip", "0", "2"]
+  expect heading_at(tab, link) == ["Detour", "0", "4"]
+    and tiles_in(tab) == ["Detour", "Best 4, par 4"]
 }
 
 test "a link that's cut short, or that the editor couldn't have made, changes nothing" {
@@ -68,50 +44,50 @@ test "a link that's cut short, or that the editor couldn't have made, changes no
   player = playing.start_level(3)
   tab = player.tab
   player.move((13, 3), (3, 3))
-  link = link_to(detour())
+  link = link_to("Detour", detour())
   for bad in [
     link[..link.size - 1],
     link[..link.size - 10],
     "/#%E0%A4%A",
-    link_to(detour(), name: " ")[..],
-    link_to(put(detour(), :stone, 4, 1))[..],
-    link_to(put(of_level(1), :sand, 3, 1))[..],
+    link_to(" ", detour())[..],
+    link_to("Detour", put(detour(), :stone, 4, 1))[..],
+    link_to("Detour", put(of_level(1), :sand, 3, 1))[..],
   ] {
-    other = new_tab()
+    other = new_tab(is_still: true)
     for each_tab in [tab, other] {
-      expect visit(each_tab, bad) == ["3. The Whole Length", "1", "2"]
+      expect heading_at(each_tab, bad) == ["3. The Whole Length", "1", "2"]
       expect each_tab.is_visible(refusal) and tiles_in(each_tab).is_empty()
     }
 
-    expect reload(other)[1] == "1" and not other.is_visible(refusal)
+    expect heading_after_reload(other)[1] == "1" and not other.is_visible(refusal)
     other.close()
-    for key in ["right", "enter", "escape"] { tab.press(key) }
+    press_each(tab, "right enter escape")
     expect not tab.is_visible(refusal)
   }
 }
 
 test "a link keeps my name for its layout and my game in it, and another level's drops that game" {
   set_time_limit(120s)
-  tab = new_tab()
-  _ = visit(tab, link_to(detour()))
+  tab = new_tab(is_still: true)
+  _ = heading_at(tab, link_to("Detour", detour()))
   in_detour(tab).play([:flip(0, 2)])
-  expect visit(new_tab(), "/#oops") == ["Detour", "1", "4"]
-  expect visit(new_tab(), link_to(detour(), name: "Theirs")) == ["Detour", "1", "4"]
-  expect visit(new_tab(), link_to(of_level(1))) == ["Detour", "0", "1"]
+  expect heading_at(new_tab(is_still: true), "/#oops") == ["Detour", "1", "4"]
+  expect heading_at(new_tab(is_still: true), link_to("Theirs", detour())) == ["Detour", "1", "4"]
+  expect heading_at(new_tab(is_still: true), link_to("Detour", of_level(1))) == ["Detour", "0", "1"]
   expect tiles_in(tab) == ["Detour", "Par 1", "Detour", "Par 4"]
-  expect reload(tab) == ["1. First Shade", "0", "1"]
+  expect heading_after_reload(tab) == ["1. First Shade", "0", "1"]
 }
 
 test "a link plays even if there's no room to save its level" {
   set_time_limit(120s)
-  tab = new_tab()
+  tab = new_tab(is_still: true)
   tab.set_storage_full(true)
-  expect visit(tab, link_to(detour())) == ["Detour", "0", "4"]
+  expect heading_at(tab, link_to("Detour", detour())) == ["Detour", "0", "4"]
   expect tab.is_visible("There's no room to save this level.")
   expect tiles_in(tab) == ["Detour", "Par 4"]
   in_detour(tab).follow_route()
   expect tab.is_visible("Shade in 4 moves")
-  expect reload(tab) == ["1. First Shade", "0", "1"] and tiles_in(tab).is_empty()
+  expect heading_after_reload(tab) == ["1. First Shade", "0", "1"] and tiles_in(tab).is_empty()
 }
 
 test "a link asks before it leaves unsaved edits, and adds its level either way" {
@@ -119,32 +95,32 @@ test "a link asks before it leaves unsaved edits, and adds its level either way"
   maker = editing.start_from(1)
   tab = maker.tab
   maker.put("Stone", 1, 1)
-  _ = visit(tab, "/#oops")
+  _ = heading_at(tab, "/#oops")
   expect tab.is_visible(refusal)
-  _ = visit(tab, link_to(detour()))
+  _ = heading_at(tab, link_to("Detour", detour()))
   tab.click("Keep editing")
   expect maker.content(1, 1) == "a stone."
-  _ = visit(tab, link_to(of_level(2), name: "Second"))
+  _ = heading_at(tab, link_to("Second", of_level(2)))
   tab.click("Lose my edits")
-  expect standing(tab) == ["Second", "0", "2"]
+  expect heading(tab) == ["Second", "0", "2"]
   expect tiles_in(tab) == ["Second", "Par 2", "Detour", "Par 4"]
 }
 
 test "a link whose check is cancelled adds nothing" {
-  tab = new_tab()
-  tab.visit(link_to(detour()))
+  tab = new_tab(is_still: true)
+  tab.visit(link_to("Detour", detour()))
   tab.click("Cancel")
-  expect standing(tab) == ["1. First Shade", "0", "1"] and tiles_in(tab).is_empty()
+  expect heading(tab) == ["1. First Shade", "0", "1"] and tiles_in(tab).is_empty()
   expect tab.address() == "/"
 }
 
 test "however its opening ends, a link leaves the address, and can be opened again" {
   set_time_limit(240s)
   (page, plain) = each(("/", "/"), ("/?a=b+c", "/?a=b+c"), (`/?a=b\c`, "/?a=b%5Cc"))
-  tab = new_tab()
-  good = "{page}{link_to(detour())[1..]}"
-  for bad in ["/#oops", link_to(put(detour(), :stone, 4, 1))[..]] {
-    _ = visit(tab, "{page}{bad[1..]}")
+  tab = new_tab(is_still: true)
+  good = "{page}{link_to("Detour", detour())[1..]}"
+  for bad in ["/#oops", link_to("Detour", put(detour(), :stone, 4, 1))[..]] {
+    _ = heading_at(tab, "{page}{bad[1..]}")
     expect tab.is_visible(refusal) and tab.address() == plain
   }
 
@@ -154,20 +130,21 @@ test "however its opening ends, a link leaves the address, and can be opened aga
 
   editing.open_on(tab, of_level(1)).put("Stone", 1, 1)
   for (answer, title) in [("Keep editing", "Make a level"), ("Lose my edits", "Detour")] {
-    _ = visit(tab, good)
+    _ = heading_at(tab, good)
     expect tab.address() == plain
     tab.click(answer)
-    expect standing(tab)[0] == title
+    expect heading(tab)[0] == title
   }
 }
 
 test "a link that comes during another's check is opened too, and a reload during one goes on with it" {
   set_time_limit(120s)
-  tab = new_tab()
-  tab.visit(link_to(of_level(2), name: "Second"))
-  expect tab.is_visible("Checking the level…") and reload(tab) == ["Second", "0", "2"]
-  tab.visit(link_to(of_level(1), name: "First"))
-  expect visit(tab, link_to(detour())) == ["Detour", "0", "4"] and tab.address() == "/"
+  tab = new_tab(is_still: true)
+  tab.visit(link_to("Second", of_level(2)))
+  expect tab.is_visible("Checking the level…") and heading_after_reload(tab) == ["Second", "0", "2"]
+  tab.visit(link_to("First", of_level(1)))
+  expect heading_at(tab, link_to("Detour", detour())) == ["Detour", "0", "4"]
+    and tab.address() == "/"
   expect tiles_in(tab) == ["Detour", "Par 4", "First", "Par 1", "Second", "Par 2"]
 }
 
@@ -182,7 +159,7 @@ fn make_long(tab: BrowserTab) -> Text {
 fn pick_long(tab: BrowserTab) -> List<Text> {
   tab.click("Levels")
   tab.click(css(".made .tile", showing: "Long"))
-  standing(tab)
+  heading(tab)
 }
 
 fn flip_in_long(tab: BrowserTab) { Player { tab, level: levels[12] }.play([:flip(0, 2)]) }
@@ -194,17 +171,17 @@ fn reload_and_cancel(tab: BrowserTab) {
 
 test "a game whose check was cancelled goes on by its link or its tile, until another level is opened" {
   set_time_limit(480s)
-  tab = new_tab()
+  tab = new_tab(is_still: true)
   tab.visit("/")
   link = make_long(tab)
   expect pick_long(tab) == ["Long", "0", "5"]
   flip_in_long(tab)
   reload_and_cancel(tab)
-  expect visit(tab, link) == ["Long", "1", "5"]
+  expect heading_at(tab, link) == ["Long", "1", "5"]
   reload_and_cancel(tab)
   expect pick_long(tab) == ["Long", "1", "5"]
   tab.click("Undo")
-  expect standing(tab) == ["Long", "0", "5"]
+  expect heading(tab) == ["Long", "0", "5"]
 
   flip_in_long(tab)
   reload_and_cancel(tab)
@@ -214,12 +191,12 @@ test "a game whose check was cancelled goes on by its link or its tile, until an
 
 test "a link goes on with the game that another tab began after this one was opened" {
   set_time_limit(240s)
-  (first, second) = (new_tab(), new_tab())
+  (first, second) = (new_tab(is_still: true), new_tab(is_still: true))
   first.visit("/")
   link = make_long(first)
-  expect visit(second, "/")[0] == "13. {levels[12].name}"
+  expect heading_at(second, "/")[0] == "13. {levels[12].name}"
   _ = pick_long(first)
   flip_in_long(first)
   first.close()
-  expect visit(second, link) == ["Long", "1", "5"]
+  expect heading_at(second, link) == ["Long", "1", "5"]
 }

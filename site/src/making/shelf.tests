@@ -1,5 +1,6 @@
 // Saving a made level, and playing it from its tile.
-import test_tabs { BrowserTab, css, wait }
+import test_tabs { css, wait }
+import ../browsing { heading_after_reload, store_tile, tile_key, wait_for_search }
 import ../playing
 import ../snake { Move }
 import ../words
@@ -10,21 +11,9 @@ with test_tabs
 
 const five_moves: List<Move> = [:swing(3, 1), :swing(4, 1), :flip(0, 5), :swing(2, 2), :swing(1, 5)]
 
-fn start() -> BrowserTab {
-  tab = playing.start().tab
-  tab.set_reduced_motion(true)
-  tab
-}
-
-fn key_of(layout: Layout) -> Text { "{prefix}{layout.code()}" }
-
-fn store(tab: BrowserTab, name: Str, layout: Layout, par: Int, order: Int) {
-  tab.store(:local, key_of(layout), Entry { design: Design { name, layout }, par, order }.to_text())
-}
-
 test "a made level has its own best, which outlasts a new name and its tile" {
   set_time_limit(240s)
-  tab = start()
+  tab = playing.start(is_still: true).tab
   playing.open_level(tab, 1).follow_route()
   make_five_mover(tab, "First Shade")
   expect tab.is_focused(css(".made .tile")) and tab.name_of(css(".made .stars")) == "0 of 3 stars"
@@ -54,7 +43,7 @@ test "a made level has its own best, which outlasts a new name and its tile" {
 
 test "the newest tile is first, a renamed one keeps its place, and other tabs see both" {
   set_time_limit(240s)
-  (tab, other) = (start(), start())
+  (tab, other) = (playing.start(is_still: true).tab, playing.start(is_still: true).tab)
   make_five_mover(tab, "Same")
   editing.open_on(other, samples.of_level(1)).save_as("Same")
   expect tiles_in(tab) == ["Same", "Par 1", "Same", "Par 5"]
@@ -67,16 +56,16 @@ test "the newest tile is first, a renamed one keeps its place, and other tabs se
 
 test "Remove asks first, takes just its own tile, and isn't offered for the level being played" {
   set_time_limit(120s)
-  tab = start()
-  store(tab, "Detour", detour(), 4, 1)
-  store(tab, "Five", five_mover(), 5, 2)
+  tab = playing.start(is_still: true).tab
+  store_tile(tab, "Detour", detour(), 4)
+  store_tile(tab, "Five", five_mover(), 5, order: 2)
   editing.play(tab, "Detour", detour()).follow_route()
-  scores = tab.stored(:local, "sidewinder-steps")
+  scores = tab.stored(:local, browsing.scores_key)
   for button in ["Levels", "Remove", "Keep it"] { tab.click(button) }
   expect tiles_in(tab) == ["Five", "Par 5", "Detour", "Best 4, par 4"]
   for button in ["Levels", "Remove", "Remove it"] { tab.click(button) }
   expect not tab.is_visible("Remove") and tiles_in(tab) == ["Detour", "Best 4, par 4"]
-  expect tab.stored(:local, "sidewinder-steps") == scores
+  expect tab.stored(:local, browsing.scores_key) == scores
 }
 
 test "Save needs a name, and the editor stays if there's no room" {
@@ -102,16 +91,16 @@ test "Save needs a name, and the editor stays if there's no room" {
 
 test "a damaged saved level is dropped alone" {
   set_time_limit(120s)
-  tab = start()
-  store(tab, "Detour", detour(), 4, 1)
-  store(tab, "Five", five_mover(), 5, 2)
+  tab = playing.start(is_still: true).tab
+  store_tile(tab, "Detour", detour(), 4)
+  store_tile(tab, "Five", five_mover(), 5, order: 2)
   tab.reload()
   expect tiles_in(tab) == ["Five", "Par 5", "Detour", "Par 4"]
-  good = tab.stored(:local, key_of(five_mover())) else panic("nothing is saved")
-  tab.store(:local, key_of(samples.of_level(1)), good)
-  tab.store(:local, "{prefix}oops", good)
+  good = tab.stored(:local, tile_key(five_mover().code())) else panic("nothing is saved")
+  tab.store(:local, tile_key(samples.of_level(1).code()), good)
+  tab.store(:local, tile_key("oops"), good)
   for bad in ["", "null", good[..20], good.replace(":5", ":6"), good.replace("Five", " ")] {
-    tab.store(:local, key_of(five_mover()), bad)
+    tab.store(:local, tile_key(five_mover().code()), bad)
     tab.reload()
     expect tiles_in(tab) == ["Detour", "Par 4"]
   }
@@ -119,15 +108,15 @@ test "a damaged saved level is dropped alone" {
 
 test "a saved level that's forged with a wrong par can't be played" {
   set_time_limit(120s)
-  tab = start()
-  store(tab, "Detour", detour(), 4, 1)
+  tab = playing.start(is_still: true).tab
+  store_tile(tab, "Detour", detour(), 4)
   walled_in = samples.put(detour(), :stone, 4, 1)
   for (layout, par) in [(five_mover(), 4), (five_mover(), 6), (walled_in, 4)] {
-    store(tab, "Forged", layout, par, 2)
+    store_tile(tab, "Forged", layout, par, order: 2)
     tab.reload()
     tab.click("Levels")
     tab.click(css(".made .tile", showing: "Forged"))
-    wait(20ms)
+    wait_for_search()
     expect tab.is_visible("That level was damaged, and has been removed.")
     expect tab.texts(css("h2")) == ["1. First Shade"] and tiles_in(tab) == ["Detour", "Par 4"]
   }
@@ -138,7 +127,7 @@ test "the check before a level can be cancelled, and the game's keys do nothing 
   player = playing.start_level(3)
   tab = player.tab
   player.move((13, 3), (3, 3))
-  store(tab, "Detour", detour(), 4, 1)
+  store_tile(tab, "Detour", detour(), 4)
   tab.click("Levels")
   tab.click(css(".made .tile"))
   expect tab.is_visible("Checking the level…")
@@ -149,42 +138,36 @@ test "the check before a level can be cancelled, and the game's keys do nothing 
   expect editing.play(tab, "Detour", detour()).title() == "Detour"
 }
 
-fn reload(tab: BrowserTab) -> List<Text> {
-  tab.reload()
-  wait(20ms)
-  tab.texts(css("header h2, #moves, #par"))
-}
-
 test "an unfinished game in a made level outlasts a reload, a new name and the loss of its tile" {
   set_time_limit(120s)
   tab = playing.start_level(2).tab
-  store(tab, "Five", five_mover(), 5, 1)
+  store_tile(tab, "Five", five_mover(), 5)
   _ = editing.play(tab, "Five", five_mover())
-  expect reload(tab) == ["2. The Flip", "0", "2"]
+  expect heading_after_reload(tab) == ["2. The Flip", "0", "2"]
 
   tab.set_reduced_motion(true)
   editing.play(tab, "Five", five_mover()).play(five_moves[..2])
-  expect reload(tab) == ["Five", "2", "5"] and tab.is_disabled("Redo")
+  expect heading_after_reload(tab) == ["Five", "2", "5"] and tab.is_disabled("Redo")
   maker = editing.open_on(tab, five_mover())
-  _ = reload(tab)
+  _ = heading_after_reload(tab)
   maker.save_as("Renamed")
   tab.click(css(".made .tile"))
-  expect reload(tab) == ["Renamed", "2", "5"]
+  expect heading_after_reload(tab) == ["Renamed", "2", "5"]
 
-  tab.store(:local, key_of(five_mover()), none)
-  expect reload(tab)[1..] == ["2", "5"]
+  tab.store(:local, tile_key(five_mover().code()), none)
+  expect heading_after_reload(tab)[1..] == ["2", "5"]
   tab.click("Undo")
-  expect reload(tab)[1..] == ["1", "5"]
+  expect heading_after_reload(tab)[1..] == ["1", "5"]
   tab.click("Undo")
-  expect reload(tab) == ["2. The Flip", "0", "2"]
+  expect heading_after_reload(tab) == ["2. The Flip", "0", "2"]
 }
 
 test "a saved game whose made level is damaged or forged is dropped silently" {
   set_time_limit(120s)
-  tab = start()
-  store(tab, "Five", five_mover(), 5, 1)
+  tab = playing.start(is_still: true).tab
+  store_tile(tab, "Five", five_mover(), 5)
   editing.play(tab, "Five", five_mover()).play(five_moves[..1])
-  saved = tab.stored(:local, "sidewinder-steps-game") else panic("no game is saved")
+  saved = tab.stored(:local, browsing.game_key) else panic("no game is saved")
   link = Design { name: "Five", layout: five_mover() }.to_link()
   for (good, bad) in [
     ("par 5", "par 6"),
@@ -192,12 +175,13 @@ test "a saved game whose made level is damaged or forged is dropped silently" {
     (link[..], Design { name: "Five", layout: samples.of_level(1) }.to_link()[..]),
     ("[3,1]", "[9,1]"),
   ] {
-    tab.store(:local, "sidewinder-steps-game", saved.replace(good, bad))
-    expect reload(tab) == ["1. First Shade", "0", "1"] and tab.count(css(".loss")) == 0
+    tab.store(:local, browsing.game_key, saved.replace(good, bad))
+    expect heading_after_reload(tab) == ["1. First Shade", "0", "1"]
+      and tab.count(css(".loss")) == 0
   }
 
-  tab.store(:local, "sidewinder-steps-game", saved)
-  expect reload(tab) == ["Five", "1", "5"]
+  tab.store(:local, browsing.game_key, saved)
+  expect heading_after_reload(tab) == ["Five", "1", "5"]
 }
 
 test "an Enter that's held on Save doesn't go on to open the level, and so drop the game" {
@@ -222,7 +206,7 @@ test "a snake of any length can be played, with its hint and its flights" {
     layout = open.with_snake(List.filled_by(length, i => samples.spot_of(open, i + 1, 5)))
       else panic("the snake doesn't fit")
     route = samples.solved(layout).route
-    store(tab, "Length {length}", layout, route.size, length)
+    store_tile(tab, "Length {length}", layout, route.size, order: length)
     player = editing.play(tab, "Length {length}", layout)
     var desert = layout.start()
     for move in route {
