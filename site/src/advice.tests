@@ -3,6 +3,7 @@ import test_tabs { TestColor, css, wait }
 import unicode
 import ./playing { Player }
 import ./point { Point, center_of }
+import ./pointing { Pointing }
 
 with test_tabs
 

@@ -1,19 +1,20 @@
 import test_tabs { css, wait }
 import ./browsing { press_each }
 import ./playing
+import ./pointing { Pointing }
 
 with test_tabs
 
 test "planting a segment and picking a ring swings the head there" {
   player = playing.start()
   expect player.moves() == "0" and player.tab.texts(css("#par")) == ["1"]
-  player.pick(6, 4)
+  player.pick(4, 5)
   expect player.advice().starts_with("Segment 3 is planted.")
-  player.point_at(8, 2)
+  player.point_at(5, 3)
   expect player.advice()
     == "Swing the head 60° counterclockwise around segment 3: 1 beetle goes home, the head reaches the shade."
   expect player.moves() == "0"
-  player.pick(8, 2)
+  player.pick(5, 3)
   expect player.moves() == "1"
   wait(2s)
   expect player.advice() == "The snake is in the shade, and all is quiet."
@@ -21,9 +22,9 @@ test "planting a segment and picking a ring swings the head there" {
 
 test "one drag from a segment to another makes a flip" {
   player = playing.start()
-  player.point_at(6, 4)
+  player.point_at(4, 5)
   player.tab.pointer_down()
-  player.point_at(3, 3)
+  player.point_at(2, 4)
   expect player.advice() == "Flip between segments 3 and 5."
   player.tab.pointer_up()
   expect player.moves() == "1"
@@ -31,7 +32,7 @@ test "one drag from a segment to another makes a flip" {
 
 test "a click at the edge of a segment plants it, and doesn't pick the ring that appears there" {
   player = playing.start()
-  edge = player.pixel(8, 4).toward(player.pixel(7, 3), 0.54)
+  edge = player.pixel(5, 5).toward(player.pixel(4, 4), 0.54)
   player.tab.point_at(css("canvas"), edge.x, edge.y)
   expect player.advice() == "Plant segment 2 of 6."
   player.tab.pointer_down()
@@ -41,46 +42,46 @@ test "a click at the edge of a segment plants it, and doesn't pick the ring that
 
 test "a drag that ends on bare sand makes no move, and leaves the segment planted" {
   player = playing.start()
-  player.point_at(6, 4)
+  player.point_at(4, 5)
   player.tab.pointer_down()
-  player.point_at(8, 2)
-  player.point_at(2, 0)
+  player.point_at(5, 3)
+  player.point_at(1, 1)
   player.tab.pointer_up()
   expect player.moves() == "0" and player.advice().starts_with("Segment 3 is planted.")
 }
 
 test "picking the planted segment or bare sand unplants it, and picking its neighbor moves it" {
   player = playing.start()
-  player.pick(6, 4)
-  player.pick(6, 4)
+  player.pick(4, 5)
+  player.pick(4, 5)
   expect player.shows_tip()
-  player.pick(6, 4)
-  player.pick(8, 4)
+  player.pick(4, 5)
+  player.pick(5, 5)
   expect player.advice().starts_with("Segment 2 is planted.")
-  player.pick(2, 0)
+  player.pick(1, 1)
   expect player.shows_tip() and player.moves() == "0"
 }
 
 test "a touch that's interrupted makes no move, and nor does a second finger" {
   player = playing.start()
-  player.touch(6, 4)
-  player.touch(8, 2, finger: 2)
+  player.touch(4, 5)
+  player.touch_with(2, 5, 3)
   player.tab.finger_up(finger: 2)
   player.tab.finger_up()
-  player.touch(8, 2)
+  player.touch(5, 3)
   expect player.advice().starts_with("Swing the head")
   player.tab.cancel_touch()
   expect player.moves() == "0" and player.advice().starts_with("Segment 3 is planted.")
-  player.touch(8, 2)
+  player.touch(5, 3)
   player.tab.finger_up()
   expect player.moves() == "1"
 }
 
 test "a second click while the snake is in the air does nothing" {
   player = playing.start()
-  player.pick(6, 4)
-  player.pick(4, 2)
-  player.pick(4, 2)
+  player.pick(4, 5)
+  player.pick(3, 3)
+  player.pick(3, 3)
   wait(2s)
   expect player.moves() == "1" and player.shows_tip()
 }
@@ -89,14 +90,14 @@ test "Undo, Redo and Restart step through the moves, even in the middle of one" 
   player = playing.start()
   tab = player.tab
   expect tab.is_disabled("Undo") and tab.is_disabled("Redo") and tab.is_disabled("Restart")
-  player.pick(6, 4)
-  player.pick(4, 2)
+  player.pick(4, 5)
+  player.pick(3, 3)
   tab.click("Undo")
   expect player.moves() == "0" and tab.is_disabled("Undo")
   tab.click("Redo")
   expect player.moves() == "1" and tab.is_disabled("Redo")
 
-  player.pick(4, 2)
+  player.pick(3, 3)
   expect player.advice().starts_with("Segment 1 is planted.")
   tab.click("Restart")
   expect player.moves() == "0" and player.shows_tip()
@@ -149,20 +150,14 @@ test "a Space that's still held when the card comes doesn't press Next level" {
 test "the tap that wins a level doesn't also press Play again, which appears under the finger" {
   player = playing.start_level(3, is_still: true)
   player.tab.resize(375, 667)
-  for (column, row) in [(13, 3), (3, 3), (11, 5), (15, 5)] {
-    player.touch(column, row)
-    player.tab.finger_up()
-  }
+  for (place, row) in [(7, 4), (2, 4), (6, 6), (8, 6)] { player.tap(place, row) }
 
   expect player.tab.texts(css("h2")) == ["3. The Whole Length", "Shade in 2 moves"]
 }
 
 test "a move onto a stone is refused, and the reason stays on show after a tap" {
   player = playing.start_level(4)
-  for (column, row) in [(2, 2), (7, 1)] {
-    player.touch(column, row)
-    player.tab.finger_up()
-  }
+  for (place, row) in [(2, 3), (4, 2)] { player.tap(place, row) }
 
   expect player.moves() == "0" and player.advice().starts_with("Too hot!")
 }
@@ -181,7 +176,7 @@ test "the keyboard can find out that a move would land on a stone" {
 
 test "the help opens and closes, and the game's keys do nothing behind it" {
   player = playing.start()
-  player.move((6, 4), (4, 2))
+  player.move((4, 5), (3, 3))
   player.tab.press("?")
   expect player.tab.texts(css("dialog h3")) == ["Swing", "Flip", "Herd"]
   player.tab.press("z")
@@ -194,8 +189,8 @@ test "the help opens and closes, and the game's keys do nothing behind it" {
 test "the page fits a small phone, where the board is turned on its side" {
   player = playing.start_level(3)
   player.tab.resize(320, 640)
-  expect player.pixel(13, 3).y > player.pixel(3, 3).y + 100.0
-  player.move((13, 3), (3, 3))
+  expect player.pixel(7, 4).y > player.pixel(2, 4).y + 100.0
+  player.move((7, 4), (2, 4))
   expect player.tab.texts(css("#beetles")) == ["3 of 3"]
   expect not player.tab.overflows_horizontally(css("html"))
 }

@@ -4,6 +4,7 @@ import test_tabs { css }
 import ./choices
 import ./playing { Player }
 import ./point { center_of, polar }
+import ./pointing { Pointing }
 
 with test_tabs
 

@@ -7,6 +7,7 @@ import ./levels { levels }
 import ./making/editing
 import ./making/samples { five_mover }
 import ./playing { Player }
+import ./pointing { Pointing }
 
 with test_tabs
 
@@ -133,19 +134,19 @@ test "the message stays until the first pick or change of level, and the board d
   set_time_limit(120s)
   player = start_with_scores(`{"fewest_moves":{"The Flip":1}}`)
   tab = player.tab
-  place = player.pixel(6, 4)
-  player.point_at(6, 4)
+  place = player.pixel(4, 5)
+  player.point_at(4, 5)
   press_each(tab, "right escape h r m")
   _ = playing.open_level(tab, 1)
   expect tab.is_visible(message)
 
   match each(0, 1, 2) {
-    0 => player.pick(6, 4)
+    0 => player.pick(4, 5)
     1 => press_each(tab, "right enter")
     else => _ = playing.open_dune(tab, "2027-03-01")
   }
 
-  expect not tab.is_visible(message) and player.pixel(6, 4) == place
+  expect not tab.is_visible(message) and player.pixel(4, 5) == place
 }
 
 test "a best that's damaged while the page is open isn't saved over without a word" {
@@ -171,7 +172,7 @@ test "damage that there's no room to mend is told of just once in a visit" {
   tab.set_storage_full(true)
   tab.reload()
   expect tab.is_visible(message)
-  player.pick(6, 4)
+  player.pick(4, 5)
   tab.click("Sound")
   expect not tab.is_visible(message)
 }
@@ -187,7 +188,7 @@ test "a visit that begins at a link tells of lost scores with the link's level, 
   wait_for_search()
   expect player.title() == "Gift" and tab.is_visible(message)
   expect playing.scores_in(tab).0 == total and tab.is_visible(message)
-  player.pick(6, 4)
+  player.pick(4, 5)
   expect player.advice().contains("is planted") and not tab.is_visible(message)
   tab.reload()
   expect not tab.is_visible(message)

@@ -9,6 +9,7 @@ import ./making/editing { Maker }
 import ./making/samples { five_mover }
 import ./playing { Player }
 import ./point { Point, center_of, polar }
+import ./pointing { Pointing }
 
 with test_tabs
 

@@ -9,6 +9,7 @@ import ./making/editing
 import ./making/samples { five_mover }
 import ./playing { Player }
 import ./point { center_of }
+import ./pointing { Pointing }
 import ./saved_game { SavedGame }
 import ./words
 

@@ -3,7 +3,8 @@ import random
 import test_tabs { BoundingBox, BrowserTab, css, wait }
 import ./making/editing
 import ./making/samples
-import ./playing { Player }
+import ./playing
+import ./pointing { Pointing }
 
 with test_tabs
 
@@ -56,11 +57,8 @@ test "on a phone that's held sideways, a level can be won by touch, and the next
   player = playing.start()
   tab = player.tab
   tab.resize(screen.width, screen.height)
-  expect player.pixel(8, 4).x - player.pixel(6, 4).x >= 36.0
-  for (column, row) in [(6, 4), (8, 2)] {
-    player.touch(column, row)
-    tab.finger_up()
-  }
+  expect player.pixel(5, 5).x - player.pixel(4, 5).x >= 36.0
+  for (place, row) in [(4, 5), (5, 3)] { player.tap(place, row) }
 
   wait(2s)
   expect_laid_out(tab, screen, ".victory, main > header, main > footer", 3)
@@ -92,11 +90,11 @@ test "zoomed far in, the board is large enough to play, and the page scrolls to 
 
   // `point_at` scrolls the whole board into view, so this stops where it already is.
   tab.scroll_by(css("#board"), 0.0, 70.0)
-  player.pick(3, 5)
-  player.point_at(3, 1)
+  player.pick(2, 6)
+  player.point_at(2, 2)
   expect tab.bounding_box(css("#board")).y == board.y - 70.0
   expect player.advice().starts_with("Flip between segments 2 and 6")
-  player.pick(3, 1)
+  player.pick(2, 2)
   expect player.moves() == "1"
 }
 
@@ -225,28 +223,17 @@ test "both ways to make a level fit within the width of Levels" {
   expect not boxes[0].overlaps(boxes[1]) and not tab.overflows_horizontally(css("dialog"))
 }
 
-// Slides a finger from one of the first level's spots to another, and returns how far that
-// scrolled.
-fn swipe(player: Player, from: (Int, Int), to: (Int, Int)) -> F64 {
-  (tab, end) = (player.tab, player.pixel(to.0, to.1))
-  top = tab.bounding_box(css("#board")).y
-  player.touch(from.0, from.1)
-  tab.finger_move(css("#board"), end.x, end.y)
-  tab.finger_up()
-  top - tab.bounding_box(css("#board")).y
-}
-
 test "a finger on bare sand scrolls a page that's too tall, and one on the snake still drags" {
   set_time_limit(120s)
   player = playing.start()
   player.tab.resize(360, 380)
-  expect swipe(player, (6, 4), (4, 2)) == 0.0 and player.moves() == "1"
+  expect player.swipe((4, 5), (3, 3)) == 0.0 and player.moves() == "1"
   wait(2s)
-  expect swipe(player, (13, 5), (12, 0)) > 0.0 and player.moves() == "1"
+  expect player.swipe((7, 6), (6, 1)) > 0.0 and player.moves() == "1"
 }
 
 test "on a page that fits, a finger can still slide from bare sand to a move" {
   player = playing.start()
-  player.pick(6, 4)
-  expect swipe(player, (9, 5), (8, 2)) == 0.0 and player.moves() == "1"
+  player.pick(4, 5)
+  expect player.swipe((5, 6), (5, 3)) == 0.0 and player.moves() == "1"
 }

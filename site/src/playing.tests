@@ -1,19 +1,26 @@
 // Helpers with which page tests play the game as a person would.
-import test_tabs { BrowserTab, TestColor, css, wait }
+import test_tabs { BrowserTab, css, wait }
 import time { Date }
 import ./browsing
-import ./camera { Camera }
 import ./choices
 import ./daily
 import ./desert { Desert }
-import ./hex { Hex }
 import ./level { Level }
 import ./levels { levels }
-import ./point { Point, center_of }
+import ./making/layout { Layout }
+import ./point { Point }
+import ./pointing { Pointing }
 import ./snake { Move }
 import ./words
 
 pub data Player { tab: BrowserTab, level: Level }
+
+pub Player is Pointing {
+  fn board_tab(self) -> BrowserTab { @tab }
+  fn clearing(self) -> Layout {
+    Layout.from_sketch(@level.sketch) else panic("it has no layout")
+  }
+}
 
 pub fn start(is_still: Bool = false) -> Player {
   tab = browsing.new_tab(is_still: is_still)
@@ -62,27 +69,6 @@ pub fn Player.move(self, first: (Int, Int), second: (Int, Int)) {
   wait(1.75s)
 }
 
-pub fn Player.camera(self) -> Camera {
-  box = @tab.bounding_box(css("canvas"))
-  Camera.fitting(@level.start().terrain.value, Point { x: box.width, y: box.height })
-}
-
-// Spots are named as they lie in the level's sketch, by the column of their mark and their row.
-pub fn Player.pixel(self, column: Int, row: Int) -> Point {
-  @camera().to_screen(center_of(Hex { q: (column - row) / 2, r: row }))
-}
-
-pub fn Player.point_at(self, column: Int, row: Int) {
-  at = @pixel(column, row)
-  @tab.point_at(css("canvas"), at.x, at.y)
-}
-
-pub fn Player.pick(self, column: Int, row: Int) {
-  @point_at(column, row)
-  @tab.pointer_down()
-  @tab.pointer_up()
-}
-
 // Where to pick next on the way to the move.
 pub fn Player.lead_to(self, move: Move, desert: Desert, planted: Int?) -> Point {
   place = choices.lead_to(move, choices.targets(desert, planted)) else panic("there's no lead")
@@ -124,18 +110,6 @@ pub fn Player.follow_hint(self, desert: Desert) -> Desert {
   desert.after(move) else panic("the hint's move was refused")
 }
 
-pub fn Player.touch(self, column: Int, row: Int, finger: Int = 1) {
-  at = @pixel(column, row)
-  @tab.finger_down(css("canvas"), at.x, at.y, finger: finger)
-}
-
-// `beside` is how far to the right of the spot's middle to look, in spots.
-pub fn Player.color_at(self, column: Int, row: Int, beside: F64 = 0.0) -> TestColor {
-  at = @pixel(column, row)
-  @tab.color_at(css("canvas"), at.x + beside * @camera().zoom, at.y)
-}
-
-pub fn Player.advice(self) -> Text { @tab.texts(css(".advice")).join("") }
 pub fn Player.shows_tip(self) -> Bool { @advice().starts_with(@level.tip) }
 pub fn Player.moves(self) -> Text { @tab.texts(css("#moves")).join("") }
 pub fn Player.title(self) -> Text { @tab.texts(css("header h2")).join("") }

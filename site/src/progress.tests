@@ -2,17 +2,18 @@ import test_tabs { BrowserTab, css, wait }
 import ./browsing
 import ./levels { levels }
 import ./playing { Player }
+import ./pointing { Pointing }
 
 with test_tabs
 
 // Wastes pairs of moves by swinging the tail out and back, and then wins the first level.
 fn win_first_level(player: Player, wasted_pairs: Int = 0) {
   for _ in 0..wasted_pairs {
-    player.move((3, 3), (2, 2))
-    player.move((3, 3), (1, 3))
+    player.move((2, 4), (2, 3))
+    player.move((2, 4), (1, 4))
   }
 
-  player.move((6, 4), (8, 2))
+  player.move((4, 5), (5, 3))
 }
 
 fn verdict(tab: BrowserTab) -> (Text, List<Text>) {
@@ -54,8 +55,8 @@ test "Next level goes on with a clean slate, and a reload comes back to it" {
 
 test "a win counts even if the player leaves while the snake is in the air" {
   player = playing.start()
-  player.pick(6, 4)
-  player.pick(8, 2)
+  player.pick(4, 5)
+  player.pick(5, 3)
   expect player.tab.count(css(".victory")) == 0
   player.tab.click("Levels")
   player.tab.click(css(".tile", showing: "The Kiln"))
@@ -68,8 +69,8 @@ test "a win counts even if the player leaves while the snake is in the air" {
 test "the beetles that are home are counted as they arrive, and Undo brings them out" {
   player = playing.start_level(3)
   expect player.tab.texts(css("#beetles")) == ["0 of 3"]
-  player.pick(13, 3)
-  player.pick(3, 3)
+  player.pick(7, 4)
+  player.pick(2, 4)
   expect player.tab.texts(css("#beetles")) == ["0 of 3"]
   wait(2s)
   expect player.tab.texts(css("#beetles")) == ["3 of 3"]
@@ -187,9 +188,9 @@ test "two tabs keep each other's wins" {
   set_time_limit(120s)
   first = playing.start()
   second = playing.start_level(3)
-  second.move((13, 3), (3, 3))
+  second.move((7, 4), (2, 4))
   win_first_level(first)
-  second.move((11, 5), (15, 5))
+  second.move((6, 6), (8, 6))
   first.tab.click("Levels")
   expect first.tab.texts(css("dialog .note")) == ["6 of 54 stars"]
 }

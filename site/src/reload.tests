@@ -8,7 +8,7 @@ with test_tabs
 // Opens level 3, and flips between segments 1 and 8.
 fn start_with_flip() -> Player {
   player = playing.start_level(3)
-  player.move((13, 3), (3, 3))
+  player.move((7, 4), (2, 4))
   player
 }
 
@@ -21,7 +21,7 @@ test "an unfinished game comes back and can be won, and a won one doesn't come b
   tab = player.tab
   tab.reload()
   expect tally(player) == ["3. The Whole Length", "1", "3 of 3"] and tab.is_disabled("Redo")
-  player.move((11, 5), (15, 5))
+  player.move((6, 6), (8, 6))
   expect tab.is_visible("Shade in 2 moves")
   tab.reload()
   expect tally(player) == ["3. The Whole Length", "0", "0 of 3"]
@@ -38,7 +38,7 @@ test "a move that came back can be undone for good, and opening another level dr
   tab.reload()
   expect player.moves() == "0"
 
-  player.move((13, 3), (3, 3))
+  player.move((7, 4), (2, 4))
   _ = playing.open_level(tab, 4)
   tab.reload()
   expect tally(player) == ["4. Sidewinding", "0"]
@@ -62,7 +62,7 @@ test "a damaged game is dropped whole and silently, and the scores stay as they 
   first.follow_route()
   tab = first.tab
   player = playing.open_level(tab, 3)
-  player.move((13, 3), (3, 3))
+  player.move((7, 4), (2, 4))
   saved = tab.stored(:local, game_key) else panic("no game was saved")
   expect saved == `{"level":"The Whole Length","moves":[{"flip":[0,7]}]}`
   scores = tab.stored(:local, scores_key)
@@ -93,7 +93,7 @@ test "a damaged game is dropped whole and silently, and the scores stay as they 
 test "if the storage is full, a move that was undone doesn't come back" {
   set_time_limit(120s)
   player = start_with_flip()
-  player.move((13, 3), (3, 3))
+  player.move((7, 4), (2, 4))
   player.tab.set_storage_full(true)
   player.tab.click("Undo")
   expect player.moves() == "1"

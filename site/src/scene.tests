@@ -1,6 +1,7 @@
 // These read the canvas back, and compare it with positions that were worked out by hand.
 import test_tabs { TestColor, css, wait }
 import ./playing { Player }
+import ./pointing { Pointing }
 
 with test_tabs
 
@@ -23,26 +24,26 @@ fn subject_of(color: TestColor) -> Text {
 
 fn look(player: Player, spots: [(Int, Int)]) -> List<Text> {
   wait(500ms)
-  spots.map(((column, row)) => subject_of(player.color_at(column, row)))
+  spots.map(((place, row)) => subject_of(player.color_at(place, row)))
 }
 
 test "a flip is previewed where it lands, and leaves a groove that Undo smooths away" {
   set_time_limit(120s)
   player = playing.start_level(3)
-  spots = [(7, 1), (7, 5), (4, 6), (3, 7), (14, 6)]
+  spots = [(4, 2), (4, 6), (3, 7), (2, 8), (8, 7)]
   expect look(player, spots) == ["snake", "sand", "beetle", "burrow", "shade"]
 
-  player.pick(13, 3)
-  player.point_at(3, 3)
+  player.pick(7, 4)
+  player.point_at(2, 4)
   expect look(player, spots) == ["snake", "blue mark", "beetle", "green arrow", "shade"]
-  for column in [13, 3] {
-    expect subject_of(player.color_at(column, 3, beside: 0.45)) == "blue mark"
+  for place in [7, 2] {
+    expect subject_of(player.color_beside(place, 4, 0.45)) == "blue mark"
   }
 
-  player.pick(3, 3)
+  player.pick(2, 4)
   wait(2s)
   expect look(player, spots) == ["sand", "snake", "sand", "burrow", "shade"]
-  player.move((13, 3), (3, 3))
+  player.move((7, 4), (2, 4))
   expect look(player, spots) == ["snake", "groove", "sand", "burrow", "shade"]
 
   player.tab.click("Undo")
@@ -53,17 +54,16 @@ test "a flip is previewed where it lands, and leaves a groove that Undo smooths 
 test "the glow leads from the segment to its ring, and a swing onto a stone gets no ring" {
   player = playing.start()
   wait(500ms)
-  expect is_gold(player.color_at(6, 4, beside: 0.45))
-  player.pick(6, 4)
+  expect is_gold(player.color_beside(4, 5, 0.45))
+  player.pick(4, 5)
   wait(500ms)
-  expect is_gold(player.color_at(8, 2, beside: 0.45))
-    and not is_gold(player.color_at(6, 4, beside: 0.45))
-  expect subject_of(player.color_at(8, 2, beside: 0.2)) == "blue mark"
+  expect is_gold(player.color_beside(5, 3, 0.45)) and not is_gold(player.color_beside(4, 5, 0.45))
+  expect subject_of(player.color_beside(5, 3, 0.2)) == "blue mark"
 
-  player.pick(8, 4)
+  player.pick(5, 5)
   wait(500ms)
-  expect subject_of(player.color_at(7, 3, beside: 0.2)) == "blue mark"
-  expect subject_of(player.color_at(9, 3, beside: 0.2)) != "blue mark"
+  expect subject_of(player.color_beside(4, 4, 0.2)) == "blue mark"
+  expect subject_of(player.color_beside(5, 4, 0.2)) != "blue mark"
 }
 
 fn is_gold(color: TestColor) -> Bool { color.r > 245 and color.g > 200 and color.b < 90 }
@@ -71,28 +71,28 @@ fn is_gold(color: TestColor) -> Bool { color.r > 245 and color.g > 200 and color
 test "the sand isn't grooved until the snake comes down on it" {
   player = playing.start_level(3)
   player.tab.set_frame_rate(20)
-  player.pick(13, 3)
-  player.pick(3, 3)
+  player.pick(7, 4)
+  player.pick(2, 4)
   wait(120ms)
-  expect subject_of(player.color_at(7, 5)) == "sand"
+  expect subject_of(player.color_at(4, 6)) == "sand"
 }
 
 test "a refused move is crossed out where it would hit" {
   player = playing.start_level(6)
-  expect look(player, [(7, 3)]) == ["pebble"]
-  player.pick(6, 4)
-  player.point_at(8, 2)
-  expect look(player, [(7, 3)]) == ["red cross"]
+  expect look(player, [(4, 4)]) == ["pebble"]
+  player.pick(4, 5)
+  player.point_at(5, 3)
+  expect look(player, [(4, 4)]) == ["red cross"]
   expect player.advice().starts_with("A pebble is in the way.")
 }
 
 test "with reduced motion, a move is over at once" {
   player = playing.start()
   player.tab.set_reduced_motion(true)
-  player.pick(6, 4)
-  player.pick(8, 2)
+  player.pick(4, 5)
+  player.pick(5, 3)
   expect player.tab.is_visible("Next level")
-  expect look(player, [(7, 3), (8, 4), (7, 1)]) == ["snake", "sand", "sand"]
+  expect look(player, [(4, 4), (5, 5), (4, 2)]) == ["snake", "sand", "sand"]
 }
 
 // Watches the first level's glow, at points that are too close for its ring to slip between.
@@ -100,7 +100,7 @@ fn is_stirring(player: Player) -> Bool {
   var looks = Set<List<TestColor>>()
   for _ in 0..4 {
     wait(300ms)
-    looks.add(List.filled_by(6, i => player.color_at(6, 4, beside: 0.55 + F64(i) * 0.05)))
+    looks.add(List.filled_by(6, i => player.color_beside(4, 5, 0.55 + F64(i) * 0.05)))
   }
 
   looks.size > 1
@@ -125,15 +125,15 @@ test "the scenery and the moves both follow the motion setting, whatever it was 
   }
 
   tab.set_reduced_motion(not was_reduced)
-  player.pick(6, 4)
-  player.pick(8, 2)
+  player.pick(4, 5)
+  player.pick(5, 3)
   expect tab.is_visible("Next level") == not was_reduced
 }
 
 test "no clicks or keys upset the page" {
   set_time_limit(120s)
   player = playing.start_level(3)
-  player.move((13, 3), (3, 3))
+  player.move((7, 4), (2, 4))
   player.tab.run_random_steps(40)
   expect player.tab.count(css("#board")) == 1
 }

@@ -1,6 +1,7 @@
 import test_tabs { css }
 import ../browsing
 import ../playing
+import ../pointing { Pointing }
 import ./editing { Maker }
 import ./samples
 
@@ -10,7 +11,7 @@ test "a reload keeps the editor, and leaving it goes back to the unfinished game
   set_time_limit(120s)
   player = playing.start_level(3)
   tab = player.tab
-  player.move((13, 3), (3, 3))
+  player.move((7, 4), (2, 4))
   maker = editing.open_on(tab, samples.of_level(3))
   tab.reload()
   expect maker.content(3, 2) == "the snake." and maker.content(2, 5) == "a beetle."
@@ -21,7 +22,7 @@ test "a reload keeps the editor, and leaving it goes back to the unfinished game
   tab.click("Lose my edits")
   for _ in 0..2 {
     expect player.title() == "3. The Whole Length" and player.moves() == "1"
-    expect player.color_at(2, 0).r > 200
+    expect player.color_at(1, 1).r > 200
     tab.reload()
   }
 

@@ -1,15 +1,19 @@
 // Helpers with which page tests use the editor as a person would.
-import test_tabs { BrowserTab, TestColor, css }
+import test_tabs { BrowserTab, css }
 import ../browsing { wait_for_search }
-import ../camera { Camera }
 import ../level { Level }
 import ../playing { Player }
-import ../point { Point, center_of }
+import ../pointing { Pointing }
 import ./layout { Layout }
-import ./samples { spot_of }
+import ./samples
 
 // `layout` is the one that the editor opened on.
 pub data Maker { tab: BrowserTab, layout: Layout }
+
+pub Maker is Pointing {
+  fn board_tab(self) -> BrowserTab { @tab }
+  fn clearing(self) -> Layout { @layout }
+}
 
 pub fn start_from(number: Int) -> Maker {
   open_on(playing.start_level(number).tab, samples.of_level(number))
@@ -21,35 +25,10 @@ pub fn open_on(tab: BrowserTab, layout: Layout) -> Maker {
   Maker { tab, layout }
 }
 
-pub fn Maker.pixel(self, place: Int, row: Int) -> Point {
-  box = @tab.bounding_box(css("#board"))
-  camera = Camera.fitting(@layout.start().terrain.value, Point { x: box.width, y: box.height })
-  camera.to_screen(center_of(spot_of(@layout, place, row)))
-}
-
-pub fn Maker.point_at(self, place: Int, row: Int) {
-  at = @pixel(place, row)
-  @tab.point_at(css("#board"), at.x, at.y)
-}
-
-pub fn Maker.pick(self, place: Int, row: Int) {
-  @point_at(place, row)
-  @tab.pointer_down()
-  @tab.pointer_up()
-}
-
-pub fn Maker.tap(self, place: Int, row: Int) {
-  at = @pixel(place, row)
-  @tab.finger_down(css("#board"), at.x, at.y)
-  @tab.finger_up()
-}
-
 pub fn Maker.put(self, brush: Str, place: Int, row: Int) {
   @tab.click(brush)
   @pick(place, row)
 }
-
-pub fn Maker.advice(self) -> Text { @tab.texts(css(".advice")).join("") }
 
 pub fn Maker.verdict(self) -> Text { @tab.texts(css("#verdict")).join("") }
 
@@ -93,9 +72,4 @@ pub fn Maker.content(self, place: Int, row: Int) -> Text {
   @point_at(place, row)
   advice = @advice()
   advice.strip_prefix("Spot {place} of row {row}: ") else panic("the advice is {advice}")
-}
-
-pub fn Maker.color_at(self, place: Int, row: Int) -> TestColor {
-  at = @pixel(place, row)
-  @tab.color_at(css("#board"), at.x, at.y)
 }

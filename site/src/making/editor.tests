@@ -1,6 +1,7 @@
 import test_tabs { TestColor, css, wait }
 import ../browsing { game_key, press_each }
 import ../playing
+import ../pointing { Pointing }
 import ./editing { Maker }
 import ./samples
 
@@ -73,7 +74,7 @@ test "leaving with an edit asks first, and nothing in the editor changes the gam
   set_time_limit(120s)
   player = playing.start_level(3)
   tab = player.tab
-  player.move((13, 3), (3, 3))
+  player.move((7, 4), (2, 4))
   game = tab.stored(:local, game_key)
   maker = editing.open_on(tab, samples.of_level(3))
   press_each(tab, "z r h l")

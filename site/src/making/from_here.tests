@@ -3,6 +3,7 @@ import test_tabs { BrowserTab, css, wait }
 import ../browsing { draft_key, game_key, press_each, wait_for_search }
 import ../level { Level }
 import ../playing { Player }
+import ../pointing { Pointing }
 import ../snake { Move }
 import ./editing { Maker, tiles_in }
 import ./layout { Layout }

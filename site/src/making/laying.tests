@@ -2,6 +2,7 @@
 import test_tabs { BrowserTab, css, wait }
 import ../browsing { press_each, wait_for_search }
 import ../playing
+import ../pointing { Pointing }
 import ./editing { Maker }
 import ./samples
 

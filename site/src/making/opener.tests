@@ -43,7 +43,7 @@ test "a link that's cut short, or that the editor couldn't have made, changes no
   set_time_limit(240s)
   player = playing.start_level(3)
   tab = player.tab
-  player.move((13, 3), (3, 3))
+  player.move((7, 4), (2, 4))
   link = link_to("Detour", detour())
   for bad in [
     link[..link.size - 1],

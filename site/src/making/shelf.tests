@@ -2,6 +2,7 @@
 import test_tabs { css, wait }
 import ../browsing { heading_after_reload, store_tile, tile_key, wait_for_search }
 import ../playing
+import ../pointing { Pointing }
 import ../snake { Move }
 import ../words
 import ./editing { make_five_mover, tiles_in }
@@ -126,7 +127,7 @@ test "the check before a level can be cancelled, and the game's keys do nothing 
   set_time_limit(120s)
   player = playing.start_level(3)
   tab = player.tab
-  player.move((13, 3), (3, 3))
+  player.move((7, 4), (2, 4))
   store_tile(tab, "Detour", detour(), 4)
   tab.click("Levels")
   tab.click(css(".made .tile"))
@@ -188,7 +189,7 @@ test "an Enter that's held on Save doesn't go on to open the level, and so drop 
   set_time_limit(120s)
   player = playing.start_level(3)
   tab = player.tab
-  player.move((13, 3), (3, 3))
+  player.move((7, 4), (2, 4))
   _ = editing.open_on(tab, samples.of_level(3)).find_par()
   tab.type("Name", "Mine")
   tab.key_down("enter")
