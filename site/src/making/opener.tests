@@ -1,5 +1,5 @@
 // Sharing a level by its link.
-import test_tabs { BrowserTab, css }
+import test_tabs { BrowserTab, css, wait }
 import ../browsing { heading, heading_after_reload, heading_at, link_to, new_tab, press_each }
 import ../levels { levels }
 import ../playing { Player }
@@ -199,4 +199,53 @@ test "a link goes on with the game that another tab began after this one was ope
   flip_in_long(first)
   first.close()
   expect heading_at(second, link) == ["Long", "1", "5"]
+}
+
+test "a level's own tile leaves a win on show, but its link starts it again" {
+  set_time_limit(120s)
+  tab = new_tab(is_still: true)
+  expect heading_at(tab, browsing.gift_link) == ["Gift", "0", "1"]
+  Player { tab, level: levels[0] }.follow_route()
+  _ = editing.play(tab, "Gift", of_level(1))
+  expect heading(tab) == ["Gift", "1", "1"] and tab.is_visible("Shade in 1 move")
+  expect heading_at(tab, browsing.gift_link) == ["Gift", "0", "1"]
+  expect tab.count(css(".victory")) == 0
+
+  playing.open_level(tab, 1).follow_route()
+  _ = playing.open_level(tab, 1)
+  expect heading(tab) == ["1. First Shade", "1", "1"] and tab.is_visible("Shade in 1 move")
+}
+
+test "Escape at a link's check keeps the game, and so does a quick Tab and Enter after Save" {
+  set_time_limit(120s)
+  player = playing.start_level(7, is_still: true)
+  tab = player.tab
+  player.play([:flip(0, 5)])
+  tab.visit(browsing.gift_link)
+  expect tab.is_visible("Checking the level…")
+  tab.press("escape")
+  expect heading(tab) == ["7. Room for Two", "1", "4"] and tab.address() == "/"
+  expect tiles_in(tab).is_empty()
+
+  for button in ["Levels", "Make from here"] { tab.click(button) }
+  browsing.wait_for_search()
+  expect tab.is_visible("Par 3")
+  tab.type("Name", "Halfway")
+  tab.press("enter")
+  wait(100ms)
+  press_each(tab, "tab enter")
+  expect tab.is_visible("Copied.")
+  tab.click("Close")
+  expect heading(tab) == ["7. Room for Two", "1", "4"]
+}
+
+test "a link closes Levels or the help, whether or not it's a level" {
+  set_time_limit(120s)
+  tab = playing.start().tab
+  for (button, link) in [("Levels", "/#oops"), ("Help", browsing.gift_link)] {
+    tab.click(button)
+    expect tab.count(css("dialog")) == 1
+    tab.visit(link)
+    expect tab.count(css("dialog")) == 0
+  }
 }
