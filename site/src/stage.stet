@@ -1,4 +1,4 @@
-// What the game's canvas and the editor's share: the loop that paints one, and where a pointer is.
+// The loop that paints a board, whether it's the game's or the editor's.
 import browser
 import ./camera { Camera }
 import ./game
@@ -8,20 +8,6 @@ import ./paint/ground
 import ./paint/light
 import ./point { Point }
 import ./sketch
-import ./terrain { Terrain }
-
-// A press that stays this near to where it came down, in spots, is a click and not a drag.
-pub const wobble = 0.3
-
-pub fn place_of(event: PointerEvent, terrain: Terrain) -> Point {
-  camera = Camera.fitting(terrain, Point { x: event.width, y: event.height })
-  camera.to_picture(Point { x: event.x, y: event.y })
-}
-
-pub fn is_page_too_tall() -> Bool {
-  root = document.document_element
-  root.scroll_height > root.client_height
-}
 
 pub data Scenery { sketch: Text, hour: Hour }
 
