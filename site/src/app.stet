@@ -193,7 +193,7 @@ view Menu() {
 }
 
 view Tools() {
-  <div class="tools" data-guarded="">
+  <double_press.GuardedGroup class="tools">
     <Tool label="Hint" icon={icons.lightbulb} on.click={run(:hint)} disabled={game.is_won}/>
     <Tool label="Undo" icon={icons.undo_2} on.click={run(:undo)} disabled={not game.can_undo}/>
     <Tool label="Redo" icon={icons.redo_2} on.click={run(:redo)} disabled={not game.can_redo}/>
@@ -203,5 +203,5 @@ view Tools() {
       on.click={run(:restart)}
       disabled={game.attempt.move_count() == 0}
     />
-  </div>
+  </double_press.GuardedGroup>
 }

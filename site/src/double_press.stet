@@ -11,16 +11,16 @@ const mouse_slip = 16.0
 const finger_slip = 32.0
 
 // `button` may also be a dialog, which a click outside closes. `place` is none for a key.
-data Press { button: Element, place: Point?, time_stamp: F64 }
+data ButtonPress { button: Element, place: Point?, time_stamp: F64 }
 
-var last_press: Press? = none
+var last_press: ButtonPress? = none
 
 // This listens on the window, since no handler of the page's hears a click that closes a dialog.
 pub fn watch_clicks() { window.on_click(event => hear_click(event), capture: true) }
 
 // A key presses a button by a click that has no count, and so does Enter in its form's field.
 fn hear_click(event: browser.PointerEvent) {
-  press = Press {
+  press = ButtonPress {
     button: event.target?.as<Element>()?.closest("button, dialog") else return,
     place: if event.detail == 0 { none } else { Point { x: event.client_x, y: event.client_y } },
     time_stamp: window.performance.now(),
@@ -30,8 +30,15 @@ fn hear_click(event: browser.PointerEvent) {
 }
 
 // If the mouse slips, the browser counts two single clicks, and Stet lets both through. So a button
-// that changes the game or the layout is marked as guarded.
-fn is_stray(click: Press) -> Bool {
+// that changes the game or the layout is guarded, and ignores the second if it has just appeared.
+pub view GuardedButton(children: view(), ...button) {
+  <button data-guarded="" ...>children()</button>
+}
+
+// Guards every button that's inside it.
+pub view GuardedGroup(children: view(), ...div) {<div data-guarded="" ...>children()</div>}
+
+fn is_stray(click: ButtonPress) -> Bool {
   press = @last_press else return false
   click.button.closest("[data-guarded]") is not none
     and press.is_near(click.place else return false, mouse_slip)
@@ -40,12 +47,14 @@ fn is_stray(click: Press) -> Bool {
 }
 
 // A button that can still be pressed, as Undo can, has put nothing in its place.
-fn Press.has_given_way(self) -> Bool { not @button.is_connected or @button.matches(":disabled") }
+fn ButtonPress.has_given_way(self) -> Bool {
+  not @button.is_connected or @button.matches(":disabled")
+}
 
-fn Press.is_in_dialog(self) -> Bool { @button.closest("dialog") is not none }
-fn Press.is_just_before(self, time_stamp: F64) -> Bool { time_stamp - @time_stamp < hurry_ms }
+fn ButtonPress.is_in_dialog(self) -> Bool { @button.closest("dialog") is not none }
+fn ButtonPress.is_just_before(self, time_stamp: F64) -> Bool { time_stamp - @time_stamp < hurry_ms }
 
-fn Press.is_near(self, other: Point, slip: F64) -> Bool {
+fn ButtonPress.is_near(self, other: Point, slip: F64) -> Bool {
   @place is some(place) and place.distance_to(other) <= slip
 }
 

@@ -1,5 +1,6 @@
 // A level's button in Levels.
 import ./desert { Desert }
+import ./double_press
 import ./game
 import ./level { stars_against }
 import ./progress
@@ -9,9 +10,8 @@ import ./thumbnail { Thumbnail }
 pub view Tile(title: Str, start: Desert, best_key: Str, par: Int, has_focus: Bool, on.pick) {
   live best = progress.best_under(best_key)
 
-  <button
+  <double_press.GuardedButton
     class="plain tile"
-    data-guarded=""
     aria-current={best_key == game.level.key()}
     autofocus={has_focus}
     on.click={on.pick()}
@@ -22,5 +22,5 @@ pub view Tile(title: Str, start: Desert, best_key: Str, par: Int, has_focus: Boo
     <small>
       if @best is some(best) { "Best {best}, par {par}" } else { "Par {par}" }
     </small>
-  </button>
+  </double_press.GuardedButton>
 }

@@ -1,4 +1,5 @@
 // The card that appears when a level is won.
+import ./double_press
 import ./game
 import ./level { spare_moves }
 import ./stars { Stars }
@@ -25,13 +26,13 @@ pub view Victory(on.browse) {
         }
       </p>
     </div>
-    <div class="row" data-guarded="">
+    <double_press.GuardedGroup class="row">
       <button on.click={game.start_over()}>"Play again"</button>
       if game.next_level is some(next) {
         <button class="primary" autofocus on.click={game.open(next)}>"Next level"</button>
       } else {
         <button class="primary" autofocus on.click={on.browse()}>"See all levels"</button>
       }
-    </div>
+    </double_press.GuardedGroup>
   </section>
 }

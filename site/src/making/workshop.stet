@@ -1,6 +1,7 @@
 // The editor's screen, which takes the game's place.
 import icons
 import widgets/shortcuts
+import ../double_press
 import ../notice { Notice }
 import ../tool { Tool }
 import ./cursor { Way }
@@ -78,7 +79,7 @@ pub view Workshop(on.help, on.save: Text) {
       <Brush label="Pebble" icon={icons.egg} brush={:put(:pebble)}/>
       <Brush label="Snake" icon={icons.worm} brush={:snake}/>
     </div>
-    <div class="tools steps" data-guarded="">
+    <double_press.GuardedGroup class="tools steps">
       if editor.brush == :snake {
         <Tool
           label="Confirm"
@@ -107,7 +108,7 @@ pub view Workshop(on.help, on.save: Text) {
         icon={if @is_searching { icons.square } else { icons.search }}
         on.click={if @is_searching { editor.withdraw_par() } else { editor.find_par() }}
       />
-    </div>
+    </double_press.GuardedGroup>
     <form on.submit={if editor.save() is some(key) { on.save(key) }}>
       <input
         aria-label="Name"
