@@ -1,7 +1,7 @@
 // The dialog that explains the game. Its pictures are worked out by the real rules.
 import browser
 import widgets/shortcuts
-import ./commands { commands }
+import ./game_screen { listed_commands }
 import ./paint/diagram
 import ./panel { Panel }
 import ./sketch
@@ -88,7 +88,7 @@ pub view Help(on.close) {
     <details>
       <summary>"Keys"</summary>
       <p>"Choose with the arrow keys, and pick with Enter or Space."</p>
-      <shortcuts.Sheet commands={commands}/>
+      <shortcuts.Sheet commands={listed_commands}/>
     </details>
   </Panel>
 }

@@ -1,8 +1,9 @@
-// The editor's screen, which takes the game's place.
+// The editor's screen, which takes the game's place, and its keys.
 import icons
 import widgets/shortcuts
 import ../double_press
 import ../notice { Notice }
+import ../overlay
 import ../tool { Tool }
 import ./cursor { Way }
 import ./design { longest_name }
@@ -24,6 +25,16 @@ pub const commands: List<shortcuts.Command<Command>> = [
   shortcuts.Command { id: :redo, label: "Redo", keys: "mod+shift+z" },
   shortcuts.Command { id: :help, label: "Help", keys: "?" },
 ]
+
+pub fn run(command: Command) {
+  match command {
+    :step(way) => easel.step(way)
+    :drop_picks => editor.drop_picks()
+    :undo => editor.step_back()
+    :redo => editor.step_forward()
+    :help => overlay.show(:help)
+  }
+}
 
 fn advice() -> Text {
   if editor.objection is some(objection) { return objection.reason }
@@ -48,7 +59,7 @@ fn about_snake() -> Text {
   "Pick at least {shortest_snake - count} more."
 }
 
-pub view Workshop(on.help, on.save: Text) {
+pub view Workshop() {
   live is_searching = editor.find_par.running
 
   <header>
@@ -57,7 +68,7 @@ pub view Workshop(on.help, on.save: Text) {
       if @is_searching { "Working it out…" } else { {editor.verdict else "No par yet"} }
     </p>
     <div class="tools">
-      <Tool label="Help" icon={icons.circle_question_mark} on.click={on.help()}/>
+      <Tool label="Help" icon={icons.circle_question_mark} on.click={run(:help)}/>
       <Tool label="Leave" icon={icons.x} on.click={_ = await editor.ask_to_leave()}/>
     </div>
   </header>
@@ -109,7 +120,7 @@ pub view Workshop(on.help, on.save: Text) {
         on.click={if @is_searching { editor.withdraw_par() } else { editor.find_par() }}
       />
     </double_press.GuardedGroup>
-    <form on.submit={if editor.save() is some(key) { on.save(key) }}>
+    <form on.submit={if editor.save() is some(key) { overlay.show(:levels(key)) }}>
       <input
         aria-label="Name"
         placeholder="Name"
