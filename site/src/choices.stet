@@ -1,15 +1,12 @@
 // What the player can pick on the board, and where each choice is.
 import ./desert { Desert }
 import ./hex { Hex }
-import ./point { Point, center_of }
+import ./point { Point, center_of, pointer_reach }
 import ./snake { Move }
 
 pub type Choice = plant(segment: Int) | unplant | make(Move)
 
 pub data Target { choice: Choice, at: Point }
-
-// A pointer picks the nearest target within this distance, which covers the whole of a spot.
-const reach = 0.58
 
 // With nothing planted, every segment is a target. With one planted, the others are the far ends of
 // flips, and each place where the free end's tip would come down is a swing.
@@ -112,7 +109,7 @@ fn beyond(spot: Hex, from: Hex) -> Point {
 
 pub fn choice_at(all: [Target], pointer: Point) -> Choice? {
   nearest = try all.min_by(target => target.at.distance_to(pointer).ordered_bits())
-  if nearest.at.distance_to(pointer) <= reach { nearest.choice } else { none }
+  if nearest.at.distance_to(pointer) <= pointer_reach { nearest.choice } else { none }
 }
 
 // The segments that stay planted while the move is made.

@@ -23,18 +23,18 @@ pub const clearing = """
     . . . . . . .
   """
 
-// A sketch that's being filled in.
-type Draft = Map<Hex, u8>
+// The mark on each spot of a sketch that's being filled in.
+type Marks = Map<Hex, u8>
 
 pub fn level_for(date: Date) -> Level {
   var rng = random.new(date.day_number())
   loop {
-    (draft, route) = try_to_draw(edit rng) else continue
+    (marks, route) = try_to_draw(edit rng) else continue
     return Level {
       name: "{title}{date}",
       hour: Hour.all[rng.below(Hour.all.size)],
       tip: "The wind shapes a new dune every day, and everyone gets the same one.",
-      sketch: sketch.write(draft),
+      sketch: sketch.write(marks),
       route,
     }
   }
@@ -43,29 +43,29 @@ pub fn level_for(date: Date) -> Level {
 // Returns none if that isn't a dune's name.
 pub fn date_of(name: Str) -> Date? { Date.parse(try name.strip_prefix(title)) }
 
-fn try_to_draw(edit rng: Rng) -> (Draft, List<Move>)? {
-  var draft = Map.of(try sketch.marks_of(clearing), pair => pair)
-  if not add_snake(edit draft, edit rng) { return none }
-  for _ in 0..stone_count { draft[try bare_spot(draft, edit rng)] = '#' }
-  route = try wander(try desert_of(draft), edit rng)
+fn try_to_draw(edit rng: Rng) -> (Marks, List<Move>)? {
+  var marks = Map.of(try sketch.marks_of(clearing), pair => pair)
+  if not add_snake(edit marks, edit rng) { return none }
+  for _ in 0..stone_count { marks[try bare_spot(marks, edit rng)] = '#' }
+  route = try wander(try desert_of(marks), edit rng)
 
-  head = (try played(draft, route)).snake.head()
+  head = (try played(marks, route)).snake.head()
   for spot in [head, head.plus(directions[0]), head.plus(directions[1])] {
-    if draft.get(spot) == '.' { draft[spot] = '~' }
+    if marks.get(spot) == '.' { marks[spot] = '~' }
   }
 
-  for _ in 0..2 + rng.below(2) { draft = try with_thing(draft, 'b', route, edit rng) }
-  if rng.chance(0.5) { draft = try with_thing(draft, 'p', route, edit rng) }
-  if solver.shortest_win(try desert_of(draft), par - 1) is not none { return none }
-  (draft, route)
+  for _ in 0..2 + rng.below(2) { marks = try with_thing(marks, 'b', route, edit rng) }
+  if rng.chance(0.5) { marks = try with_thing(marks, 'p', route, edit rng) }
+  if solver.shortest_win(try desert_of(marks), par - 1) is not none { return none }
+  (marks, route)
 }
 
 // Returns false if the snake ran into itself or out of the clearing.
-fn add_snake(edit draft: Draft, edit rng: Rng) -> Bool {
+fn add_snake(edit marks: Marks, edit rng: Rng) -> Bool {
   var spot = Hex { q: 0, r: 3 }, heading = rng.below(6)
   for number in "123456".bytes {
-    if draft.get(spot) != '.' { return false }
-    draft[spot] = number
+    if marks.get(spot) != '.' { return false }
+    marks[spot] = number
     heading = (heading + 5 + rng.below(3)) % 6
     spot = spot.plus(directions[heading])
   }
@@ -73,8 +73,8 @@ fn add_snake(edit draft: Draft, edit rng: Rng) -> Bool {
   true
 }
 
-fn bare_spot(draft: Draft, edit rng: Rng) -> Hex? {
-  rng.choice(draft.keys().filter(spot => draft.get(spot) == '.'))
+fn bare_spot(marks: Marks, edit rng: Rng) -> Hex? {
+  rng.choice(marks.keys().filter(spot => marks.get(spot) == '.'))
 }
 
 // Each move is the best of a few, by how far to the right it takes the snake.
@@ -92,10 +92,10 @@ fn wander(start: Desert, edit rng: Rng) -> List<Move>? {
 }
 
 // Adds a beetle or a pebble that the route rolls. A beetle gets a burrow where it ends up.
-fn with_thing(draft: Draft, mark: u8, route: [Move], edit rng: Rng) -> Draft? {
+fn with_thing(marks: Marks, mark: u8, route: [Move], edit rng: Rng) -> Marks? {
   for _ in 0..20 {
-    spot = try bare_spot(draft, edit rng)
-    var next = copy draft
+    spot = try bare_spot(marks, edit rng)
+    var next = copy marks
     next[spot] = mark
     index = try (try desert_of(next)).things.find_where(thing => thing.spot == spot)
     rest = (played(next, route) else continue).things[index].spot
@@ -107,10 +107,10 @@ fn with_thing(draft: Draft, mark: u8, route: [Move], edit rng: Rng) -> Draft? {
   none
 }
 
-fn desert_of(draft: Draft) -> Desert? { sketch.read(sketch.write(draft)) }
+fn desert_of(marks: Marks) -> Desert? { sketch.read(sketch.write(marks)) }
 
-fn played(draft: Draft, route: [Move]) -> Desert? {
-  var desert = try desert_of(draft)
+fn played(marks: Marks, route: [Move]) -> Desert? {
+  var desert = try desert_of(marks)
   for move in route { desert = try desert.after(move) }
   desert
 }

@@ -6,6 +6,10 @@ pub Point is vector
 
 const row_height = 0.8660254037844386
 
+// A pointer picks the nearest thing within this distance. It's from a spot's middle to its corners,
+// so it covers the whole of a spot.
+pub const pointer_reach = 0.58
+
 pub fn center_of(spot: Hex) -> Point {
   Point { x: F64(spot.q) + F64(spot.r) / 2.0, y: F64(spot.r) * row_height }
 }

@@ -1,15 +1,12 @@
 // Which spot the pointer or the keyboard is on in the editor, and what it's called.
 import ../hex { Hex }
-import ../point { Point, center_of }
+import ../point { Point, center_of, pointer_reach }
 import ./layout { Layout }
-
-// The distance from a spot's middle to its corners.
-const reach = 0.58
 
 pub fn spot_at(layout: Layout, place: Point) -> Hex? {
   nearest =
     try layout.pieces.keys().min_by(spot => center_of(spot).distance_to(place).ordered_bits())
-  if center_of(nearest).distance_to(place) <= reach { nearest } else { none }
+  if center_of(nearest).distance_to(place) <= pointer_reach { nearest } else { none }
 }
 
 pub type Way = left | right | up | down
