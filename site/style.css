@@ -105,7 +105,7 @@ canvas.pointing {
 }
 
 /* It lies over the sand, so that the board doesn't move under the pick that clears it. */
-.loss {
+.notice {
   position: absolute;
   inset: 0 0 auto;
   width: fit-content;
@@ -118,7 +118,7 @@ canvas.pointing {
   pointer-events: none;
 }
 
-.loss + .loss {
+.notice + .notice {
   top: 1.6rem;
 }
 

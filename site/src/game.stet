@@ -61,7 +61,7 @@ pub fn choose_aimed() {
 }
 
 pub fn choose(choice: Choice) {
-  if choice != :unplant { clear_messages() }
+  if choice != :unplant { notice.clear_for_play() }
   match choice {
     :plant(segment) => {
       plant(segment)
@@ -70,11 +70,6 @@ pub fn choose(choice: Choice) {
     :unplant => plant(none)
     :make(move) => make(move)
   }
-}
-
-fn clear_messages() {
-  progress.stop_telling_of_loss()
-  notice.clear()
 }
 
 fn plant(segment: Int?) {
@@ -94,7 +89,7 @@ fn make(move: Move) {
 }
 
 pub fn open(chosen: Level) {
-  clear_messages()
+  notice.clear_for_play()
   resume(progress.turn_to(chosen))
   if @level_number is not none { progress.record_visit(@level) }
 }

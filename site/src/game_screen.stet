@@ -7,7 +7,7 @@ import ./double_press
 import ./game
 import ./hints
 import ./making/shelf
-import ./notice { Notice }
+import ./notice { Notices }
 import ./overlay
 import ./progress
 import ./tool { Tool }
@@ -78,12 +78,6 @@ fn aim_along(is_forward: Bool, with_refused: Bool = false) {
 }
 
 pub view GameScreen() {
-  task show_loss {
-    run while progress.telling_of_loss == :unseen and overlay.shown is none
-
-    progress.note_loss_seen()
-  }
-
   <header>
     <Title/>
     <Tally/>
@@ -91,10 +85,7 @@ pub view GameScreen() {
   </header>
   <div class="stage">
     <Board/>
-    if progress.telling_of_loss != :silent {
-      <p role="alert" class="loss">"Some saved scores couldn't be read."</p>
-    }
-    <Notice/>
+    <Notices/>
     if game.shown_desert.is_won() { <Victory on.browse={run(:levels)}/> }
   </div>
   <footer>

@@ -4,6 +4,7 @@ import storage
 import ./attempt { Attempt }
 import ./level { Level }
 import ./levels { levels }
+import ./notice
 import ./saved_game { Game, SavedGame }
 import ./scores { Progress }
 
@@ -14,11 +15,6 @@ pub const game_key = "sidewinder-steps-game"
 
 live saved =
   storage.slot(scores_key, Progress(), from_text: Progress.from_text, to_text: Progress.to_text)
-
-// Whether the page is saying that some scores couldn't be read. That's said over the game's board,
-// so it's unseen until that has been on show.
-pub type Telling = silent | unseen | seen
-pub var telling_of_loss = Telling.silent
 
 // If there's no room to mend the damage, it's found again at each save.
 var damage_told_of: Text? = none
@@ -98,14 +94,8 @@ fn mend() {
   text = Storage.get(:local, scores_key) else return
   found = scores.salvage(text)
   if not found.has_loss or @damage_told_of == text { return }
-  @telling_of_loss = :unseen
+  notice.show(:lost_scores)
   @damage_told_of = text
   _ = Storage.set_if_unchanged(:local, scores_key, text, found.progress.to_text())
   _ = Storage.set(:local, "{scores_key}.unread", text)
-}
-
-pub fn note_loss_seen() { @telling_of_loss = :seen }
-
-pub fn stop_telling_of_loss() {
-  if @telling_of_loss == :seen { @telling_of_loss = :silent }
 }

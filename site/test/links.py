@@ -56,7 +56,7 @@ def fail_to_open_gift(tab, address):
     start_afresh(tab, address)
     Files.can_load_search = False
     load(tab, address + GIFT)
-    tab.wait_for(".loss", FAILURE)
+    tab.wait_for(".notice", FAILURE)
     Files.can_load_search = True
     click(tab, "Levels")
     assert text_of(tab, ".made") is None
@@ -74,10 +74,10 @@ def go_on_by_tile(tab, address):
     assert standing(tab) == ["Long", "0"]
     flip_from_head(tab, 3)
     Files.can_load_search = False
-    assert reload(tab) == ["1. First Shade", "0"] and text_of(tab, ".loss") == FAILURE
+    assert reload(tab) == ["1. First Shade", "0"] and text_of(tab, ".notice") == FAILURE
     Files.can_load_search = True
     pick_tile(tab, "Long")
-    assert standing(tab) == ["Long", "1"] and text_of(tab, ".loss") is None
+    assert standing(tab) == ["Long", "1"] and text_of(tab, ".notice") is None
 
 
 def play(tab, address):
@@ -90,7 +90,7 @@ def play(tab, address):
     assert tab.run("location.href") == address
     tab.call("Page.navigate", url=address + GIFT)
     tab.wait_for("header h2", "Gift")
-    assert standing(tab) == ["Gift", "0"] and text_of(tab, ".loss") is None
+    assert standing(tab) == ["Gift", "0"] and text_of(tab, ".notice") is None
 
     start_afresh(tab, address)
     load(tab, address + "/" + GIFT)

@@ -78,7 +78,7 @@ def make_from_the_hardest_level(tab):
 def open_links(tab, address):
     # This level can be won, but is too hard for the editor to have saved.
     tab.call("Page.navigate", url=address + link_to(LEVEL_16, "Too hard"))
-    tab.wait_for(".loss", "That link isn't a level.")
+    tab.wait_for(".notice", "That link isn't a level.")
 
     link = address + link_to(LEVEL_13, "Горячий <b>&#%")
     tab.call("Page.navigate", url="about:blank")

@@ -6,7 +6,7 @@ import ../desert { Desert }
 import ../hex { Hex }
 import ../level { Level }
 import ../levels { levels }
-import ../notice
+import ../notice { Message }
 import ./design
 import ./draft { Draft }
 import ./layout { Layout, Objection, Piece, has_covered_ground }
@@ -62,7 +62,7 @@ pub fn open_at(position: Desert) {
   claim never uses Storage.set except [draft.keep]
 
   open_on(Layout.of(position))
-  if has_covered_ground(position) { notice.show("Covered shade and burrows are now sand.") }
+  if has_covered_ground(position) { notice.show(:covered_ground) }
   find_par()
 }
 
@@ -72,7 +72,7 @@ fn open_on(start: Layout) {
   @history.clear()
   @cursor = none
   @typed_name = ""
-  notice.clear()
+  notice.clear_for_editing()
   choose(:put(:stone))
 }
 
@@ -103,7 +103,7 @@ pub fn save() -> Text? {
 
   (found, name) = (try @solved, try design.name_from(@typed_name))
   if not shelf.save(found, name) {
-    notice.show("There's no room to save this level.")
+    notice.show(:no_room)
     return none
   }
 
@@ -112,7 +112,7 @@ pub fn save() -> Text? {
 }
 
 fn close() {
-  notice.clear()
+  notice.clear_for_editing()
   withdraw_par()
   @original = none
   keep()
@@ -143,7 +143,7 @@ pub fn aim(spot: Hex?) {
 }
 
 pub fn pick(spot: Hex) {
-  notice.clear()
+  notice.clear_for_editing()
   @cursor = spot
   @objection = none
   match @brush {
@@ -202,6 +202,6 @@ pub action find_par() {
 
   @verdict = none
   finding = await searches.find(copy @layout)
-  @verdict = finding?.sentence() else searches.failure
+  @verdict = finding?.sentence() else Message.no_search.sentence
   if finding is some(:par(found)) { @solved = found }
 }

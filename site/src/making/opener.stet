@@ -38,7 +38,7 @@ fn check(layout: Layout) -> Check {
     some(:par(solved)) => :sound(solved)
     some(_) => :unsound
     none => {
-      notice.show(searches.failure)
+      notice.show(:no_search)
       :not_run
     }
   }
@@ -51,7 +51,7 @@ fn open_tile(entry: Entry) {
     :not_run => {}
     else => {
       shelf.remove(entry.design.layout)
-      notice.show("That level was damaged, and has been removed.")
+      notice.show(:damaged_level)
     }
   }
 }
@@ -63,15 +63,13 @@ fn resume(saved: SavedGame) {
 }
 
 fn open_link(text: Str) {
-  design = Design.from_link(text) else return refuse_link()
+  design = Design.from_link(text) else return notice.show(:not_a_level)
   match await check(design.layout) {
     :sound(solved) => await accept_link(solved, design.name)
-    :unsound => refuse_link()
+    :unsound => notice.show(:not_a_level)
     :not_run => {}
   }
 }
-
-fn refuse_link() { notice.show("That link isn't a level.") }
 
 fn accept_link(solved: Solved, sent_name: Str) {
   is_saved = shelf.receive(solved, sent_name)
@@ -80,7 +78,7 @@ fn accept_link(solved: Solved, sent_name: Str) {
     game.open(level)
   }
 
-  if not is_saved { notice.show("There's no room to save this level.") }
+  if not is_saved { notice.show(:no_room) }
 }
 
 pub view Checking() {

@@ -6,8 +6,6 @@ import ./par { Finding, Solved }
 // Each layout that has been solved since the page was loaded, by its code.
 var solved = Map<Text, Solved>()
 
-pub const failure = "The search couldn't be started. Check your connection, and try again."
-
 // Returns none if the search's script couldn't be loaded.
 pub fn find(layout: Layout) -> Finding? {
   if @solved.get(layout.code()) is some(known) { return :par(known) }

@@ -87,7 +87,7 @@ test "Save needs a name, and the editor stays if there's no room" {
   expect tab.is_visible("There's no room to save this level.") and maker.verdict() == "Par 1"
   tab.set_storage_full(false)
   tab.click("Save")
-  expect tiles_in(tab) == ["я".repeat(30), "Par 1"] and tab.count(css(".loss")) == 0
+  expect tiles_in(tab) == ["я".repeat(30), "Par 1"] and tab.count(css(".notice")) == 0
 }
 
 test "a damaged saved level is dropped alone" {
@@ -178,7 +178,7 @@ test "a saved game whose made level is damaged or forged is dropped silently" {
   ] {
     tab.store(:local, browsing.game_key, saved.replace(good, bad))
     expect heading_after_reload(tab) == ["1. First Shade", "0", "1"]
-      and tab.count(css(".loss")) == 0
+      and tab.count(css(".notice")) == 0
   }
 
   tab.store(:local, browsing.game_key, saved)

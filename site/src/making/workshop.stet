@@ -2,7 +2,7 @@
 import icons
 import widgets/shortcuts
 import ../double_press
-import ../notice { Notice }
+import ../notice { Notices }
 import ../overlay
 import ../tool { Tool }
 import ./cursor { Way }
@@ -72,7 +72,7 @@ pub view Workshop() {
       <Tool label="Leave" icon={icons.x} on.click={_ = await editor.ask_to_leave()}/>
     </div>
   </header>
-  <div class="stage"><Easel/><Notice/></div>
+  <div class="stage"><Easel/><Notices is_in_editor={true}/></div>
   <footer>
     <p
       role="status"
