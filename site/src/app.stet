@@ -4,6 +4,7 @@ import widgets/dialog
 import widgets/shortcuts
 import ./double_press
 import ./game_screen { GameScreen }
+import ./game_storage
 import ./help { Help }
 import ./keyboard { as_latin }
 import ./level_list { LevelList }
@@ -19,9 +20,9 @@ import ./progress
 claim never uses Storage.set except [
   progress.record_win,
   progress.record_visit,
-  progress.record_game,
   progress.toggle_sound,
   progress.mend,
+  game_storage.record_game,
   draft.keep,
   shelf.write,
 ]
@@ -33,7 +34,7 @@ var listener = shortcuts.Listener()
 
 // This comes first, so that a link finds the page as it would have opened without one.
 task resume_made_level {
-  if progress.unfinished_game() is some(saved) { opener.open(:unfinished(saved)) }
+  if game_storage.unfinished_game() is some(saved) { opener.open(:unfinished(saved)) }
 }
 
 task follow_link {

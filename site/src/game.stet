@@ -4,6 +4,7 @@ import ./attempt { Attempt }
 import ./choices { Choice }
 import ./flight { Flight, ends_at, lands_at, settles_at }
 import ./forecast
+import ./game_storage
 import ./level { Level }
 import ./levels { levels }
 import ./notice
@@ -15,7 +16,7 @@ import ./sound
 const undo_steps = 1000
 
 // What's saved is read just once, so that no other tab's play can change this one's board.
-var opening = progress.last_game()
+var opening = game_storage.last_game()
 
 pub var level = @opening.level
 pub live level_number = levels.find(@level).map(index => index + 1)
@@ -84,13 +85,13 @@ fn make(move: Move) {
   @history.record(@attempt)
   @attempt = next
   plant(none)
-  progress.record_game(@level, next)
+  game_storage.record_game(@level, next)
   if next.desert.is_won() { progress.record_win(@level, next) }
 }
 
 pub fn open(chosen: Level) {
   notice.clear_for_play()
-  resume(progress.turn_to(chosen))
+  resume(game_storage.turn_to(chosen))
   if @level_number is not none { progress.record_visit(@level) }
 }
 
@@ -123,7 +124,7 @@ pub fn start_over() {
 // Follows any change to this game that isn't a move.
 fn arrive() {
   settle()
-  progress.record_game(@level, @attempt)
+  game_storage.record_game(@level, @attempt)
 }
 
 // Drops whatever was under way in the position that has just been left.

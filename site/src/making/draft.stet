@@ -1,7 +1,8 @@
 // What's kept of the editor. Each tab has its own for a reload, and the unsaved edits that changed
 // last are also kept for a new tab, in case theirs was closed.
 import page
-import ../progress { game_key, scores_key }
+import ../game_storage { game_key }
+import ../progress { scores_key }
 import ./layout { Layout }
 
 const draft_key = "sidewinder-steps-editor"

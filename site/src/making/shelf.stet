@@ -1,8 +1,9 @@
 // Your levels. Each is saved under a key of its own, so that neither damage to one nor a save in
 // another tab can cost the rest.
 import storage
+import ../game_storage { game_key }
 import ../level { Level }
-import ../progress { game_key, scores_key }
+import ../progress { scores_key }
 import ./design { Design }
 import ./entry { Entry }
 import ./layout { Layout }
