@@ -1,5 +1,4 @@
 // The page: which screen it shows, which dialog is over that, and who hears a key.
-import router
 import widgets/dialog
 import widgets/shortcuts
 import ./double_press
@@ -10,9 +9,9 @@ import ./keyboard { as_latin }
 import ./level_list { LevelList }
 import ./making/draft
 import ./making/editor
-import ./making/opener { Checking }
 import ./making/shelf
 import ./making/workshop { Workshop }
+import ./opener { Checking }
 import ./overlay
 import ./progress
 
@@ -27,33 +26,7 @@ claim never uses Storage.set except [
   shelf.write,
 ]
 
-// A link that stayed in the address would open again at a reload, and drop any later game.
-tested claim router.fragment().is_empty() or opener.is_checking
-
 var listener = shortcuts.Listener()
-
-// This comes first, so that a link finds the page as it would have opened without one.
-task resume_made_level {
-  if game_storage.unfinished_game() is some(saved) { opener.open(:unfinished(saved)) }
-}
-
-task follow_link {
-  restart on router.fragment()
-
-  if router.fragment().is_empty() { return }
-  overlay.close()
-  opener.open(:link(router.fragment()))
-}
-
-// This comes after follow_link, which has by then begun any check.
-task forget_link {
-  run while not router.fragment().is_empty() and not opener.is_checking
-
-  // An Href can't begin with two slashes or hold a backslash, though the page's address can.
-  var address: Str = router.url.cut('#').0
-  while address.starts_with("//") { address = address[1..] }
-  router.replace(Href.on_this_site(address.replace(`\`, "%5C")) else panic("it's on another site"))
-}
 
 fn press_key(event: KeyEvent) {
   double_press.hear_key(event)

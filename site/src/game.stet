@@ -50,6 +50,9 @@ fn history_of(earlier: [Attempt]) -> undo.History<Attempt> {
   steps
 }
 
+// Levels are told apart by their keys, so a made level is the same one under any name.
+pub fn is_in(level_key: Str) -> Bool { level_key == @level.key() }
+
 pub fn aim(choice: Choice?) { @aimed = choice }
 
 pub fn aim_along(is_forward: Bool, with_refused: Bool) {
@@ -91,12 +94,12 @@ fn make(move: Move) {
 
 pub fn open(chosen: Level) {
   notice.clear_for_play()
-  resume(game_storage.turn_to(chosen))
+  put_on_board(game_storage.turn_to(chosen))
   if @level_number is not none { progress.record_visit(@level) }
 }
 
-// Puts a game on the board. One in a made level comes back a little after the page has opened.
-pub fn resume(game: saved_game.Game) {
+// This saves nothing, so a game in a made level can come back by it after its check.
+pub fn put_on_board(game: saved_game.Game) {
   claim never uses Storage.set
 
   @level = game.level

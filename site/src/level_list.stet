@@ -5,6 +5,7 @@ import ./game
 import ./level { Hour, Level }
 import ./levels { levels }
 import ./making/your_levels { YourLevels }
+import ./opener
 import ./panel { Panel }
 import ./progress
 import ./tile { Tile }
@@ -16,7 +17,7 @@ pub view LevelList(just_saved: Text?, on.close) {
   var dune = daily.level_for(today())
 
   fn open(level: Level) {
-    if level != game.level { game.open(level) }
+    opener.pick(level)
     on.close()
   }
 
@@ -59,7 +60,7 @@ view LevelTile(title: Str, level: Level, can_focus: Bool, on.pick) {
     start={level.start()}
     best_key={level.key()}
     par={level.par()}
-    has_focus={can_focus and level.key() == game.level.key()}
+    has_focus={can_focus and game.is_in(level.key())}
     on.pick={on.pick()}
   />
 }

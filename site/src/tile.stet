@@ -12,7 +12,7 @@ pub view Tile(title: Str, start: Desert, best_key: Str, par: Int, has_focus: Boo
 
   <double_press.GuardedButton
     class="plain tile"
-    aria-current={best_key == game.level.key()}
+    aria-current={game.is_in(best_key)}
     autofocus={has_focus}
     on.click={on.pick()}
   >

@@ -2,6 +2,7 @@
 import ./double_press
 import ./game
 import ./level { spare_moves }
+import ./opener
 import ./stars { Stars }
 
 pub view Victory(on.browse) {
@@ -29,7 +30,7 @@ pub view Victory(on.browse) {
     <double_press.GuardedGroup class="row">
       <button on.click={game.start_over()}>"Play again"</button>
       if game.next_level is some(next) {
-        <button class="primary" autofocus on.click={game.open(next)}>"Next level"</button>
+        <button class="primary" autofocus on.click={opener.pick(next)}>"Next level"</button>
       } else {
         <button class="primary" autofocus on.click={on.browse()}>"See all levels"</button>
       }

@@ -34,10 +34,12 @@ fn entry_for(layout: Layout) -> Entry? {
   @entries.first_where(entry => entry.design.layout == layout)
 }
 
+pub fn name_on_tile(layout: Layout) -> Text? { entry_for(layout)?.design.name }
+
 // A made level may have been renamed since it was opened.
 pub fn name_of(level: Level) -> Text {
   solved = level.made else return level.name
-  entry_for(solved.layout)?.design.name else level.name
+  name_on_tile(solved.layout) else level.name
 }
 
 // Adds a tile, or renames the one that has this layout. Returns false if there's no room.
@@ -49,7 +51,7 @@ pub fn save(solved: Solved, name: Str) -> Bool {
 // Adds a tile for a level from a link, unless it has one. Returns false if there's no room.
 pub fn receive(solved: Solved, sent_name: Str) -> Bool {
   @stored = read_all()
-  entry = entry_of(solved, entry_for(solved.layout)?.design.name else sent_name)
+  entry = entry_of(solved, name_on_tile(solved.layout) else sent_name)
   if @stored.has(entry) or write(solved.layout, entry) { return true }
   @unsaved[solved.layout.code()] = entry
   false

@@ -4,11 +4,11 @@ import icons { Icon }
 import router
 import widgets/dialog
 import ../game
+import ../opener
 import ../tile { Tile }
 import ./design { Design }
 import ./editor
 import ./entry { Entry }
-import ./opener
 import ./shelf
 
 // The level is after the "#", which a browser doesn't send to any server.
@@ -47,7 +47,7 @@ pub view YourLevels(focus_key: Str, on.close) {
   }
 
   fn play(entry: Entry) {
-    if entry.key() != game.level.key() { opener.open(:tile(entry)) }
+    opener.pick_made(entry)
     on.close()
   }
 
@@ -74,7 +74,7 @@ pub view YourLevels(focus_key: Str, on.close) {
             <button class="ghost" on.click={await copy_link(entry)}>
               <Icon name={icons.link}/>"Copy link"
             </button>
-            if entry.key() != game.level.key() {
+            if not game.is_in(entry.key()) {
               <button class="ghost" on.click={await ask_to_remove(entry)}>
                 <Icon name={icons.trash}/>"Remove"
               </button>

@@ -1,10 +1,10 @@
 // Sharing a level by its link.
 import test_tabs { BrowserTab, css, wait }
-import ../browsing { heading, heading_after_reload, heading_at, link_to, new_tab, press_each }
-import ../levels { levels }
-import ../playing { Player }
-import ./editing { tiles_in }
-import ./samples { detour, of_level, put }
+import ./browsing { heading, heading_after_reload, heading_at, link_to, new_tab, press_each }
+import ./levels { levels }
+import ./making/editing { tiles_in }
+import ./making/samples { detour, of_level, put }
+import ./playing { Player }
 
 with test_tabs
 
