@@ -1,4 +1,5 @@
 // The page: which screen it shows, which dialog is over that, and who hears a key.
+import router
 import widgets/dialog
 import widgets/shortcuts
 import ./double_press
@@ -25,6 +26,9 @@ claim never uses Storage.set except [
   draft.keep,
   shelf.write,
 ]
+
+// A link that stayed in the address would open again at a reload, and drop any later game.
+tested claim router.fragment().is_empty() or opener.is_checking
 
 var listener = shortcuts.Listener()
 

@@ -16,9 +16,6 @@ import ./notice
 import ./overlay
 import ./saved_game { SavedGame }
 
-// A link that stayed in the address would open again at a reload, and drop any later game.
-tested claim router.fragment().is_empty() or @is_checking
-
 type Source = tile(Entry) | saved_game(SavedGame) | link(Text)
 
 type Check = sound(Solved) | unsound | not_run
